@@ -1,0 +1,76 @@
+// Sizes and places in whole pixels. Coordinates name the lines between pixels, counted right and
+// down from the image's top left corner, so a rectangle's bottom is its top plus its height.
+
+// The spec gives no limit. This one lets a sum of a few numbers fit an Int, and a product an i128.
+pub const max_number = 1_000_000_000_000_000_000
+
+pub type Length = Int where 1 <= it <= max_number
+pub type Coordinate = Int where -max_number <= it <= max_number
+
+// This is wide enough for a box around any point, and for any crop around that box.
+pub type Edge = Int where -3 * max_number <= it <= 3 * max_number
+
+pub data Dimensions { width: Length, height: Length }
+pub data Point { x: Coordinate, y: Coordinate }
+pub data Rect { left: Edge, top: Edge, width: Length, height: Length }
+
+pub fn Rect.right(self) -> Int { @left + @width }
+pub fn Rect.bottom(self) -> Int { @top + @height }
+
+// A point on an edge counts as inside.
+pub fn Rect.has(self, point: Point) -> Bool {
+  @left <= point.x <= @right() and @top <= point.y <= @bottom()
+}
+
+pub Dimensions is Shown {
+  fn text(self) -> Text { "{@width}x{@height}" }
+}
+
+pub Dimensions is FromText {
+  misfit = "must be WIDTHxHEIGHT in whole pixels, such as 3000x4000"
+
+  fn read(text: Str) -> Dimensions? {
+    (width, some(height)) = text.cut('x') else return none
+    Dimensions { width: try read_length(width), height: try read_length(height) }
+  }
+}
+
+pub Point is Shown {
+  fn text(self) -> Text { "{@x},{@y}" }
+}
+
+pub Point is FromText {
+  misfit = "must be X,Y in whole pixels, such as 1500,1500"
+
+  fn read(text: Str) -> Point? {
+    (x, some(y)) = text.cut(',') else return none
+    Point { x: try Coordinate.of(try x.to_int()), y: try Coordinate.of(try y.to_int()) }
+  }
+}
+
+const signs = ascii_set("+-")
+
+// A rectangle is written as ImageMagick's -crop takes it.
+pub Rect is Shown {
+  fn text(self) -> Text { "{@width}x{@height}{with_sign(@left)}{with_sign(@top)}" }
+}
+
+pub Rect is FromText {
+  misfit = "must be WIDTHxHEIGHT+LEFT+TOP in whole pixels, such as 1000x1400+1000+900"
+
+  fn read(text: Str) -> Rect? {
+    left_at = try text.find_in(signs)
+    top_at = try text.bytes.find_last_where(byte => signs.has(byte))
+    size = try Dimensions.read(try text.slice(0, left_at))
+    left = try read_edge(try text.slice(left_at, top_at))
+    top = try read_edge(try text.slice(top_at, text.size))
+    Rect { left, top, width: size.width, height: size.height }
+  }
+}
+
+fn read_length(text: Str) -> Length? { Length.of(try text.parse_digits(10)) }
+fn read_edge(text: Str) -> Edge? { Edge.of(try text.to_int()) }
+
+fn with_sign(edge: Edge) -> Text {
+  if edge < 0 { "{edge}" } else { "+{edge}" }
+}

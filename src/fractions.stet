@@ -1,0 +1,89 @@
+// Exact fractions. No float is used anywhere, since 0.7 as a float isn't seven tenths.
+import ./geometry { Length, max_number }
+
+pub type Numerator = Int where 0 <= it <= max_number
+
+// A share of the crop's height, from 0 to 1.
+pub data Fraction { numerator: Numerator, denominator: Length } where numerator <= denominator
+
+// The fractions from `low` to `high`, including both.
+pub data Range { low: Fraction, high: Fraction } where is_at_most(low, high)
+
+// The print's shape. It doesn't have to be in lowest terms.
+pub data Ratio { width: Length, height: Length }
+
+fn is_at_most(a: Fraction, b: Fraction) -> Bool {
+  i128(a.numerator) * b.denominator <= i128(b.numerator) * a.denominator
+}
+
+// This is always exact: a percentage if two places are enough, and otherwise a quotient.
+pub Fraction is Shown {
+  fn text(self) -> Text {
+    if i128(@numerator) * 10_000 % @denominator == 0 { return percent(@numerator, @denominator) }
+    "{@numerator}/{@denominator}"
+  }
+}
+
+// Writes `part` as a percentage of `whole`, to the nearest hundredth.
+pub fn percent(part: Int, whole: Length) -> Text {
+  require 0 <= part <= whole
+
+  hundredths = part.mul_div(10_000, whole, :half_up) else panic("it's at most 10,000")
+  digits = "{hundredths / 100}.{(hundredths % 100).zero_pad(2)}"
+  "{digits.without_trailing_zeros()}%"
+}
+
+pub Range is Shown {
+  fn text(self) -> Text { "{@low}-{@high}" }
+}
+
+pub Range is FromText {
+  misfit = "must be LOW-HIGH, rising from 0 to at most 1, such as 70%-80%, 0.7-0.8 or 32/45-36/45"
+
+  // A single fraction is a range that has only that value.
+  fn read(text: Str) -> Range? {
+    (first, second) = text.cut('-')
+    low = try read_fraction(first)
+    high = try read_fraction(second else first)
+    if is_at_most(low, high) { Range { low, high } } else { none }
+  }
+}
+
+pub Ratio is Shown {
+  fn text(self) -> Text { "{@width}:{@height}" }
+}
+
+pub Ratio is FromText {
+  misfit = "must be WIDTH:HEIGHT, both above 0, such as 35:45 or 3.5:4.5"
+
+  fn read(text: Str) -> Ratio? {
+    (first, some(second)) = text.cut(':') else return none
+    (width, height) = try read_quotient(first, second)
+    Ratio { width: try Length.of(width), height }
+  }
+}
+
+fn read_fraction(text: Str) -> Fraction? {
+  (numerator, denominator) = try if text.strip_suffix("%") is some(percentage) {
+    read_quotient(percentage, "100")
+  } else {
+    (top, bottom) = text.cut('/')
+    read_quotient(top, bottom else "1")
+  }
+
+  if numerator <= denominator { Fraction { numerator, denominator } } else { none }
+}
+
+// Reads two decimals, and moves both points right until they're whole: 3.5 and 45 are 35 and 450.
+fn read_quotient(top: Str, bottom: Str) -> (Numerator, Length)? {
+  places = max(decimal_places(top), decimal_places(bottom))
+  (try Numerator.of(try read_shifted(top, places)), try Length.of(try read_shifted(bottom, places)))
+}
+
+fn decimal_places(decimal: Str) -> Size { (decimal.cut('.').1 else "").size }
+
+fn read_shifted(decimal: Str, places: Size) -> Int? {
+  if decimal is "" | "." { return none }
+  (whole, after_point) = decimal.cut('.')
+  "{whole}{(after_point else "").pad_end(places, '0')}".parse_digits(10)
+}

@@ -1,0 +1,49 @@
+fn is_worth(fraction: Fraction?, numerator: Int, denominator: Int) -> Bool {
+  fraction is some(it) and i128(it.numerator) * denominator == i128(numerator) * it.denominator
+}
+
+test "a fraction can be a decimal, a percentage or a quotient" {
+  text = each("0.7", ".70", "70%", "70.0%", "7/10", "31.5/45", "1.75/2.5", "7./10")
+  expect is_worth(read_fraction(text), 7, 10)
+}
+
+test "a fraction can be 0 or 1, or have 18 places" {
+  expect is_worth(read_fraction("0"), 0, 1)
+  expect is_worth(read_fraction("100%"), 1, 1)
+  expect is_worth(read_fraction("0.711111111111111111"), 711_111_111_111_111_111, max_number)
+}
+
+test "a fraction that's malformed, above 1 or too long to hold exactly is refused" {
+  expect read_fraction(each("", ".", "%", "/2", "1/", "0.5.1", "1e-1", "+0.5", "1/2%", "½")) is none
+  expect read_fraction(each("70", "101%", "3/2", "0/0", "0.7111111111111111111")) is none
+}
+
+test "a decimal is read exactly" (numerator: Numerator) {
+  digits = numerator.zero_pad(19)
+  expect is_worth(read_fraction("{digits[..1]}.{digits[1..]}"), numerator, max_number)
+}
+
+test "a fraction is printed exactly" (fraction: Fraction) {
+  expect is_worth(read_fraction("{fraction}"), fraction.numerator, fraction.denominator)
+}
+
+test "a range has two ends, or one for an exact value" {
+  expect Range.read("0.5-11/16")?.text() == "50%-68.75%"
+  expect Range.read("32/45-36/45")?.text() == "32/45-80%"
+  expect Range.read("0-1")?.text() == "0%-100%"
+  expect Range.read("2/3")?.text() == "2/3-2/3"
+}
+
+test "a range that falls or lacks an end is refused" {
+  expect Range.read(each("0.8-0.7", "70-80%", "-0.7", "0.7-", "0.1-0.2-0.3")) is none
+}
+
+test "a ratio can have decimals" {
+  expect Ratio.read("35:45") == Ratio { width: 35, height: 45 }
+  expect Ratio.read("2:2.25") == Ratio { width: 200, height: 225 }
+  expect Ratio.read(each("35", "0:1", "1:0", "-1:2", "1:2:3", ":2")) is none
+}
+
+test "a percentage is rounded to two places" {
+  expect [percent(2, 3), percent(1, 8), percent(1, 2000)] == ["66.67%", "12.5%", "0.05%"]
+}

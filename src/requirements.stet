@@ -1,0 +1,79 @@
+// What the photographer asks for. `meets` is the spec that the claims elsewhere are proved against.
+import ./fractions { Range, Ratio }
+import ./geometry { Dimensions, Point, Rect }
+
+// The head's box runs from crown to chin, and may stick out of the image.
+pub data Job {
+  image: Dimensions,
+  head: Rect,
+  eyes: Point,
+  ratio: Ratio,
+  head_height: Range,
+  eye_line: Range,
+} where head.has(eyes)
+
+pub type Requirement = inside_image | whole_head | ratio | head_height | eye_line
+
+pub spec fn meets(crop: Rect, job: Job, requirement: Requirement) -> Bool {
+  right = crop.left + crop.width
+  bottom = crop.top + crop.height
+  match requirement {
+    :inside_image =>
+      crop.left >= 0 and right <= job.image.width and crop.top >= 0 and bottom <= job.image.height
+    :whole_head => crop.left <= job.head.left
+      and job.head.left + job.head.width <= right
+      and crop.top <= job.head.top
+      and job.head.top + job.head.height <= bottom
+    :ratio => crop.width * job.ratio.height == crop.height * job.ratio.width
+    :head_height => is_in_range(job.head.height, crop.height, job.head_height)
+    :eye_line => is_in_range(bottom - job.eyes.y, crop.height, job.eye_line)
+  }
+}
+
+// Says that low <= part / whole <= high.
+pub spec fn is_in_range(part: Int, whole: Int, range: Range) -> Bool {
+  range.low.numerator * whole <= part * range.low.denominator
+    and part * range.high.denominator <= range.high.numerator * whole
+}
+
+pub spec fn meets_each(crop: Rect, job: Job, set: RequirementSet) -> Bool {
+  every requirement: Requirement {
+    if set.has(requirement) { meets(crop, job, requirement) }
+  }
+}
+
+// It has a bit for each requirement.
+pub data RequirementSet { bits: Bits }
+
+pub type Bits = Int where 0 <= it <= all_bits
+
+pub const all_bits = 31
+pub const all_requirements = RequirementSet { bits: all_bits }
+
+table bit(requirement: Requirement) -> Int {
+  :inside_image => 1
+  :whole_head   => 2
+  :ratio        => 4
+  :head_height  => 8
+  :eye_line     => 16
+}
+
+pub fn RequirementSet.has(self, requirement: Requirement) -> Bool {
+  @bits / bit(requirement) % 2 == 1
+}
+
+pub fn RequirementSet.without(self, requirement: Requirement) -> RequirementSet {
+  claim every other: Requirement { result.has(other) == (@has(other) and other != requirement) }
+
+  RequirementSet { bits: if @has(requirement) { @bits - bit(requirement) } else { @bits } }
+}
+
+pub fn RequirementSet.list(self) -> List<Requirement> {
+  Requirement.all.filter(requirement => @has(requirement))
+}
+
+test "a set lists what hasn't been taken out" {
+  expect all_requirements.list() == Requirement.all
+  fewer = all_requirements.without(:ratio).without(:inside_image).without(:ratio)
+  expect fewer.list() == [:whole_head, :head_height, :eye_line]
+}

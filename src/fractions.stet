@@ -16,6 +16,32 @@ fn is_at_most(a: Fraction, b: Fraction) -> Bool {
   i128(a.numerator) * b.denominator <= i128(b.numerator) * a.denominator
 }
 
+pub fn Fraction.complement(self) -> Fraction {
+  Fraction { numerator: @denominator - @numerator, denominator: @denominator }
+}
+
+// Returns this share of a length, rounded down.
+pub fn Fraction.floor_of(self, length: Length) -> Numerator {
+  Int(i128(length) * @numerator / @denominator)
+}
+
+// Returns this share of a length, rounded up.
+pub fn Fraction.ceil_of(self, length: Length) -> Numerator {
+  Int((i128(length) * @numerator + @denominator - 1) / @denominator)
+}
+
+// Returns the greatest length of which this share fits in `room`, or 0 if there's none.
+pub fn Fraction.longest_within(self, room: Int) -> Numerator {
+  if room < 0 { return 0 }
+  if @numerator == 0 { return max_number }
+  Int(min(i128(room) * @denominator / @numerator, max_number))
+}
+
+pub fn Ratio.in_lowest_terms(self) -> Ratio {
+  divisor = @width.gcd(@height)
+  Ratio { width: @width / divisor, height: @height / divisor }
+}
+
 // This is always exact: a percentage if two places are enough, and otherwise a quotient.
 pub Fraction is Shown {
   fn text(self) -> Text {

@@ -1,0 +1,95 @@
+// A slow, plain model of SPEC.md that tries every rectangle, and small jobs to try it on.
+import random
+import ./fractions { Fraction, Range, Ratio }
+import ./geometry { Dimensions, Point, Rect }
+import ./requirements { Job, Requirement }
+
+pub fn breaks(crop: Rect, job: Job, requirement: Requirement) -> Bool {
+  match requirement {
+    :inside_image => {
+      not encloses(Rect { left: 0, top: 0, width: job.image.width, height: job.image.height }, crop)
+    }
+    :whole_head => not encloses(crop, job.head)
+    :ratio => i128(crop.width) * job.ratio.height != i128(crop.height) * job.ratio.width
+    :head_height => is_outside(job.head.height, crop.height, job.head_height)
+    :eye_line => is_outside(crop.top + crop.height - job.eyes.y, crop.height, job.eye_line)
+  }
+}
+
+fn encloses(outer: Rect, inner: Rect) -> Bool {
+  inner.left >= outer.left
+    and inner.left + inner.width <= outer.left + outer.width
+    and inner.top >= outer.top
+    and inner.top + inner.height <= outer.top + outer.height
+}
+
+fn is_outside(part: i128, whole: i128, range: Range) -> Bool {
+  part * range.low.denominator < whole * range.low.numerator
+    or part * range.high.denominator > whole * range.high.numerator
+}
+
+// Lists every rectangle in the image that meets the requirements.
+pub fn crops_in_image(job: Job, requirements: [Requirement]) -> List<Rect> {
+  var crops = List<Rect>()
+  for height in 1..=job.image.height {
+    for width in 1..=job.image.width {
+      for top in 0..=job.image.height - height {
+        for left in 0..=job.image.width - width {
+          crop = Rect { left, top, width, height }
+          if not requirements.any(requirement => breaks(crop, job, requirement)) {
+            crops.push(crop)
+          }
+        }
+      }
+    }
+  }
+
+  crops
+}
+
+// Makes a job on an image of up to 12 by 12. Most have no crop, and some heads stick out.
+pub fn small_job(edit rng: random.Rng) -> Job {
+  image = Dimensions { width: 4 + rng.below(9), height: 4 + rng.below(9) }
+  head = Rect {
+    left: rng.below(image.width - 1) - rng.below(2),
+    top: rng.below(image.height - 2) - rng.below(2),
+    width: 1 + rng.below(3),
+    height: 1 + rng.below(4),
+  }
+
+  Job {
+    image,
+    head,
+    eyes: Point {
+      x: head.left + rng.below(head.width + 1),
+      y: head.top + rng.below(head.height + 1),
+    },
+    ratio: Ratio { width: 1 + rng.below(4), height: 1 + rng.below(4) },
+    head_height: small_range(edit rng),
+    eye_line: small_range(edit rng),
+  }
+}
+
+fn small_range(edit rng: random.Rng) -> Range {
+  a = small_fraction(edit rng)
+  b = small_fraction(edit rng)
+  is_rising = a.numerator * b.denominator <= b.numerator * a.denominator
+  if is_rising { Range { low: a, high: b } } else { Range { low: b, high: a } }
+}
+
+fn small_fraction(edit rng: random.Rng) -> Fraction {
+  denominator = 1 + rng.below(9)
+  Fraction { numerator: rng.below(denominator + 1), denominator }
+}
+
+// Makes a job from its numbers as they're typed.
+pub fn job(image: Str, head: Str, eyes: Str, ratio: Str, head_height: Str, eye_line: Str) -> Job {
+  Job {
+    image: Dimensions.read(image) else panic("a bad image"),
+    head: Rect.read(head) else panic("a bad head"),
+    eyes: Point.read(eyes) else panic("bad eyes"),
+    ratio: Ratio.read(ratio) else panic("a bad ratio"),
+    head_height: Range.read(head_height) else panic("a bad head height"),
+    eye_line: Range.read(eye_line) else panic("a bad eye line"),
+  }
+}

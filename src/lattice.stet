@@ -28,19 +28,79 @@ pub spec fn are_in_order(low: Slope, high: Slope) -> Bool {
 // where they meet. It shrinks the problem as Euclid's algorithm does.
 pub fn last_column(low: Slope, high: Slope, limit: Numerator) -> Numerator {
   proved require are_in_order(low, high)
+  claim result <= limit and has_point(low, high, result)
+  claim every x in 0..=limit {
+    if has_point(low, high, x) { x <= result }
+  }
+
+  decreases low.run + high.run
 
   // Taking the same whole number from both slopes moves each point down, within its own column.
   whole = low.rise / low.run
   low_rise = Int(low.rise % low.run)
-  if low_rise == 0 or high.rise / high.run > whole { return limit }  // A whole slope is between.
+  if low_rise == 0 or high.rise / high.run > whole {
+    proof whole_slope(low, high, if low_rise == 0 { whole } else { whole + 1 }, limit)
+    return limit
+  }
+
   high_rise = Int(high.rise % high.run)
+  proof same_whole_part(low, high, whole, low_rise, high_rise)
 
   // Both slopes are now between 0 and 1. Swap the axes to find the last row that has a point.
-  row = last_column(
-    Slope { rise: high.run, run: high_rise },
-    Slope { rise: low.run, run: low_rise },
-    Int(i128(limit) * high_rise / high.run),
-  )
+  swapped_low = Slope { rise: high.run, run: high_rise }
+  swapped_high = Slope { rise: low.run, run: low_rise }
+  row_limit = Int(i128(limit) * high_rise / high.run)
+  row = last_column(swapped_low, swapped_high, row_limit)
+  column = Int(min(i128(row) * low.run / low_rise, limit))
 
-  Int(min(i128(row) * low.run / low_rise, limit))
+  prove is_between(swapped_low, swapped_high, row, column)
+  proof swap_axes(low, high, swapped_low, swapped_high, whole, column, row)
+  proof any_point(low, high, column, row + whole * column)
+  prove every x in 0..=limit {
+    if has_point(low, high, x) { x <= column }
+  } by {
+    spec y = high.rise * x / high.run - whole * x
+    proof swap_axes(low, high, swapped_low, swapped_high, whole, x, y)
+    prove 0 <= y <= row_limit
+    proof any_point(swapped_low, swapped_high, y, x)
+    prove y <= row
+    prove x * low_rise <= row * low.run
+  }
+
+  column
+}
+
+pub proof fn any_point(low: Slope, high: Slope, x: Int, y: Int) {
+  require x >= 0, is_between(low, high, x, y)
+  claim has_point(low, high, x)
+}
+
+proof fn whole_slope(low: Slope, high: Slope, slope: Int, x: Int) {
+  require x >= 0, is_between(low, high, 1, slope)
+  claim has_point(low, high, x)
+
+  mul_monotonic(low.rise, slope * low.run, x)
+  mul_monotonic(slope * high.run, high.rise, x)
+  any_point(low, high, x, slope * x)
+}
+
+proof fn same_whole_part(low: Slope, high: Slope, whole: Int, low_rise: Int, high_rise: Int) {
+  require are_in_order(low, high), whole == low.rise / low.run, high.rise / high.run <= whole
+  require low_rise == low.rise % low.run, high_rise == high.rise % high.run
+  claim high.rise / high.run == whole
+  claim low_rise * high.run <= high_rise * low.run
+}
+
+proof fn swap_axes(
+  low: Slope,
+  high: Slope,
+  swapped_low: Slope,
+  swapped_high: Slope,
+  whole: Int,
+  x: Int,
+  y: Int,
+) {
+  require swapped_high.rise == low.run, low.rise == whole * low.run + swapped_high.run
+  require swapped_low.rise == high.run, high.rise == whole * high.run + swapped_low.run
+  claim is_between(low, high, x, y + whole * x) == is_between(swapped_low, swapped_high, y, x)
 }

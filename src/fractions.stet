@@ -22,24 +22,104 @@ pub fn Fraction.complement(self) -> Fraction {
 
 // Returns this share of a length, rounded down.
 pub fn Fraction.floor_of(self, length: Length) -> Numerator {
+  claim result <= length
+  claim every part: Int {
+    (part <= result) == (part * @denominator <= @numerator * length)
+  }
+
   Int(i128(length) * @numerator / @denominator)
 }
 
 // Returns this share of a length, rounded up.
 pub fn Fraction.ceil_of(self, length: Length) -> Numerator {
+  claim result <= length
+  claim every part: Int {
+    (result <= part) == (@numerator * length <= part * @denominator)
+  }
+
   Int((i128(length) * @numerator + @denominator - 1) / @denominator)
 }
 
 // Returns the greatest length of which this share fits in `room`, or 0 if there's none.
 pub fn Fraction.longest_within(self, room: Int) -> Numerator {
+  claim every length: Length {
+    (length <= result) == (@numerator * length <= room * @denominator)
+  }
+
   if room < 0 { return 0 }
   if @numerator == 0 { return max_number }
   Int(min(i128(room) * @denominator / @numerator, max_number))
 }
 
 pub fn Ratio.in_lowest_terms(self) -> Ratio {
+  claim result.width * @height == result.height * @width
+
+  // Every size that has this ratio is a whole multiple of the result.
+  claim every width: Length, height: Length {
+    if width * @height == height * @width {
+      height % result.height == 0 and width == height / result.height * result.width
+    }
+  }
+
   divisor = @width.gcd(@height)
-  Ratio { width: @width / divisor, height: @height / divisor }
+  lowest = Ratio { width: @width / divisor, height: @height / divisor }
+  prove every width: Length, height: Length {
+    if width * @height == height * @width {
+      height % lowest.height == 0 and width == height / lowest.height * lowest.width
+    }
+  } by {
+    spec (a, b) = bezout(@width, @height)
+    spec common = a * @width + b * @height
+    prove divisor % common == 0
+    proof is_multiple(
+      self,
+      lowest,
+      divisor,
+      a * (divisor / common),
+      b * (divisor / common),
+      width,
+      height,
+    )
+  }
+
+  lowest
+}
+
+// Returns a and b such that a * m + b * n divides both m and n.
+spec fn bezout(m: Int, n: Int) -> (Int, Int) {
+  require m > 0, n >= 0
+  claim result.0 * m + result.1 * n > 0
+  claim m % (result.0 * m + result.1 * n) == 0 and n % (result.0 * m + result.1 * n) == 0
+  decreases n
+
+  if n == 0 { return (1, 0) }
+  (a, b) = bezout(n, m % n)
+  common = a * n + b * (m % n)
+  prove common == b * m + (a - m / n * b) * n
+  prove m == (m / n * (n / common) + m % n / common) * common
+  (b, a - m / n * b)
+}
+
+proof fn is_multiple(
+  ratio: Ratio,
+  lowest: Ratio,
+  divisor: Int,
+  a: Int,
+  b: Int,
+  width: Int,
+  height: Int,
+) {
+  require divisor > 0,
+    ratio.width == lowest.width * divisor,
+    ratio.height == lowest.height * divisor
+  require a * ratio.width + b * ratio.height == divisor
+  require width * ratio.height == height * ratio.width
+  claim height % lowest.height == 0 and width == height / lowest.height * lowest.width
+
+  prove a * lowest.width + b * lowest.height == 1
+  prove width * lowest.height == height * lowest.width
+  prove height == (a * width + b * height) * lowest.height
+  prove height / lowest.height == a * width + b * height
 }
 
 // This is always exact: a percentage if two places are enough, and otherwise a quotient.

@@ -1,0 +1,75 @@
+// Explains why there's no crop, by solving the job again for each set of requirements.
+import ./geometry { Rect }
+import ./requirements { Job, Requirement, RequirementSet, all_bits, meets_each }
+import ./solver
+
+pub spec fn can_be_met(job: Job, set: RequirementSet) -> Bool {
+  any crop: Rect { meets_each(crop, job, set) }
+}
+
+pub spec fn is_subset(part: RequirementSet, whole: RequirementSet) -> Bool {
+  every requirement: Requirement {
+    if part.has(requirement) { whole.has(requirement) }
+  }
+}
+
+// Says that the set can't be met, but could be without any one of its members.
+pub spec fn is_minimal_conflict(job: Job, set: RequirementSet) -> Bool {
+  not can_be_met(job, set) and every requirement: Requirement {
+    if set.has(requirement) { can_be_met(job, set.without(requirement)) }
+  }
+}
+
+pub fn find(job: Job) -> List<RequirementSet> {
+  claim every set: RequirementSet { result.has(set) == is_minimal_conflict(job, set) }
+
+  // Nothing else is in the way: giving up a requirement from each conflict leaves a crop.
+  claim every kept: RequirementSet {
+    can_be_met(job, kept) or any conflict in result { is_subset(conflict, kept) }
+  }
+
+  var conflicts = List<RequirementSet>()
+  for bits in 0..all_bits + 1 {
+    invariant every conflict in conflicts { is_minimal_conflict(job, conflict) }
+    invariant every set: RequirementSet {
+      if set.bits < bits and is_minimal_conflict(job, set) { conflicts.has(set) }
+    }
+
+    set = RequirementSet { bits }
+    if is_conflict(job, set) { conflicts.push(set) }
+  }
+
+  prove every kept: RequirementSet {
+    if not can_be_met(job, kept) {
+      any conflict in conflicts { is_subset(conflict, kept) }
+    }
+  } by {
+    prove conflicts.has(conflict_in(job, kept))
+  }
+
+  conflicts
+}
+
+fn is_conflict(job: Job, set: RequirementSet) -> Bool {
+  claim result == is_minimal_conflict(job, set)
+
+  not has_crop(job, set) and set.list().all(requirement => has_crop(job, set.without(requirement)))
+}
+
+fn has_crop(job: Job, set: RequirementSet) -> Bool {
+  claim result == can_be_met(job, set)
+
+  solver.tallest_crop(job, set) is not none
+}
+
+// Takes requirements out of an impossible set, for as long as it stays impossible.
+spec fn conflict_in(job: Job, set: RequirementSet) -> RequirementSet {
+  require not can_be_met(job, set)
+  claim is_minimal_conflict(job, result) and is_subset(result, set)
+  decreases set.bits
+
+  spare = Requirement.all.first_where(
+    requirement => set.has(requirement) and not can_be_met(job, set.without(requirement))
+  )
+  if spare is some(requirement) { conflict_in(job, set.without(requirement)) } else { set }
+}

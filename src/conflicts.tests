@@ -1,0 +1,60 @@
+import random
+import ./model
+
+fn names(job: Job) -> List<Text> {
+  find(job).map(set => set.list().map(requirement => requirement.name).join(" "))
+}
+
+test "a job that has a crop has no conflict" {
+  job = model.job("3000x4000", "1000x1400+1000+900", "1500,1550", "35:45", "70%-80%", "50%-70%")
+  expect names(job).is_empty()
+}
+
+test "a head that's cut off" {
+  job = model.job("3000x4000", "1000x1400+1000-1", "1500,650", "35:45", "70%-80%", "50%-70%")
+  expect names(job) == ["inside_image whole_head"]
+}
+
+test "too little room above the head" {
+  job = model.job("3000x4000", "1000x1400+1000+10", "1500,500", "35:45", "70%-80%", "50%-70%")
+  expect names(job) == ["inside_image head_height eye_line"]
+}
+
+test "a head that's too wide for the print, in any image" {
+  job = model.job("3000x4000", "1600x1400+700+900", "1500,1550", "35:45", "70%-80%", "50%-70%")
+  expect names(job) == ["whole_head ratio head_height"]
+}
+
+test "a ratio that no whole number of pixels in the image has" {
+  job = model.job("3000x4000", "1000x1400+1000+900", "1500,1550", "3001:4000", "0-1", "0-1")
+  expect names(job) == ["inside_image ratio"]
+}
+
+test "a head height that no whole number of pixels gives" {
+  job = model.job("3000x4000", "1000x1400+1000+900", "1500,1550", "35:45", "75%", "50%-70%")
+  expect names(job) == ["head_height"]
+}
+
+test "separate causes are all named" {
+  job = model.job("3000x4000", "1600x1400+700-1", "1500,650", "35:45", "70%-80%", "50%-70%")
+  expect names(job) == ["inside_image whole_head", "whole_head ratio head_height"]
+}
+
+test "a crop that meets each set is found just when the set has no conflict in it" {
+  var rng = random.new(2)
+  for _ in 0..300 {
+    job = model.small_job(edit rng)
+    conflicts = find(job)
+    for bits in 0..=all_bits {
+      kept = RequirementSet { bits }
+      is_blocked = conflicts.any(conflict => (conflict.bits & bits) == conflict.bits)
+      if solver.tallest_crop(job, kept) is some(crop) {
+        expect not is_blocked
+        expect not kept.list().any(requirement => model.breaks(crop, job, requirement))
+      } else {
+        expect is_blocked
+        expect model.crops_in_image(job, kept.list()).is_empty()
+      }
+    }
+  }
+}

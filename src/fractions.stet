@@ -140,7 +140,9 @@ pub fn percent(part: Int, whole: Length) -> Text {
 }
 
 pub Range is Shown {
-  fn text(self) -> Text { "{@low}-{@high}" }
+  fn text(self) -> Text {
+    if is_at_most(@high, @low) { "{@low}" } else { "{@low}-{@high}" }
+  }
 }
 
 pub Range is FromText {

@@ -31,7 +31,7 @@ test "a range has two ends, or one for an exact value" {
   expect Range.read("0.5-11/16")?.text() == "50%-68.75%"
   expect Range.read("32/45-36/45")?.text() == "32/45-80%"
   expect Range.read("0-1")?.text() == "0%-100%"
-  expect Range.read("2/3")?.text() == "2/3-2/3"
+  expect Range.read("2/3")?.text() == "2/3"
 }
 
 test "a range that falls or lacks an end is refused" {

@@ -1,0 +1,83 @@
+// Puts the answer into words.
+import ./fractions { percent }
+import ./geometry { Rect }
+import ./requirements { Job, Requirement, RequirementSet }
+
+// The crop has to hold the whole head.
+pub fn crop_text(job: Job, crop: Rect) -> Text {
+  below_eyes = crop.bottom() - job.eyes.y
+  """
+    crop:        {crop}
+    edges:       left {crop.left}, top {crop.top}, right {crop.right()}, bottom {crop.bottom()}
+    head height: {job.head.height} of {crop.height} px ({percent(job.head.height, crop.height)})
+    eye line:    {below_eyes} of {crop.height} px ({percent(below_eyes, crop.height)})
+
+    """
+}
+
+pub fn conflicts_text(job: Job, conflicts: [RequirementSet]) -> Text {
+  var text = "No crop is possible.\n"
+  for conflict in conflicts {
+    members = conflict.list()
+    text.add(
+      if members.size == 1 {
+        "\nThis requirement can't be met:\n"
+      } else {
+        "\nThese requirements can't be met together:\n"
+      }
+    )
+
+    for requirement in members { text.add("  {explanation(job, requirement, conflict)}\n") }
+  }
+
+  if conflicts.size > 1 {
+    text.add("\nEach of these {conflicts.size} conflicts has to be resolved.\n")
+  }
+
+  text
+}
+
+// Names a requirement, and gives the numbers that matter to this conflict.
+fn explanation(job: Job, requirement: Requirement, conflict: RequirementSet) -> Text {
+  match requirement {
+    :inside_image => {
+      "inside the image: it is {job.image} px{around_eyes(job, conflict, 0, job.image.height)}"
+    }
+    :whole_head => {
+      "whole head: its box is {job.head}{around_eyes(job, conflict, job.head.top, job.head.bottom())}"
+    }
+    :ratio => {
+      unit = job.ratio.in_lowest_terms()
+      "ratio: the crop must be a whole multiple of {unit.width}x{unit.height} px"
+    }
+    :head_height =>
+      "head height: {job.head_height} for a {job.head.height} px head {crop_heights(job)}"
+    :eye_line => {
+      "eye line: {job.eye_line} of the crop's height must be below the eyes, in whole pixels"
+    }
+  }
+}
+
+// Says how the eyes divide the rows from `top` to `bottom`, if the eye line is in the conflict.
+fn around_eyes(job: Job, conflict: RequirementSet, top: Int, bottom: Int) -> Text {
+  if not conflict.has(:eye_line) { return "" }
+  if job.eyes.y < top or job.eyes.y > bottom { return ", and the eyes are outside it" }
+  ", with {job.eyes.y - top} px above the eyes and {bottom - job.eyes.y} below"
+}
+
+// Says which heights of crop put the head's height in its range.
+fn crop_heights(job: Job) -> Text {
+  head = i128(job.head.height)
+  low = job.head_height.low
+  high = job.head_height.high
+  if high.numerator == 0 { return "fits no crop" }
+  shortest = (head * high.denominator + high.numerator - 1) / high.numerator
+  if low.numerator == 0 { return "needs a crop at least {shortest} px tall" }
+  tallest = head * low.denominator / low.numerator
+  if shortest > tallest {
+    return "needs a height between {tallest} and {shortest} px, which isn't whole"
+  }
+
+  if shortest == tallest { return "needs a crop exactly {shortest} px tall" }
+  "needs a crop {shortest} to {tallest} px tall"
+}

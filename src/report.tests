@@ -1,0 +1,71 @@
+import ./conflicts
+import ./model
+
+fn passport(head: Str, eyes: Str, head_height: Str) -> Job {
+  model.job("3000x4000", head, eyes, "35:45", head_height, "50%-70%")
+}
+
+fn why_not(job: Job) -> Text { conflicts_text(job, conflicts.find(job)) }
+
+test "a crop is shown with its measurements" {
+  job = passport("1000x1400+1000+900", "1500,1550", "70%-80%")
+  expect crop_text(job, Rect { left: 723, top: 751, width: 1554, height: 1998 }) == """
+    crop:        1554x1998+723+751
+    edges:       left 723, top 751, right 2277, bottom 2749
+    head height: 1400 of 1998 px (70.07%)
+    eye line:    1199 of 1998 px (60.01%)
+
+    """
+}
+
+test "a single requirement is named alone" {
+  expect why_not(passport("1000x1400+1000+900", "1500,1550", "75%")) == """
+    No crop is possible.
+
+    This requirement can't be met:
+      head height: 75% for a 1400 px head needs a height between 1866 and 1867 px, which isn't whole
+
+    """
+}
+
+test "each conflict has its own paragraph" {
+  expect why_not(passport("1600x1400+700+10", "1500,500", "70%-80%")) == """
+    No crop is possible.
+
+    These requirements can't be met together:
+      whole head: its box is 1600x1400+700+10
+      ratio: the crop must be a whole multiple of 7x9 px
+      head height: 70%-80% for a 1400 px head needs a crop 1750 to 2000 px tall
+
+    These requirements can't be met together:
+      inside the image: it is 3000x4000 px, with 500 px above the eyes and 3500 below
+      whole head: its box is 1600x1400+700+10, with 490 px above the eyes and 910 below
+      ratio: the crop must be a whole multiple of 7x9 px
+      eye line: 50%-70% of the crop's height must be below the eyes, in whole pixels
+
+    These requirements can't be met together:
+      inside the image: it is 3000x4000 px, with 500 px above the eyes and 3500 below
+      head height: 70%-80% for a 1400 px head needs a crop 1750 to 2000 px tall
+      eye line: 50%-70% of the crop's height must be below the eyes, in whole pixels
+
+    Each of these 3 conflicts has to be resolved.
+
+    """
+}
+
+test "the head height is turned into heights of crop" {
+  heights = ["0", "0-80%", "70%", "2/3-3/4"].map(
+    range => crop_heights(passport("1000x1400+1000+900", "1500,1550", range))
+  )
+  expect heights == [
+    "fits no crop",
+    "needs a crop at least 1750 px tall",
+    "needs a crop exactly 2000 px tall",
+    "needs a crop 1867 to 2100 px tall",
+  ]
+}
+
+test "eyes outside the image aren't given a negative distance" {
+  expect why_not(passport("1000x1400+1000-700", "1500,-50", "70%-80%"))
+    .contains("inside the image: it is 3000x4000 px, and the eyes are outside it\n")
+}

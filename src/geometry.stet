@@ -27,7 +27,7 @@ pub Dimensions is Shown {
 }
 
 pub Dimensions is FromText {
-  misfit = "must be WIDTHxHEIGHT in whole pixels, such as 3000x4000"
+  misfit = "must be WIDTHxHEIGHT in whole pixels above 0, such as 3000x4000"
 
   fn read(text: Str) -> Dimensions? {
     (width, some(height)) = text.cut('x') else return none

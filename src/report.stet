@@ -1,10 +1,11 @@
 // Puts the answer into words.
 import ./fractions { percent }
-import ./geometry { Rect }
+import ./geometry { Edge, Length, Rect }
 import ./requirements { Job, Requirement, RequirementSet }
 
-// The crop has to hold the whole head.
 pub fn crop_text(job: Job, crop: Rect) -> Text {
+  require crop.top <= job.head.top and job.head.bottom() <= crop.bottom()
+
   below_eyes = crop.bottom() - job.eyes.y
   """
     crop:        {crop}
@@ -44,7 +45,7 @@ fn explanation(job: Job, requirement: Requirement, conflict: RequirementSet) -> 
       "inside the image: it is {job.image} px{around_eyes(job, conflict, 0, job.image.height)}"
     }
     :whole_head => {
-      "whole head: its box is {job.head}{around_eyes(job, conflict, job.head.top, job.head.bottom())}"
+      "whole head: its box is {job.head}{around_eyes(job, conflict, job.head.top, job.head.height)}"
     }
     :ratio => {
       unit = job.ratio.in_lowest_terms()
@@ -58,8 +59,9 @@ fn explanation(job: Job, requirement: Requirement, conflict: RequirementSet) -> 
   }
 }
 
-// Says how the eyes divide the rows from `top` to `bottom`, if the eye line is in the conflict.
-fn around_eyes(job: Job, conflict: RequirementSet, top: Int, bottom: Int) -> Text {
+// Says how the eyes divide the image or the head, if the eye line is in the conflict.
+fn around_eyes(job: Job, conflict: RequirementSet, top: Edge, height: Length) -> Text {
+  bottom = top + height
   if not conflict.has(:eye_line) { return "" }
   if job.eyes.y < top or job.eyes.y > bottom { return ", and the eyes are outside it" }
   ", with {job.eyes.y - top} px above the eyes and {bottom - job.eyes.y} below"

@@ -1,0 +1,52 @@
+// These tests run the real main on a simulated machine.
+import server/scenarios { CommandResult, run_command }
+
+fn with_tool(scene: fn()) { scenarios.run(main, autostart: false, scene) }
+
+const passport = "--image 3000x4000 --head 1000x1400+1000+900 --eyes 1500,1550 --ratio 35:45 "
+  + "--head-height 70%-80% --eye-line 50%-70%"
+
+fn refusal(message: Str) -> CommandResult {
+  CommandResult { exit_code: 2, stderr: "portrait-crop: {message} (see --help)\n" }
+}
+
+test "a crop is printed" with scenarios {
+  stdout = """
+    crop:        1554x1998+723+751
+    edges:       left 723, top 751, right 2277, bottom 2749
+    head height: 1400 of 1998 px (70.07%)
+    eye line:    1199 of 1998 px (60.01%)
+
+    """
+
+  with_tool(() => { expect run_command(passport) == CommandResult { stdout } })
+}
+
+test "an impossible job is explained, and exits with 1" with scenarios {
+  stdout = """
+    No crop is possible.
+
+    These requirements can't be met together:
+      inside the image: it is 3000x2299 px
+      whole head: its box is 1000x1400+1000+900
+
+    """
+
+  arguments = passport.replace("3000x4000", "3000x2299").replace("50%-70%", "0-1")
+  with_tool(() => {
+    expect run_command(arguments) == CommandResult { exit_code: 1, stdout }
+  })
+}
+
+test "a mistake in the options is named, and exits with 2" with scenarios {
+  with_tool(() => {
+    expect run_command("") == refusal("--image is needed")
+    expect run_command("{passport} --ratio 1:1") == refusal("--ratio was given twice")
+    expect run_command(passport.replace("1500,1550", "1500,899"))
+      == refusal("--eyes must be inside the --head box")
+    expect run_command(passport.replace("3000x4000", "3000x0"))
+      == refusal("--image {Dimensions.misfit}")
+    expect run_command(passport.replace("70%-80%", "70-80"))
+      == refusal("--head-height {Range.misfit}")
+  })
+}

@@ -21,6 +21,8 @@ pub spec fn is_minimal_conflict(job: Job, set: RequirementSet) -> Bool {
 }
 
 pub fn find(job: Job) -> List<RequirementSet> {
+  claim terminates
+  claim never panics except ["deep recursion"]
   claim every set: RequirementSet { result.has(set) == is_minimal_conflict(job, set) }
 
   // Nothing else is in the way: giving up a requirement from each conflict leaves a crop.

@@ -13,6 +13,8 @@ import ./requirements {
 }
 
 pub fn largest_crop(job: Job) -> Rect? {
+  claim terminates
+  claim never panics except ["deep recursion"]
   claim if result is some(crop) {
     every requirement: Requirement { meets(crop, job, requirement) }
   }

@@ -1,0 +1,40 @@
+#!/bin/sh
+# Runs the built program, $PROGRAM, on an everyday job and on the largest numbers that it takes.
+set -eu
+
+# expect EXIT_CODE TEXT OPTIONS...
+expect() {
+  expected_code=$1
+  expected_text=$2
+  shift 2
+  code=0
+  timeout 20 "$PROGRAM" "$@" > out 2>&1 || code=$?
+  if [ "$code" != "$expected_code" ] || ! grep -qF -- "$expected_text" out; then
+    echo "$*: expected exit code $expected_code and '$expected_text', but got $code: $(cat out)"
+    exit 1
+  fi
+}
+
+expect 0 'usage: portrait-crop' --help
+
+set -- --image 3000x4000 --head 1000x1400+1000+900 --eyes 1500,1550 --ratio 35:45 \
+  --head-height 70%-80% --eye-line 50%-70%
+expect 0 1554x1998+723+751 "$@"
+
+if [ -w /dev/full ]; then
+  code=0
+  "$PROGRAM" "$@" > /dev/full 2> out || code=$?
+  [ "$code" = 3 ] || { echo "lost output gave exit code $code"; exit 1; }
+fi
+
+most=1000000000000000000
+half=500000000000000000
+set -- --head "2x2+$half+$half" --eyes "$half,$half" --ratio 1:1 --head-height 0-1
+expect 0 "${most}x$most+0+0" --image "${most}x$most" "$@" --eye-line 0-1
+expect 2 '--image must be' --image "${most}x1000000000000000001" "$@" --eye-line 0-1
+
+# Only one height has a whole pixel for this eye line, so trying each in turn would take years.
+height=679891637638612258
+eye_line=420196140727489673/$height
+expect 0 "${height}x$height+" --image "${most}x$most" "$@" --eye-line "$eye_line"
+expect 1 'eye line:' --image "$((height - 1))x$most" "$@" --eye-line "$eye_line"

@@ -146,7 +146,8 @@ pub Range is Shown {
 }
 
 pub Range is FromText {
-  misfit = "must be LOW-HIGH, rising from 0 to at most 1, such as 70%-80%, 0.7-0.8 or 32/45-36/45"
+  misfit = "must be LOW-HIGH, with 0 <= LOW <= HIGH <= 1 and up to 18 digits in a number, "
+    + "such as 70%-80%, 0.7-0.8 or 32/45-36/45"
 
   // A single fraction is a range that has only that value.
   fn read(text: Str) -> Range? {
@@ -162,7 +163,7 @@ pub Ratio is Shown {
 }
 
 pub Ratio is FromText {
-  misfit = "must be WIDTH:HEIGHT, both above 0, such as 35:45 or 3.5:4.5"
+  misfit = "must be WIDTH:HEIGHT, both above 0 and of up to 18 digits, such as 35:45 or 3.5:4.5"
 
   fn read(text: Str) -> Ratio? {
     (first, some(second)) = text.cut(':') else return none

@@ -27,7 +27,7 @@ pub Dimensions is Shown {
 }
 
 pub Dimensions is FromText {
-  misfit = "must be WIDTHxHEIGHT in whole pixels above 0, such as 3000x4000"
+  misfit = "must be WIDTHxHEIGHT in whole pixels, from 1 to 10^18, such as 3000x4000"
 
   fn read(text: Str) -> Dimensions? {
     (width, some(height)) = text.cut('x') else return none
@@ -40,7 +40,7 @@ pub Point is Shown {
 }
 
 pub Point is FromText {
-  misfit = "must be X,Y in whole pixels, such as 1500,1500"
+  misfit = "must be X,Y in whole pixels, up to 10^18, such as 1500,1550"
 
   fn read(text: Str) -> Point? {
     (x, some(y)) = text.cut(',') else return none
@@ -56,7 +56,7 @@ pub Rect is Shown {
 }
 
 pub Rect is FromText {
-  misfit = "must be WIDTHxHEIGHT+LEFT+TOP in whole pixels, such as 1000x1400+1000+900"
+  misfit = "must be WIDTHxHEIGHT+LEFT+TOP in whole pixels, up to 10^18, such as 1000x1400+1000+900"
 
   fn read(text: Str) -> Rect? {
     left_at = try text.find_in(signs)

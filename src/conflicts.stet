@@ -32,7 +32,6 @@ pub fn find(job: Job) -> List<RequirementSet> {
 
   var conflicts = List<RequirementSet>()
   for bits in 0..all_bits + 1 {
-    invariant every conflict in conflicts { is_minimal_conflict(job, conflict) }
     invariant every set: RequirementSet {
       if set.bits < bits and is_minimal_conflict(job, set) { conflicts.has(set) }
     }

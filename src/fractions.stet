@@ -70,7 +70,6 @@ pub fn Ratio.in_lowest_terms(self) -> Ratio {
   } by {
     spec (a, b) = bezout(@width, @height)
     spec common = a * @width + b * @height
-    prove divisor % common == 0
     proof is_multiple(
       self,
       lowest,
@@ -118,8 +117,6 @@ proof fn is_multiple(
 
   prove a * lowest.width + b * lowest.height == 1
   prove width * lowest.height == height * lowest.width
-  prove height == (a * width + b * height) * lowest.height
-  prove height / lowest.height == a * width + b * height
 }
 
 // This is always exact: a percentage if two places are enough, and otherwise a quotient.

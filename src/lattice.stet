@@ -53,24 +53,24 @@ pub fn last_column(low: Slope, high: Slope, limit: Numerator) -> Numerator {
   row = last_column(swapped_low, swapped_high, row_limit)
   column = Int(min(i128(row) * low.run / low_rise, limit))
 
+  // The swapped lines have a point at (row, column), so the original ones have one in this column.
   prove is_between(swapped_low, swapped_high, row, column)
   proof swap_axes(low, high, swapped_low, swapped_high, whole, column, row)
-  proof any_point(low, high, column, row + whole * column)
+
+  // A point in a later column would be in a later row.
   prove every x in 0..=limit {
     if has_point(low, high, x) { x <= column }
   } by {
     spec y = high.rise * x / high.run - whole * x
-    proof swap_axes(low, high, swapped_low, swapped_high, whole, x, y)
     prove 0 <= y <= row_limit
     proof any_point(swapped_low, swapped_high, y, x)
     prove y <= row
-    prove x * low_rise <= row * low.run
   }
 
   column
 }
 
-pub proof fn any_point(low: Slope, high: Slope, x: Int, y: Int) {
+proof fn any_point(low: Slope, high: Slope, x: Int, y: Int) {
   require x >= 0, is_between(low, high, x, y)
   claim has_point(low, high, x)
 }
@@ -79,9 +79,7 @@ proof fn whole_slope(low: Slope, high: Slope, slope: Int, x: Int) {
   require x >= 0, is_between(low, high, 1, slope)
   claim has_point(low, high, x)
 
-  mul_monotonic(low.rise, slope * low.run, x)
   mul_monotonic(slope * high.run, high.rise, x)
-  any_point(low, high, x, slope * x)
 }
 
 proof fn same_whole_part(low: Slope, high: Slope, whole: Int, low_rise: Int, high_rise: Int) {

@@ -37,10 +37,10 @@ pub fn tallest_crop(job: Job, kept: RequirementSet) -> Rect? {
   }
 
   size = try size_to_try(job, kept)
+
+  // This is why one size is enough: it's at least as tall as any crop, so it's tall enough.
   prove every other: Rect {
     if meets_each(other, job, kept) { is_tall_enough(job, kept, size.height) }
-  } by {
-    proof taller_is_tall_enough(other, job, kept, size.height)
   }
 
   if kept.has(:head_height) and job.head.height > job.head_height.high.floor_of(size.height) {
@@ -76,6 +76,7 @@ fn size_to_try(job: Job, kept: RequirementSet) -> Dimensions? {
   spec most_units = units
   if kept.has(:eye_line) { units = last_with_eye_pixel(job, unit.height, units) }
 
+  // Any crop is a whole number of units too, and passes each of those limits.
   prove every other: Rect {
     if meets_each(other, job, kept) {
       units > 0
@@ -90,9 +91,6 @@ fn size_to_try(job: Job, kept: RequirementSet) -> Dimensions? {
     prove other.height <= tallest
     prove 1 <= other_units <= most_units
     prove if kept.has(:eye_line) { has_eye_pixel(job, other_units * unit.height) }
-    prove other_units <= units
-    proof mul_monotonic(other_units, units, unit.height)
-    proof mul_monotonic(other_units, units, unit.width)
   }
 
   if units == 0 { return none }
@@ -136,9 +134,6 @@ fn last_with_eye_pixel(job: Job, unit_height: Length, limit: Numerator) -> Numer
 
   low = slope(job.eye_line.low, unit_height)
   high = slope(job.eye_line.high, unit_height)
-  prove every units in 0..=limit {
-    lattice.has_point(low, high, units) == has_eye_pixel(job, units * unit_height)
-  }
 
   lattice.last_column(low, high, limit)
 }

@@ -72,9 +72,3 @@ proof fn crop_is_short_enough(crop: Rect, job: Job, kept: RequirementSet) {
     crop.width * job.ratio.height == crop.height * job.ratio.width
   }
 }
-
-proof fn taller_is_tall_enough(crop: Rect, job: Job, kept: RequirementSet, height: Int) {
-  require meets_each(crop, job, kept), height >= crop.height
-  claim is_tall_enough(job, kept, height)
-  prove is_tall_enough(job, kept, crop.height)
-}

@@ -17,3 +17,15 @@
 5. When there's no crop, I'm told all that's in the way: if I give up one requirement from each
    conflict, there is a crop.
 6. My numbers are used exactly as I typed them, or else refused.
+
+## Other rules that a user would notice
+- Positions name the lines between pixels: a head at top 900 and 1400 tall has its chin at 2300, and
+  eyes at y = 1550 are 1550 px below the image's top. A crop's edge may touch the head's box.
+- When two places are equally good, the crop goes half a pixel right, or down.
+- Each end of a range has its own `%`. `70-80%` is refused, since `0.5-80%` would be ambiguous.
+- Sizes go up to 10^18, and a decimal can have 18 places, so that the arithmetic stays exact. In a
+  ratio or a quotient, both numbers have to be within 10^18 once they're scaled to whole numbers.
+  Anything longer is refused, and never rounded.
+- An option that's given twice is refused.
+- The percentages beside a crop are rounded to two places, for display only.
+- The explanation of why there's no crop is the answer, so it goes to standard output.

@@ -51,6 +51,17 @@ pub fn Fraction.longest_within(self, room: Int) -> Numerator {
   Int(min(i128(room) * @denominator / @numerator, max_number))
 }
 
+// Returns the share of a length that's midway between the range's ends, to the nearest whole
+// number. A half is rounded up.
+pub fn Range.middle_of(self, length: Length) -> Numerator {
+  // The shares are added exactly. Their whole parts are kept apart so that the rest fits an i128.
+  low_rest = i128(length) * @low.numerator % @low.denominator
+  high_rest = i128(length) * @high.numerator % @high.denominator
+  has_carry = low_rest * @high.denominator + high_rest * @low.denominator
+    >= i128(@low.denominator) * @high.denominator
+  (@low.floor_of(length) + @high.floor_of(length) + Int(has_carry) + 1) / 2
+}
+
 pub fn Ratio.in_lowest_terms(self) -> Ratio {
   claim result.width * @height == result.height * @width
 

@@ -38,6 +38,17 @@ test "a range that falls or lacks an end is refused" {
   expect Range.read(each("0.8-0.7", "70-80%", "-0.7", "0.7-", "0.1-0.2-0.3")) is none
 }
 
+fn middle(range: Str, length: Length) -> Int? { Range.read(range)?.middle_of(length) }
+
+test middle {
+  "50%-70%", 819                       => 491   // 491.4
+  "50%-70%", 1998                      => 1199  // 1198.8
+  "0-1", 41                            => 21    // 20.5
+  "1/3-2/3", 1                         => 1     // 0.5
+  "0.333333333333333333-2/3", 1        => 0     // just under 0.5
+  "0.999999999999999999-1", max_number => max_number
+}
+
 test "a ratio can have decimals" {
   expect Ratio.read("35:45") == Ratio { width: 35, height: 45 }
   expect Ratio.read("2:2.25") == Ratio { width: 200, height: 225 }

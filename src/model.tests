@@ -47,6 +47,35 @@ pub fn crops_in_image(job: Job, requirements: [Requirement]) -> List<Rect> {
   crops
 }
 
+// Picks the largest crop, then the best placed, and then the one furthest right and down.
+pub fn best_crop(job: Job) -> Rect? {
+  crops_in_image(job, Requirement.all).min_by(
+    crop => (
+      -crop.width * crop.height,
+      off_center(crop, job),
+      off_middle(crop, job),
+      -crop.left,
+      -crop.top,
+    )
+  )
+}
+
+// How much more of the crop is on one side of the eyes than on the other.
+fn off_center(crop: Rect, job: Job) -> Int {
+  ((job.eyes.x - crop.left) - (crop.left + crop.width - job.eyes.x)).abs()
+}
+
+// How much further the eye line is from one end of its range than from the other, in steps of a
+// pixel that are small enough to make both ends whole.
+fn off_middle(crop: Rect, job: Job) -> Int {
+  Range { low, high } = job.eye_line
+  steps = low.denominator * high.denominator
+  eye_line = (crop.top + crop.height - job.eyes.y) * steps
+  lowest = crop.height * steps * low.numerator / low.denominator
+  highest = crop.height * steps * high.numerator / high.denominator
+  ((eye_line - lowest) - (highest - eye_line)).abs()
+}
+
 // Makes a job on an image of up to 12 by 12. Most have no crop, and some heads stick out.
 pub fn small_job(edit rng: random.Rng) -> Job {
   image = Dimensions { width: 4 + rng.below(9), height: 4 + rng.below(9) }

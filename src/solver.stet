@@ -173,7 +173,7 @@ fn top_edge(job: Job, kept: RequirementSet, height: Length) -> Edge? {
     tops.narrow(job.eyes.y - most_above_eyes, job.eyes.y - least_above_eyes)
   }
 
-  tops.nearest(job.eyes.y - (least_above_eyes + most_above_eyes) / 2)
+  tops.nearest(job.eyes.y + job.eye_line.middle_of(height) - height)
 }
 
 // The places that are still open to one edge of the crop, including both ends.

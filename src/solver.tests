@@ -1,6 +1,5 @@
 import random
 import ./model
-import ./requirements { Requirement }
 
 fn crop_text(job: Job) -> Text { largest_crop(job)?.text() else "none" }
 
@@ -25,39 +24,26 @@ test "the crop moves off center to stay in the image, or to keep the head" {
   expect crop_text(model.job("99x40", "36x20+40+9", "42,20", "1:1", "0.5", "0.5")) == "40x40+36+0"
 }
 
+test "the eye line is measured from the middle of its range, not of the whole pixels in it" {
+  // The range is 409.5 to 573.3 px, whose middle is 491.4. That of 410 to 573 would be 491.5.
+  job = model.job("1200x1600", "396x584+368+402", "547,678", "35:45", "32/45-36/45", "50%-70%")
+  expect crop_text(job) == "637x819+229+350"
+}
+
+test "of two places that are equally good, the crop takes the one to the right, or down" {
+  // The eyes are 20 px from the left and the top, and 21 from the right and the bottom.
+  job = model.job("100x100", "10x10+45+45", "50,50", "1:1", "10/41", "0-1")
+  expect crop_text(job) == "41x41+30+30"
+}
+
 test "agrees with trying every rectangle" {
   var rng = random.new(1), solved = 0
   for _ in 0..3000 {
     job = model.small_job(edit rng)
-    crops = model.crops_in_image(job, Requirement.all)
-    crop = largest_crop(job) else {
-      expect crops.is_empty()
-      continue
-    }
-
-    solved += 1
-    expect crops.has(crop)
-    for other in crops {
-      expect other.width * other.height <= crop.width * crop.height
-      if other.height == crop.height {
-        expect off_center(crop, job) <= off_center(other, job)
-        expect off_middle(crop, job) <= off_middle(other, job)
-      }
-    }
+    crop = largest_crop(job)
+    expect crop == model.best_crop(job)
+    if crop is not none { solved += 1 }
   }
 
   expect solved > 300
-}
-
-// These two count half pixels.
-fn off_center(crop: Rect, job: Job) -> Int { (crop.left + crop.right() - 2 * job.eyes.x).abs() }
-
-fn off_middle(crop: Rect, job: Job) -> Int {
-  var allowed = List<Int>()
-  for below in 0..=crop.height {
-    moved = Rect { ..crop, top: job.eyes.y + below - crop.height }
-    if not model.breaks(moved, job, :eye_line) { allowed.push(below) }
-  }
-
-  (allowed[0] + allowed[allowed.size - 1] - 2 * (crop.bottom() - job.eyes.y)).abs()
 }

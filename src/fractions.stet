@@ -51,15 +51,34 @@ pub fn Fraction.longest_within(self, room: Int) -> Numerator {
   Int(min(i128(room) * @denominator / @numerator, max_number))
 }
 
+// How many steps a pixel has to be cut into to make both ends of any length's range whole.
+pub spec fn Range.steps(self) -> Int { @low.denominator * @high.denominator }
+
+// How many steps further `part` is from the low end of this range of `whole` than from the high
+// end.
+pub spec fn Range.past_middle(self, part: Int, whole: Int) -> Int {
+  above_low = part * @steps() - whole * @low.numerator * @high.denominator
+  below_high = whole * @high.numerator * @low.denominator - part * @steps()
+  above_low - below_high
+}
+
 // Returns the share of a length that's midway between the range's ends, to the nearest whole
 // number. A half is rounded up.
 pub fn Range.middle_of(self, length: Length) -> Numerator {
+  claim result <= length
+  claim -@steps() < @past_middle(result, length) <= @steps()
+
   // The shares are added exactly. Their whole parts are kept apart so that the rest fits an i128.
-  low_rest = i128(length) * @low.numerator % @low.denominator
-  high_rest = i128(length) * @high.numerator % @high.denominator
-  has_carry = low_rest * @high.denominator + high_rest * @low.denominator
-    >= i128(@low.denominator) * @high.denominator
-  (@low.floor_of(length) + @high.floor_of(length) + Int(has_carry) + 1) / 2
+  low = i128(length) * @low.numerator
+  high = i128(length) * @high.numerator
+  steps = i128(@low.denominator) * @high.denominator
+  rest = low % @low.denominator * @high.denominator + high % @high.denominator * @low.denominator
+  wholes = low / @low.denominator + high / @high.denominator
+  prove low * @high.denominator + high * @low.denominator == wholes * steps + rest
+  prove 0 <= rest < 2 * steps
+  sum = wholes + rest / steps
+  prove sum * steps <= wholes * steps + rest < (sum + 1) * steps
+  Int((sum + 1) / 2)
 }
 
 pub fn Ratio.in_lowest_terms(self) -> Ratio {

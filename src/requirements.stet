@@ -42,6 +42,31 @@ pub spec fn meets_each(crop: Rect, job: Job, set: RequirementSet) -> Bool {
   }
 }
 
+// Says that a crop is centered on the eyes at least as nearly as another of its size, and that its
+// eye line is at least as near the middle of the range. A tie goes to the right, or down.
+pub spec fn is_placed_as_well(crop: Rect, other: Rect, job: Job) -> Bool {
+  is_as_near(past_center(job, crop.left, crop.width), past_center(job, other.left, other.width))
+    and is_as_near(
+      past_middle(job, crop.top, crop.height),
+      past_middle(job, other.top, other.height),
+    )
+}
+
+// How much more of a crop is to the right of the eyes than to their left.
+pub spec fn past_center(job: Job, left: Int, width: Int) -> Int {
+  (left + width - job.eyes.x) - (job.eyes.x - left)
+}
+
+// This grows as a crop moves down, and is 0 where the eye line is in the middle of its range.
+pub spec fn past_middle(job: Job, top: Int, height: Int) -> Int {
+  job.eye_line.past_middle(top + height - job.eyes.y, height)
+}
+
+// Says that an offset is nearer to 0 than another, or is as near and not below it.
+pub spec fn is_as_near(offset: Int, other: Int) -> Bool {
+  offset.abs() < other.abs() or offset.abs() == other.abs() and offset >= other
+}
+
 // It has a bit for each requirement.
 pub data RequirementSet { bits: Bits }
 

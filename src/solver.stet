@@ -9,7 +9,8 @@ import ./fractions { Fraction, Numerator, Ratio }
 import ./geometry { Dimensions, Edge, Length, Rect, max_number }
 import ./lattice { Slope }
 import ./requirements {
-  Job, Requirement, RequirementSet, all_requirements, is_in_range, meets, meets_each,
+  Job, Requirement, RequirementSet, all_requirements, is_as_near, is_in_range, is_placed_as_well,
+  meets, meets_each, past_center, past_middle,
 }
 
 pub fn largest_crop(job: Job) -> Rect? {
@@ -26,6 +27,15 @@ pub fn largest_crop(job: Job) -> Rect? {
     }
   }
 
+  // No crop of the same size is better placed.
+  claim every other: Rect {
+    if result is some(crop)
+        and other.height == crop.height
+        and every requirement: Requirement { meets(other, job, requirement) } {
+      other.width == crop.width and is_placed_as_well(crop, other, job)
+    }
+  }
+
   tallest_crop(job, all_requirements)
 }
 
@@ -34,6 +44,15 @@ pub fn tallest_crop(job: Job, kept: RequirementSet) -> Rect? {
   claim if result is some(crop) { meets_each(crop, job, kept) }
   claim every other: Rect {
     if meets_each(other, job, kept) { result is some(crop) and crop.height >= other.height }
+  }
+
+  claim every other: Rect {
+    if result is some(crop)
+        and other.width == crop.width
+        and other.height == crop.height
+        and meets_each(other, job, kept) {
+      is_placed_as_well(crop, other, job)
+    }
   }
 
   size = try size_to_try(job, kept)
@@ -147,6 +166,11 @@ fn slope(fraction: Fraction, unit_height: Length) -> Slope {
 fn left_edge(job: Job, kept: RequirementSet, width: Length) -> Edge? {
   claim (result is not none) == is_good_width(job, kept, width)
   claim if result is some(left) { is_good_left(job, kept, left, width) }
+  claim every other: Edge {
+    if result is some(left) and is_good_left(job, kept, other, width) {
+      is_as_near(past_center(job, left, width), past_center(job, other, width))
+    }
+  }
 
   var lefts = Span {}
   if kept.has(:inside_image) { lefts.narrow(0, job.image.width - width) }
@@ -163,6 +187,12 @@ fn top_edge(job: Job, kept: RequirementSet, height: Length) -> Edge? {
     result is not none
   }
 
+  claim every other: Edge {
+    if result is some(top) and is_good_top(job, kept, other, height) {
+      is_as_near(past_middle(job, top, height), past_middle(job, other, height))
+    }
+  }
+
   least_above_eyes = height - job.eye_line.high.floor_of(height)
   most_above_eyes = height - job.eye_line.low.ceil_of(height)
 
@@ -173,7 +203,18 @@ fn top_edge(job: Job, kept: RequirementSet, height: Length) -> Edge? {
     tops.narrow(job.eyes.y - most_above_eyes, job.eyes.y - least_above_eyes)
   }
 
-  tops.nearest(job.eyes.y + job.eye_line.middle_of(height) - height)
+  ideal = job.eyes.y + job.eye_line.middle_of(height) - height
+  top = try tops.nearest(ideal)
+  prove every other: Edge {
+    if is_good_top(job, kept, other, height) {
+      is_as_near(past_middle(job, top, height), past_middle(job, other, height))
+    }
+  } by {
+    prove tops.first <= other <= tops.last
+    proof between_is_nearer(job, height, ideal, top, other)
+  }
+
+  top
 }
 
 // The places that are still open to one edge of the crop, including both ends.

@@ -72,3 +72,14 @@ proof fn crop_is_short_enough(crop: Rect, job: Job, kept: RequirementSet) {
     crop.width * job.ratio.height == crop.height * job.ratio.width
   }
 }
+
+// A top edge that's on the way from the ideal one to another puts the eye line nearer the middle.
+proof fn between_is_nearer(job: Job, height: Int, ideal: Int, top: Int, other: Int) {
+  require -job.eye_line.steps() < past_middle(job, ideal, height) <= job.eye_line.steps()
+  require ideal <= top <= other or other <= top <= ideal
+  claim is_as_near(past_middle(job, top, height), past_middle(job, other, height))
+
+  steps = job.eye_line.steps()
+  prove past_middle(job, top, height) == past_middle(job, ideal, height) + 2 * (top - ideal) * steps
+  prove past_middle(job, other, height) == past_middle(job, top, height) + 2 * (other - top) * steps
+}

@@ -1,3 +1,5 @@
+import random
+
 fn is_worth(fraction: Fraction?, numerator: Int, denominator: Int) -> Bool {
   fraction is some(it) and i128(it.numerator) * denominator == i128(numerator) * it.denominator
 }
@@ -23,8 +25,101 @@ test "a decimal is read exactly" (numerator: Numerator) {
   expect is_worth(read_fraction("{digits[..1]}.{digits[1..]}"), numerator, max_number)
 }
 
+// A decimal as it's typed, which is worth digits / 10^places.
+data Typed { text: Text, digits: i128, places: Int }
+
+// Draws up to 19 digits, with the point anywhere or nowhere. Many are near a power of ten.
+fn draw_decimal(edit rng: random.Rng) -> Typed {
+  size = 1 + rng.below(if rng.below(2) == 0 { 4 } else { 19 })
+  usual_digit = 9 * rng.below(2)
+  is_round = rng.below(2) == 0
+  places = rng.below(size + 1)
+  var text = "", digits: i128 = 0
+  for at in 0..size {
+    if at == size - places { text.push('.') }
+    digit = if not is_round {
+      rng.below(10)
+    } else if at == 0 or at == size - 1 {
+      rng.below(2)
+    } else {
+      usual_digit
+    }
+
+    text.add_int(digit)
+    digits = digits * 10 + digit
+  }
+
+  if places == 0 and rng.below(4) == 0 { text.push('.') }
+  Typed { text, digits, places }
+}
+
+// Makes both whole by the same power of ten, or returns none if that takes one past 10^18.
+fn scaled(top: Typed, bottom: Typed) -> (Int, Int)? {
+  var numerator = top.digits, denominator = bottom.digits
+  for _ in top.places..bottom.places { numerator *= 10 }
+  for _ in bottom.places..top.places { denominator *= 10 }
+  if max(numerator, denominator) > Int(10).pow(18) { return none }
+  (Int(numerator), Int(denominator))
+}
+
+type Notation = decimal | percentage | quotient
+
+test "a drawn fraction is read exactly, or else is above 1 or too long" (seed: u64) {
+  var rng = random.new(seed)
+  for _ in 0..100 {
+    for notation in Notation.all {
+      top = draw_decimal(edit rng)
+      (text, bottom) = match notation {
+        :decimal => (top.text, Typed { text: "1", digits: 1, places: 0 })
+        :percentage => ("{top.text}%", Typed { text: "100", digits: 100, places: 0 })
+        :quotient => {
+          divisor = draw_decimal(edit rng)
+          ("{top.text}/{divisor.text}", divisor)
+        }
+      }
+
+      if scaled(top, bottom) is some((numerator, denominator))
+          and denominator > 0
+          and numerator <= denominator {
+        expect is_worth(Range.read(text)?.low, numerator, denominator)
+        expect is_worth(Range.read(text)?.high, numerator, denominator)
+        expect is_worth(Range.read("{text}-1")?.low, numerator, denominator)
+        expect is_worth(Range.read("0-{text}")?.high, numerator, denominator)
+      } else {
+        expect Range.read(text) is none
+      }
+    }
+  }
+}
+
+test "a drawn ratio is read exactly, or else has a 0 or is too long" (seed: u64) {
+  var rng = random.new(seed)
+  for _ in 0..100 {
+    first = draw_decimal(edit rng)
+    second = draw_decimal(edit rng)
+    ratio = Ratio.read("{first.text}:{second.text}")
+    if scaled(first, second) is some((width, height)) and width > 0 and height > 0 {
+      expect ratio == Ratio { width, height }
+    } else {
+      expect ratio is none
+    }
+  }
+}
+
+test "a percentage can have 16 places, since it's a quotient of 100" {
+  expect is_worth(read_fraction("71.1111111111111111%"), 711_111_111_111_111_111, max_number)
+  expect read_fraction("1.11111111111111111%") is none
+}
+
 test "a fraction is printed exactly" (fraction: Fraction) {
   expect is_worth(read_fraction("{fraction}"), fraction.numerator, fraction.denominator)
+}
+
+test "a range and a ratio are printed exactly" (range: Range, ratio: Ratio) {
+  again = Range.read("{range}")
+  expect is_worth(again?.low, range.low.numerator, range.low.denominator)
+  expect is_worth(again?.high, range.high.numerator, range.high.denominator)
+  expect Ratio.read("{ratio}") == ratio
 }
 
 test "a range has two ends, or one for an exact value" {

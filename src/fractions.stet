@@ -1,5 +1,10 @@
 // Exact fractions. No float is used anywhere, since 0.7 as a float isn't seven tenths.
+part proofs/fractions
+
 import ./geometry { Length, max_number }
+import ./notation {
+  Quotient, are_digits, typed_fraction, typed_numeral, typed_quotient, typed_range, typed_ratio,
+}
 
 pub type Numerator = Int where 0 <= it <= max_number
 
@@ -178,9 +183,22 @@ pub Range is FromText {
 
   // A single fraction is a range that has only that value.
   fn read(text: Str) -> Range? {
+    claim if result is some(range) {
+      typed_range(text) is some((low, high))
+        and low.is_worth(range.low.numerator, range.low.denominator)
+        and high.is_worth(range.high.numerator, range.high.denominator)
+    }
+
+    claim (result is not none)
+      == (typed_range(text) is some((low, high))
+        and low.is_share()
+        and high.is_share()
+        and low.is_at_most(high))
+
     (first, second) = text.cut('-')
     low = try read_fraction(first)
     high = try read_fraction(second else first)
+    proof if typed_range(text) is some(typed) { order_is_kept(typed.0, typed.1, low, high) }
     if is_at_most(low, high) { Range { low, high } } else { none }
   }
 }
@@ -193,6 +211,13 @@ pub Ratio is FromText {
   misfit = "must be WIDTH:HEIGHT, both above 0 and of up to 18 digits, such as 35:45 or 3.5:4.5"
 
   fn read(text: Str) -> Ratio? {
+    claim if result is some(ratio) {
+      typed_ratio(text) is some(typed) and typed.is_worth(ratio.width, ratio.height)
+    }
+
+    claim (result is not none)
+      == (typed_ratio(text) is some(typed) and typed.fits() and typed.top.digits > 0)
+
     (first, some(second)) = text.cut(':') else return none
     (width, height) = try read_quotient(first, second)
     Ratio { width: try Length.of(width), height }
@@ -200,6 +225,12 @@ pub Ratio is FromText {
 }
 
 fn read_fraction(text: Str) -> Fraction? {
+  claim if result is some(fraction) {
+    typed_fraction(text) is some(typed) and typed.is_worth(fraction.numerator, fraction.denominator)
+  }
+
+  claim (result is not none) == (typed_fraction(text) is some(typed) and typed.is_share())
+
   (numerator, denominator) = try if text.strip_suffix("%") is some(percentage) {
     read_quotient(percentage, "100")
   } else {
@@ -207,19 +238,39 @@ fn read_fraction(text: Str) -> Fraction? {
     read_quotient(top, bottom else "1")
   }
 
+  proof if typed_fraction(text) is some(typed) { share_is_kept(typed, numerator, denominator) }
   if numerator <= denominator { Fraction { numerator, denominator } } else { none }
 }
 
 // Reads two decimals, and moves both points right until they're whole: 3.5 and 45 are 35 and 450.
 fn read_quotient(top: Str, bottom: Str) -> (Numerator, Length)? {
+  claim if result is some((numerator, denominator)) {
+    typed_quotient(top, bottom) is some(typed) and typed.is_worth(numerator, denominator)
+  }
+
+  claim (result is not none) == (typed_quotient(top, bottom) is some(typed) and typed.fits())
+
   places = max(decimal_places(top), decimal_places(bottom))
-  (try Numerator.of(try read_shifted(top, places)), try Length.of(try read_shifted(bottom, places)))
+  numerator = try Numerator.of(try read_shifted(top, places))
+  denominator = try Length.of(try read_shifted(bottom, places))
+  proof if typed_quotient(top, bottom) is some(typed) { shifting_keeps_worth(typed, places) }
+  (numerator, denominator)
 }
 
 fn decimal_places(decimal: Str) -> Size { (decimal.cut('.').1 else "").size }
 
 fn read_shifted(decimal: Str, places: Size) -> Int? {
+  proved require places >= decimal_places(decimal)
+  claim if result is some(number) {
+    typed_numeral(decimal) is some(typed) and number == typed.shifted(places)
+  }
+
+  claim if typed_numeral(decimal) is some(typed) and typed.shifted(places) <= max_number {
+    result is not none
+  }
+
   if decimal is "" | "." { return none }
   (whole, after_point) = decimal.cut('.')
+  proof padding_shifts(whole, after_point else "", places)
   "{whole}{(after_point else "").pad_end(places, '0')}".parse_digits(10)
 }

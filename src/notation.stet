@@ -1,0 +1,69 @@
+// What a typed fraction, range or ratio is worth, in numbers of any size. This is the spec that
+// their readers are proved against, so it shares no code with them.
+import ./geometry { max_number }
+
+// The number digits / 10^places.
+pub spec data Numeral { digits: Int, places: Int }
+
+// One numeral divided by another.
+pub spec data Quotient { top: Numeral, bottom: Numeral }
+
+pub spec fn are_digits(text: [u8]) -> Bool {
+  every byte in text { '0' <= byte <= '9' }
+}
+
+// A numeral has at least one digit, and may have a point before, among or after its digits.
+pub spec fn typed_numeral(text: [u8]) -> Numeral? {
+  (whole, after_point) = text.cut('.')
+  decimals = after_point else []
+  digits = whole + decimals
+  if digits.size == 0 or not are_digits(digits) { return none }
+  Numeral { digits: value_of_digits(digits, 10), places: decimals.size }
+}
+
+pub spec fn typed_quotient(top: [u8], bottom: [u8]) -> Quotient? {
+  Quotient { top: try typed_numeral(top), bottom: try typed_numeral(bottom) }
+}
+
+// A fraction is a percentage, a quotient or a numeral by itself.
+pub spec fn typed_fraction(text: [u8]) -> Quotient? {
+  if text.ends_with("%") { return typed_quotient(text[..text.size - 1], "100") }
+  (top, some(bottom)) = text.cut('/') else return typed_quotient(text, "1")
+  typed_quotient(top, bottom)
+}
+
+// A range is its two ends, or one fraction that's both.
+pub spec fn typed_range(text: [u8]) -> (Quotient, Quotient)? {
+  (low, high) = text.cut('-')
+  (try typed_fraction(low), try typed_fraction(high else low))
+}
+
+pub spec fn typed_ratio(text: [u8]) -> Quotient? {
+  (width, some(height)) = text.cut(':') else return none
+  typed_quotient(width, height)
+}
+
+pub spec fn Quotient.numerator(self) -> Int { @top.digits * pow10(@bottom.places) }
+pub spec fn Quotient.denominator(self) -> Int { @bottom.digits * pow10(@top.places) }
+
+// Says that this is exactly numerator / denominator.
+pub spec fn Quotient.is_worth(self, numerator: Int, denominator: Int) -> Bool {
+  @denominator() > 0 and @numerator() * denominator == numerator * @denominator()
+}
+
+pub spec fn Quotient.is_at_most(self, other: Quotient) -> Bool {
+  @numerator() * other.denominator() <= other.numerator() * @denominator()
+}
+
+// Says that it doesn't divide by 0, and that both numerals are within the limit once their points
+// have been moved equally far to make them whole.
+pub spec fn Quotient.fits(self) -> Bool {
+  places = max(@top.places, @bottom.places)
+  @top.shifted(places) <= max_number and 0 < @bottom.shifted(places) <= max_number
+}
+
+// Says that it fits, and is at most 1.
+pub spec fn Quotient.is_share(self) -> Bool { @fits() and @numerator() <= @denominator() }
+
+// Moves the point right by at least as many places as it has.
+pub spec fn Numeral.shifted(self, places: Int) -> Int { @digits * pow10(places - @places) }

@@ -1,0 +1,57 @@
+// The lemmas of the proof that numbers are read exactly.
+part of fractions
+
+// Padding a numeral's decimals with zeros, and dropping its point, moves the point right.
+proof fn padding_shifts(whole: [u8], decimals: [u8], places: Int) {
+  require places >= decimals.size
+
+  spec typed = whole + decimals
+  spec padded = whole + decimals.pad_end(places, '0')
+  claim (every byte in padded { digit_of(byte) < 10 }) == are_digits(typed)
+  claim if are_digits(typed) {
+    value_of_digits(padded, 10) == value_of_digits(typed, 10) * pow10(places - decimals.size)
+  }
+
+  prove padded == typed + repeated_byte('0', places - decimals.char_count())
+  if are_digits(typed) {
+    digits_are_characters(decimals)
+    zeros_multiply(typed, places - decimals.size)
+  }
+}
+
+proof fn zeros_multiply(digits: [u8], zeros: Int) {
+  require zeros >= 0
+  claim value_of_digits(digits + repeated_byte('0', zeros), 10)
+    == value_of_digits(digits, 10) * pow10(zeros)
+  decreases zeros
+
+  if zeros > 0 {
+    zeros_multiply(digits, zeros - 1)
+    prove digits + repeated_byte('0', zeros) == digits + repeated_byte('0', zeros - 1) + ['0']
+  }
+}
+
+proof fn digits_are_characters(digits: [u8]) {
+  require are_digits(digits)
+  claim digits.char_count() == digits.size
+}
+
+proof fn shifting_keeps_worth(typed: Quotient, places: Int) {
+  require 0 <= typed.top.places <= places, 0 <= typed.bottom.places <= places
+  require typed.bottom.shifted(places) > 0
+  claim typed.is_worth(typed.top.shifted(places), typed.bottom.shifted(places))
+
+  pow10_of_sum(typed.top.places, places - typed.top.places)
+  pow10_of_sum(typed.bottom.places, places - typed.bottom.places)
+}
+
+// Quotients compare as the fractions that they're worth do.
+proof fn order_is_kept(a: Quotient, b: Quotient, low: Fraction, high: Fraction) {
+  require a.is_worth(low.numerator, low.denominator), b.is_worth(high.numerator, high.denominator)
+  claim a.is_at_most(b) == (low.numerator * high.denominator <= high.numerator * low.denominator)
+}
+
+proof fn share_is_kept(typed: Quotient, numerator: Int, denominator: Int) {
+  require denominator > 0, typed.is_worth(numerator, denominator)
+  claim (typed.numerator() <= typed.denominator()) == (numerator <= denominator)
+}

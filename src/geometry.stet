@@ -1,5 +1,6 @@
 // Sizes and places in whole pixels. Coordinates name the lines between pixels, counted right and
 // down from the image's top left corner, so a rectangle's bottom is its top plus its height.
+import ./notation { typed_point, typed_rect, typed_size }
 
 // The spec gives no limit. This one lets a sum of a few numbers fit an Int, and a product an i128.
 pub const max_number = 1_000_000_000_000_000_000
@@ -30,6 +31,11 @@ pub Dimensions is FromText {
   misfit = "must be WIDTHxHEIGHT in whole pixels, from 1 to 10^18, such as 3000x4000"
 
   fn read(text: Str) -> Dimensions? {
+    claim if result is some(size) { typed_size(text) == (size.width, size.height) }
+    claim every size: Dimensions {
+      if typed_size(text) == (size.width, size.height) { result is not none }
+    }
+
     (width, some(height)) = text.cut('x') else return none
     Dimensions { width: try read_length(width), height: try read_length(height) }
   }
@@ -43,12 +49,23 @@ pub Point is FromText {
   misfit = "must be X,Y in whole pixels, up to 10^18, such as 1500,1550"
 
   fn read(text: Str) -> Point? {
+    claim if result is some(point) { typed_point(text) == (point.x, point.y) }
+    claim every point: Point {
+      if typed_point(text) == (point.x, point.y) { result is not none }
+    }
+
     (x, some(y)) = text.cut(',') else return none
     Point { x: try Coordinate.of(try x.to_int()), y: try Coordinate.of(try y.to_int()) }
   }
 }
 
 const signs = ascii_set("+-")
+
+pub spec fn spells(text: [u8], rect: Rect) -> Bool {
+  typed_rect(text) is some(typed)
+    and (typed.left, typed.top) == (rect.left, rect.top)
+    and (typed.width, typed.height) == (rect.width, rect.height)
+}
 
 // A rectangle is written as ImageMagick's -crop takes it.
 pub Rect is Shown {
@@ -59,6 +76,11 @@ pub Rect is FromText {
   misfit = "must be WIDTHxHEIGHT+LEFT+TOP in whole pixels, up to 10^18, such as 1000x1400+1000+900"
 
   fn read(text: Str) -> Rect? {
+    claim if result is some(rect) { spells(text, rect) }
+    claim every rect: Rect {
+      if spells(text, rect) { result is not none }
+    }
+
     left_at = try text.find_in(signs)
     top_at = try text.bytes.find_last_where(byte => signs.has(byte))
     size = try Dimensions.read(try text.slice(0, left_at))

@@ -1,5 +1,5 @@
-// What a typed fraction, range or ratio is worth, in numbers of any size. This is the spec that
-// their readers are proved against, so it shares no code with them.
+// What each option's text means, in numbers of any size. This is the spec that the readers are
+// proved against, so it shares no code with them.
 import ./geometry { max_number }
 
 // The number digits / 10^places.
@@ -67,3 +67,28 @@ pub spec fn Quotient.is_share(self) -> Bool { @fits() and @numerator() <= @denom
 
 // Moves the point right by at least as many places as it has.
 pub spec fn Numeral.shifted(self, places: Int) -> Int { @digits * pow10(places - @places) }
+
+// WIDTHxHEIGHT, in digits with no sign.
+pub spec fn typed_size(text: [u8]) -> (Int, Int)? {
+  (width, some(height)) = text.cut('x') else return none
+  if not are_digits(width) or not are_digits(height) { return none }
+  (try parsed_int(width), try parsed_int(height))
+}
+
+// X,Y, where each may have a sign.
+pub spec fn typed_point(text: [u8]) -> (Int, Int)? {
+  (x, some(y)) = text.cut(',') else return none
+  (try parsed_int(x), try parsed_int(y))
+}
+
+pub spec data TypedRect { left: Int, top: Int, width: Int, height: Int }
+
+// A size, and then the left and the top, which each start with a sign.
+pub spec fn typed_rect(text: [u8]) -> TypedRect? {
+  left_at = try text.find_where(byte => byte is '+' | '-')
+  top_at = try text.find_last_where(byte => byte is '+' | '-')
+  if top_at <= left_at { return none }
+  (width, height) = try typed_size(text[..left_at])
+  left = try parsed_int(text[left_at..top_at])
+  TypedRect { left, top: try parsed_int(text[top_at..]), width, height }
+}

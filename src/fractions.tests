@@ -153,3 +153,9 @@ test "a ratio can have decimals" {
 test "a percentage is rounded to two places" {
   expect [percent(2, 3), percent(1, 8), percent(1, 2000)] == ["66.67%", "12.5%", "0.05%"]
 }
+
+test "every percentage that can be printed reads back the same" {
+  for points in 0..=10_000 {
+    expect is_worth(read_fraction(percent_text(points)), points, 10_000)
+  }
+}

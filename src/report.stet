@@ -1,10 +1,20 @@
 // Puts the answer into words.
 import ./fractions { percent }
 import ./geometry { Edge, Length, Rect }
-import ./requirements { Job, Requirement, RequirementSet }
+import ./requirements { Job, Requirement, RequirementSet, meets }
 
 pub fn crop_text(job: Job, crop: Rect) -> Text {
-  require crop.top <= job.head.top and job.head.bottom() <= crop.bottom()
+  proved require meets(crop, job, :inside_image) and meets(crop, job, :whole_head)
+
+  spec right = crop.left + crop.width
+  spec bottom = crop.top + crop.height
+  spec head = job.head.height
+  spec eye_line = bottom - job.eyes.y
+  claim result
+    == "crop:        {crop.width}x{crop.height}+{crop.left}+{crop.top}\n"
+      + "edges:       left {crop.left}, top {crop.top}, right {right}, bottom {bottom}\n"
+      + "head height: {head} of {crop.height} px ({percent(head, crop.height)})\n"
+      + "eye line:    {eye_line} of {crop.height} px ({percent(eye_line, crop.height)})\n"
 
   below_eyes = crop.bottom() - job.eyes.y
   """

@@ -1,6 +1,7 @@
 // Puts the answer into words.
 import ./fractions { percent }
 import ./geometry { Edge, Length, Rect }
+import ./heights { Heights, is_true_of }
 import ./requirements { Job, Requirement, RequirementSet, meets }
 
 pub fn crop_text(job: Job, crop: Rect) -> Text {
@@ -50,6 +51,13 @@ pub fn conflicts_text(job: Job, conflicts: [RequirementSet]) -> Text {
 
 // Names a requirement, and gives the numbers that matter to this conflict.
 fn explanation(job: Job, requirement: Requirement, conflict: RequirementSet) -> Text {
+  claim if requirement is :head_height {
+    any needed: Heights {
+      is_true_of(needed, job.head.height, job.head_height)
+        and result.ends_with(" for a {job.head.height} px head {heights_text(needed)}")
+    }
+  }
+
   match requirement {
     :inside_image => {
       "inside the image: it is {job.image} px{around_eyes(job, conflict, 0, job.image.height)}"
@@ -61,8 +69,10 @@ fn explanation(job: Job, requirement: Requirement, conflict: RequirementSet) -> 
       unit = job.ratio.in_lowest_terms()
       "ratio: the crop must be a whole multiple of {unit.width}x{unit.height} px"
     }
-    :head_height =>
-      "head height: {job.head_height} for a {job.head.height} px head {crop_heights(job)}"
+    :head_height => {
+      needed = heights.for_head(job.head.height, job.head_height)
+      "head height: {job.head_height} for a {job.head.height} px head {heights_text(needed)}"
+    }
     :eye_line => {
       "eye line: {job.eye_line} of the crop's height must be below the eyes, in whole pixels"
     }
@@ -77,19 +87,12 @@ fn around_eyes(job: Job, conflict: RequirementSet, top: Edge, height: Length) ->
   ", with {job.eyes.y - top} px above the eyes and {bottom - job.eyes.y} below"
 }
 
-// Says which heights of crop put the head's height in its range.
-fn crop_heights(job: Job) -> Text {
-  head = i128(job.head.height)
-  low = job.head_height.low
-  high = job.head_height.high
-  if high.numerator == 0 { return "fits no crop" }
-  shortest = (head * high.denominator + high.numerator - 1) / high.numerator
-  if low.numerator == 0 { return "needs a crop at least {shortest} px tall" }
-  tallest = head * low.denominator / low.numerator
-  if shortest > tallest {
-    return "needs a height between {tallest} and {shortest} px, which isn't whole"
+fn heights_text(needed: Heights) -> Text {
+  match needed {
+    :impossible => "fits no crop"
+    :at_least(shortest) => "needs a crop at least {shortest} px tall"
+    :exactly(only) => "needs a crop exactly {only} px tall"
+    :from_to(shortest, tallest) => "needs a crop {shortest} to {tallest} px tall"
+    :between(short, tall) => "needs a height between {short} and {tall} px, which isn't whole"
   }
-
-  if shortest == tallest { return "needs a crop exactly {shortest} px tall" }
-  "needs a crop {shortest} to {tallest} px tall"
 }

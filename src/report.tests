@@ -54,15 +54,22 @@ test "each conflict has its own paragraph" {
 }
 
 test "the head height is turned into heights of crop" {
-  heights = ["0", "0-80%", "70%", "2/3-3/4"].map(
-    range => crop_heights(passport("1000x1400+1000+900", "1500,1550", range))
-  )
-  expect heights == [
+  texts = ["0", "0-80%", "70%", "2/3-3/4"].map(range => {
+    job = passport("1000x1400+1000+900", "1500,1550", range)
+    heights_text(heights.for_head(job.head.height, job.head_height))
+  })
+
+  expect texts == [
     "fits no crop",
     "needs a crop at least 1750 px tall",
     "needs a crop exactly 2000 px tall",
     "needs a crop 1867 to 2100 px tall",
   ]
+}
+
+test "a height beyond the largest size is still given in full" {
+  expect why_not(passport("1000x1400+1000+900", "1500,1550", "0.000000000000000001"))
+    .contains("needs a crop exactly 1400000000000000000000 px tall\n")
 }
 
 test "eyes outside the image aren't given a negative distance" {

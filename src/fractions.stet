@@ -86,15 +86,18 @@ pub fn Range.middle_of(self, length: Length) -> Numerator {
   Int((sum + 1) / 2)
 }
 
-pub fn Ratio.in_lowest_terms(self) -> Ratio {
-  claim result.width * @height == result.height * @width
-
-  // Every size that has this ratio is a whole multiple of the result.
-  claim every width: Length, height: Length {
-    if width * @height == height * @width {
-      height % result.height == 0 and width == height / result.height * result.width
+// Says that this has the same shape as `ratio`, and that every size of that shape is a whole
+// multiple of it.
+pub spec fn Ratio.is_unit_of(self, ratio: Ratio) -> Bool {
+  @width * ratio.height == @height * ratio.width and every width: Length, height: Length {
+    if width * ratio.height == height * ratio.width {
+      height % @height == 0 and width == height / @height * @width
     }
   }
+}
+
+pub fn Ratio.in_lowest_terms(self) -> Ratio {
+  claim result.is_unit_of(self)
 
   divisor = @width.gcd(@height)
   lowest = Ratio { width: @width / divisor, height: @height / divisor }

@@ -51,6 +51,29 @@ pub fn conflicts_text(job: Job, conflicts: [RequirementSet]) -> Text {
 
 // Names a requirement, and gives the numbers that matter to this conflict.
 fn explanation(job: Job, requirement: Requirement, conflict: RequirementSet) -> Text {
+  claim if requirement is :inside_image {
+    result.ends_with(
+      " {job.image.width}x{job.image.height} px"
+        + room_text(conflict, job.eyes.y, job.image.height - job.eyes.y)
+    )
+  }
+
+  claim if requirement is :whole_head {
+    result.ends_with(
+      " {job.head}" + room_text(
+        conflict,
+        job.eyes.y - job.head.top,
+        job.head.top + job.head.height - job.eyes.y,
+      )
+    )
+  }
+
+  spec lowest = job.ratio.in_lowest_terms()
+  claim if requirement is :ratio {
+    lowest.is_unit_of(job.ratio)
+      and result.ends_with(" multiple of {lowest.width}x{lowest.height} px")
+  }
+
   claim if requirement is :head_height {
     any needed: Heights {
       is_true_of(needed, job.head.height, job.head_height)
@@ -77,6 +100,13 @@ fn explanation(job: Job, requirement: Requirement, conflict: RequirementSet) -> 
       "eye line: {job.eye_line} of the crop's height must be below the eyes, in whole pixels"
     }
   }
+}
+
+// What has to be said of the room above and below the eyes.
+spec fn room_text(conflict: RequirementSet, above: Int, below: Int) -> [u8] {
+  if not conflict.has(:eye_line) { return [] }
+  if above < 0 or below < 0 { return ", and the eyes are outside it".bytes }
+  ", with {above} px above the eyes and {below} below".bytes
 }
 
 // Says how the eyes divide the image or the head, if the eye line is in the conflict.

@@ -6,7 +6,7 @@ import ./conflicts
 import ./fractions { Range, Ratio }
 import ./geometry { Dimensions, Point, Rect }
 import ./report
-import ./requirements { Job }
+import ./requirements { Job, all_requirements }
 import ./solver
 
 // Finds the largest whole-pixel crop of a portrait that meets a print's requirements, or says which
@@ -31,26 +31,65 @@ Options is cli.Cli {
   eye_line as "--eye-line LOW-HIGH"
 }
 
+spec fn job_of(options: Options) -> Job {
+  Job {
+    image: options.image,
+    head: options.head,
+    eyes: options.eyes,
+    ratio: options.ratio,
+    head_height: options.head_height,
+    eye_line: options.eye_line,
+  }
+}
+
 fn main() -> u8 {
+  // The answer is for the options that were read.
+  claim before answer(job) {
+    any cli.read<Options>(_, _, _, _, _) returned options { job == job_of(options) }
+  }
+
+  // Once they're read, that answer is written, and nothing else is.
+  claim after cli.read<Options>(_, _, _, _, _) returned _ { io.write_stdout called }
+  claim before io.write_stdout(bytes) {
+    last answer(_) returned given and bytes == given.text.bytes
+  }
+
+  claim io.write_stdout.calls.size <= 1
+  claim never uses Stdout except [io.write_stdout, cli.read, cli.report]
+
+  // It gives the exit code too, unless it was lost.
+  claim not io.write_stdout returned _
+    or last answer(_) returned given and result == given.exit_code
+  claim if io.write_stdout failed _ { result == 3 }
+
   options = cli.read<Options>("portrait-crop", reject_repeats: true) catch e {
     return cli.report(e)
   }
 
   Options { image, head, eyes, ratio, head_height, eye_line } = options
-  job = Job { image, head, eyes, ratio, head_height, eye_line }
-
-  if solver.largest_crop(job) is some(crop) {
-    finish(0, report.crop_text(job, crop))
-  } else {
-    finish(1, report.conflicts_text(job, conflicts.find(job)))
-  }
-}
-
-// Prints the answer, and returns its exit code unless it was lost.
-fn finish(exit_code: u8, answer: Str) -> u8 {
-  io.write_stdout(answer) catch e {
+  Answer { exit_code, text } = answer(Job { image, head, eyes, ratio, head_height, eye_line })
+  io.write_stdout(text) catch e {
     return io.report(3, "portrait-crop: the output was lost: {e}")
   }
 
   exit_code
+}
+
+data Answer { exit_code: u8, text: Text }
+
+fn answer(job: Job) -> Answer {
+  claim result.exit_code == if conflicts.can_be_met(job, all_requirements) { 0 } else { 1 }
+  claim if solver.largest_crop(job) returns some(crop) {
+    result.text == report.crop_text(job, crop)
+  }
+
+  claim if result.exit_code == 1 and conflicts.find(job) returns found {
+    found.size > 0 and result.text == report.conflicts_text(job, found)
+  }
+
+  if solver.largest_crop(job) is some(crop) {
+    Answer { exit_code: 0, text: report.crop_text(job, crop) }
+  } else {
+    Answer { exit_code: 1, text: report.conflicts_text(job, conflicts.find(job)) }
+  }
 }

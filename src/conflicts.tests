@@ -58,3 +58,11 @@ test "a crop that meets each set is found just when the set has no conflict in i
     }
   }
 }
+
+test "agrees with trying rectangles in and out of the image" {
+  var rng = random.new(3)
+  for _ in 0..200 {
+    job = model.small_job(edit rng)
+    expect find(job).map(set => set.list()) == model.conflicts(job)
+  }
+}

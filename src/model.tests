@@ -76,6 +76,45 @@ fn off_middle(crop: Rect, job: Job) -> Int {
   ((eye_line - lowest) - (highest - eye_line)).abs()
 }
 
+// Lists the groups of a small job's requirements that no rectangle meets, though one meets all but
+// any one of them.
+pub fn conflicts(job: Job) -> List<List<Requirement>> {
+  // Each group is a number, with a bit for each requirement.
+  var met = Set<Int>()
+  for crop in telling_rectangles(job) {
+    met.add(Requirement.all.sum(it => if breaks(crop, job, it) { 0 } else { 1 << Int(it) }))
+  }
+
+  var found = List<List<Requirement>>()
+  for group in 0..32 {
+    members = Requirement.all.filter(member => (group & (1 << Int(member))) != 0)
+    if not is_met(met, group) and members.all(member => is_met(met, group - (1 << Int(member)))) {
+      found.push(members)
+    }
+  }
+
+  found
+}
+
+fn is_met(met: Set<Int>, group: Int) -> Bool { met.any(larger => (larger & group) == group) }
+
+// Lists enough rectangles, in and out of the image, to meet any group that can be met. No small job
+// asks for more than 36 px of height, or for a multiple of more than 36.
+fn telling_rectangles(job: Job) -> List<Rect> {
+  var rectangles = List<Rect>()
+  for height in 1..=72 {
+    for width in [1, job.head.width, max(1, height * job.ratio.width / job.ratio.height)] {
+      for left in [0, job.head.left + job.head.width - width] {
+        for top in -height - 1..=job.image.height + 1 {
+          rectangles.push(Rect { left, top, width, height })
+        }
+      }
+    }
+  }
+
+  rectangles
+}
+
 // Makes a job on an image of up to 12 by 12. Most have no crop, and some heads stick out.
 pub fn small_job(edit rng: random.Rng) -> Job {
   image = Dimensions { width: 4 + rng.below(9), height: 4 + rng.below(9) }

@@ -1,5 +1,9 @@
 // These tests run the real main on a simulated machine.
+import random
 import server/scenarios { CommandResult, run_command }
+import ./model
+import ./requirements { Requirement }
+import ./transcript
 
 fn with_tool(scene: fn()) { scenarios.run(main, autostart: false, scene) }
 
@@ -48,5 +52,45 @@ test "a mistake in the options is named, and exits with 2" with scenarios {
       == refusal("--image {Dimensions.misfit}")
     expect run_command(passport.replace("70%-80%", "70-80"))
       == refusal("--head-height {Range.misfit}")
+  })
+}
+
+test "drawn small jobs get the answer that trying every rectangle gives" with scenarios {
+  with_tool(() => {
+    var rng = random.new(4), solved = 0
+    for _ in 0..400 {
+      job = model.small_job(edit rng)
+      run = run_command(transcript.command_line(job, edit rng))
+      if model.best_crop(job) is some(crop) {
+        solved += 1
+        expect run == CommandResult { stdout: transcript.crop_answer(job, crop) }
+      } else {
+        stdout = transcript.conflicts_answer(job, model.conflicts(job))
+        expect run == CommandResult { exit_code: 1, stdout }
+      }
+    }
+
+    expect 40 < solved < 360
+  })
+}
+
+// These have too many rectangles to try, so the proved searches say what should be printed.
+test "drawn photos, up to the largest size, have their answers printed exactly" with scenarios {
+  with_tool(() => {
+    var rng = random.new(5), solved = 0
+    for _ in 0..400 {
+      job = model.photo_job(edit rng)
+      run = run_command(transcript.command_line(job, edit rng))
+      if solver.largest_crop(job) is some(crop) {
+        solved += 1
+        expect not Requirement.all.any(requirement => model.breaks(crop, job, requirement))
+        expect run == CommandResult { stdout: transcript.crop_answer(job, crop) }
+      } else {
+        stdout = transcript.conflicts_answer(job, conflicts.find(job).map(set => set.list()))
+        expect run == CommandResult { exit_code: 1, stdout }
+      }
+    }
+
+    expect 40 < solved < 360
   })
 }

@@ -139,8 +139,10 @@ pub fn small_job(edit rng: random.Rng) -> Job {
 }
 
 fn small_range(edit rng: random.Rng) -> Range {
-  a = small_fraction(edit rng)
-  b = small_fraction(edit rng)
+  range_of(small_fraction(edit rng), small_fraction(edit rng))
+}
+
+fn range_of(a: Fraction, b: Fraction) -> Range {
   is_rising = a.numerator * b.denominator <= b.numerator * a.denominator
   if is_rising { Range { low: a, high: b } } else { Range { low: b, high: a } }
 }
@@ -148,6 +150,39 @@ fn small_range(edit rng: random.Rng) -> Range {
 fn small_fraction(edit rng: random.Rng) -> Fraction {
   denominator = 1 + rng.below(9)
   Fraction { numerator: rng.below(denominator + 1), denominator }
+}
+
+// Makes a job that's shaped like a real portrait. Half have thousands of pixels a side, and the
+// rest up to 10^18.
+pub fn photo_job(edit rng: random.Rng) -> Job {
+  most = Int(10).pow(if rng.below(2) == 0 { 4 } else { 5 + rng.below(14) })
+  image = Dimensions { width: most - rng.below(most / 2), height: most - rng.below(most / 2) }
+  head = Rect {
+    left: rng.below(image.width) - most / 20,
+    top: rng.below(image.height / 2) - most / 20,
+    width: most / 10 + rng.below(most / 10),
+    height: most / 10 + rng.below(most / 5),
+  }
+
+  Job {
+    image,
+    head,
+    eyes: Point {
+      x: head.left + rng.below(head.width + 1),
+      y: head.top + head.height / 3 + rng.below(head.height / 3),
+    },
+    ratio: Ratio { width: 20 + rng.below(40), height: 30 + rng.below(40) },
+    head_height: photo_range(edit rng),
+    eye_line: photo_range(edit rng),
+  }
+}
+
+// Its ends are from 40% to 80%, in millimeters of a print or in percent. Some are one exact value.
+fn photo_range(edit rng: random.Rng) -> Range {
+  denominator = rng.choice([45, 70, 100, 10_000]) else panic("there are choices")
+  a = Fraction { numerator: denominator * 2 / 5 + rng.below(denominator * 2 / 5), denominator }
+  b = Fraction { numerator: denominator * 2 / 5 + rng.below(denominator * 2 / 5), denominator }
+  range_of(a, if rng.below(5) == 0 { a } else { b })
 }
 
 // Makes a job from its numbers as they're typed.

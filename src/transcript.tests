@@ -1,0 +1,163 @@
+// What a photographer types for a job, and what she should read. None of it calls the program's
+// own readers or writers.
+import random
+import ./fractions { Fraction, Range }
+import ./geometry { Rect }
+import ./requirements { Job, Requirement }
+
+// Writes the options in a drawn order, and each number in a drawn notation.
+pub fn command_line(job: Job, edit rng: random.Rng) -> Text {
+  places = rng.below(3)
+  var options: List<Text> = [
+    "--image {job.image.width}x{job.image.height}",
+    "--head {box_text(job.head)}",
+    "--eyes {job.eyes.x},{job.eyes.y}",
+    "--ratio {with_point(job.ratio.width, places)}:{with_point(job.ratio.height, places)}",
+    "--head-height {typed_range(job.head_height, edit rng)}",
+    "--eye-line {typed_range(job.eye_line, edit rng)}",
+  ]
+
+  rng.shuffle(edit options)
+  options.join(" ")
+}
+
+fn typed_range(range: Range, edit rng: random.Rng) -> Text {
+  low = typed_fraction(range.low, edit rng)
+  if range.low == range.high and rng.below(2) == 0 { return low }
+  "{low}-{typed_fraction(range.high, edit rng)}"
+}
+
+fn typed_fraction(fraction: Fraction, edit rng: random.Rng) -> Text {
+  if basis_points(fraction) is some(points) and rng.below(3) > 0 {
+    return if rng.below(2) == 0 { with_point(points, 4) } else { "{with_point(points, 2)}%" }
+  }
+
+  places = rng.below(3)
+  "{with_point(fraction.numerator, places)}/{with_point(fraction.denominator, places)}"
+}
+
+pub fn crop_answer(job: Job, crop: Rect) -> Text {
+  bottom = crop.top + crop.height
+  """
+    crop:        {box_text(crop)}
+    edges:       left {crop.left}, top {crop.top}, right {crop.left + crop.width}, bottom {bottom}
+    head height: {share_text(job.head.height, crop.height)}
+    eye line:    {share_text(bottom - job.eyes.y, crop.height)}
+
+    """
+}
+
+fn share_text(part: i128, whole: i128) -> Text {
+  "{part} of {whole} px ({percentage(Int((part * 20_000 / whole + 1) / 2))})"
+}
+
+pub fn conflicts_answer(job: Job, conflicts: [List<Requirement>]) -> Text {
+  var lines: List<Text> = ["No crop is possible.", ""]
+  for members in conflicts {
+    if members.size == 1 { lines.push("This requirement can't be met:") }
+    if members.size > 1 { lines.push("These requirements can't be met together:") }
+    for member in members {
+      lines.push("  {reason(job, member, members.has(:eye_line))}")
+    }
+
+    lines.push("")
+  }
+
+  if conflicts.size > 1 {
+    lines.push("Each of these {conflicts.size} conflicts has to be resolved.\n")
+  }
+
+  lines.join("\n")
+}
+
+fn reason(job: Job, requirement: Requirement, has_eye_line: Bool) -> Text {
+  Job { image, head, eyes, ratio, head_height, eye_line } = job
+  match requirement {
+    :inside_image => "inside the image: it is {image.width}x{image.height} px"
+      + if has_eye_line { room(eyes.y, image.height - eyes.y) } else { "" }
+    :whole_head => "whole head: its box is {box_text(head)}"
+      + if has_eye_line { room(eyes.y - head.top, head.top + head.height - eyes.y) } else { "" }
+    :ratio => {
+      width = first_where(width => width * ratio.height % ratio.width == 0)
+      height = width * ratio.height / ratio.width
+      "ratio: the crop must be a whole multiple of {width}x{height} px"
+    }
+    :head_height => "head height: {range_text(head_height)} for a {head.height} px head "
+      + needed_heights(head.height, head_height)
+    :eye_line => "eye line: {range_text(eye_line)} of the crop's height must be below the eyes, "
+      + "in whole pixels"
+  }
+}
+
+fn room(above: Int, below: Int) -> Text {
+  if min(above, below) < 0 { return ", and the eyes are outside it" }
+  ", with {above} px above the eyes and {below} below"
+}
+
+fn needed_heights(head: i128, range: Range) -> Text {
+  Range { low, high } = range
+  shortest =
+    bisect(height => head * high.denominator <= height * high.numerator) else return "fits no crop"
+  too_tall = bisect(height => head * low.denominator < height * low.numerator)
+    else return "needs a crop at least {shortest} px tall"
+  match too_tall - shortest {
+    0 => "needs a height between {shortest - 1} and {shortest} px, which isn't whole"
+    1 => "needs a crop exactly {shortest} px tall"
+    else => "needs a crop {shortest} to {too_tall - 1} px tall"
+  }
+}
+
+fn first_where(is_wanted: fn(Int) -> Bool) -> Int {
+  var number = 1
+  while not is_wanted(number) { number += 1 }
+  number
+}
+
+// Finds the first height that passes a test which all taller ones pass too. A drawn job's head is
+// within 10^18 px and its denominators within 10^4, so it needs no height beyond 10^23.
+fn bisect(passes: fn(i128) -> Bool) -> i128? {
+  var failing: i128 = 0, passing: i128 = 100_000_000_000_000_000_000_000
+  if not passes(passing) { return none }
+  while passing - failing > 1 {
+    middle = (failing + passing) / 2
+    if passes(middle) { passing = middle } else { failing = middle }
+  }
+
+  passing
+}
+
+fn box_text(box: Rect) -> Text {
+  "{box.width}x{box.height}+{box.left}+{box.top}".replace("+-", "-")
+}
+
+fn range_text(range: Range) -> Text {
+  Range { low, high } = range
+  if low.numerator * high.denominator == high.numerator * low.denominator {
+    return fraction_text(low)
+  }
+
+  "{fraction_text(low)}-{fraction_text(high)}"
+}
+
+fn fraction_text(fraction: Fraction) -> Text {
+  points = basis_points(fraction) else return "{fraction.numerator}/{fraction.denominator}"
+  percentage(points)
+}
+
+// Returns how many hundredths of a percent it is, if that's a whole number.
+fn basis_points(fraction: Fraction) -> Int? {
+  scaled = fraction.numerator * 10_000
+  if scaled % fraction.denominator == 0 { scaled / fraction.denominator } else { none }
+}
+
+fn percentage(points: Int) -> Text {
+  if points % 100 == 0 { return "{points / 100}%" }
+  if points % 10 == 0 { "{with_point(points / 10, 1)}%" } else { "{with_point(points, 2)}%" }
+}
+
+// Writes digits / 10^places.
+fn with_point(digits: Int, places: Int) -> Text {
+  if places == 0 { return "{digits}" }
+  unit = Int(10).pow(places)
+  "{digits / unit}.{(digits % unit).zero_pad(places)}"
+}

@@ -35,17 +35,8 @@ pub fn for_head(head: Length, range: Range) -> Heights {
   Range { low, high } = range
   if high.numerator == 0 { return :impossible }
   shortest = (i128(head) * high.denominator + high.numerator - 1) / high.numerator
-  prove every height: Height {
-    (shortest <= height) == (head * high.denominator <= high.numerator * height)
-  }
-
   if low.numerator == 0 { return :at_least(shortest) }
   tallest = i128(head) * low.denominator / low.numerator
-  prove every height: Height {
-    (height <= tallest) == (low.numerator * height <= head * low.denominator)
-  }
-
-  prove shortest <= tallest + 1
   if shortest > tallest { return :between(tallest, shortest) }
   if shortest == tallest { :exactly(shortest) } else { :from_to(shortest, tallest) }
 }

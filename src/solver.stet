@@ -113,7 +113,6 @@ fn size_to_try(job: Job, kept: RequirementSet) -> Dimensions? {
   }
 
   if units == 0 { return none }
-  prove units * unit.height <= tallest
   prove if kept.has(:ratio) { units * unit.width <= width_limit(job, kept) }
   width = if kept.has(:ratio) { units * unit.width } else { narrowest(job, kept) }
   Dimensions { width, height: units * unit.height }

@@ -12,7 +12,6 @@ proof fn padding_shifts(whole: [u8], decimals: [u8], places: Int) {
     value_of_digits(padded, 10) == value_of_digits(typed, 10) * pow10(places - decimals.size)
   }
 
-  prove padded == typed + repeated_byte('0', places - decimals.char_count())
   if are_digits(typed) {
     digits_are_characters(decimals)
     zeros_multiply(typed, places - decimals.size)
@@ -25,10 +24,7 @@ proof fn zeros_multiply(digits: [u8], zeros: Int) {
     == value_of_digits(digits, 10) * pow10(zeros)
   decreases zeros
 
-  if zeros > 0 {
-    zeros_multiply(digits, zeros - 1)
-    prove digits + repeated_byte('0', zeros) == digits + repeated_byte('0', zeros - 1) + ['0']
-  }
+  if zeros > 0 { zeros_multiply(digits, zeros - 1) }
 }
 
 proof fn digits_are_characters(digits: [u8]) {

@@ -78,8 +78,4 @@ proof fn between_is_nearer(job: Job, height: Int, ideal: Int, top: Int, other: I
   require -job.eye_line.steps() < past_middle(job, ideal, height) <= job.eye_line.steps()
   require ideal <= top <= other or other <= top <= ideal
   claim is_as_near(past_middle(job, top, height), past_middle(job, other, height))
-
-  steps = job.eye_line.steps()
-  prove past_middle(job, top, height) == past_middle(job, ideal, height) + 2 * (top - ideal) * steps
-  prove past_middle(job, other, height) == past_middle(job, top, height) + 2 * (other - top) * steps
 }

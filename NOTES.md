@@ -28,5 +28,5 @@
   percentage is a quotient of 100, so it can have 16 places. Anything longer is refused, and never
   rounded.
 - An option that's given twice is refused.
-- The percentages beside a crop are rounded to two places, for display only.
+- The percentages beside a crop are rounded to two places, with a half going up, for display only.
 - The explanation of why there's no crop is the answer, so it goes to standard output.

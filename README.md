@@ -43,16 +43,45 @@ can't be written.
 
 ## What's proved, and what's tested
 
-These are proved for every job, against the requirements as src/requirements.stet states them:
+These are proved for every input.
+
+**Your numbers,** against the notation as src/notation.stet states it:
+
+- A size, a box, a point, a ratio or a range that's accepted has exactly the value that you typed.
+- Its text is refused only if it's malformed, is out of range (a size of 0, a fraction above 1, a
+  range that falls), or is too long to hold exactly.
+
+**The answer,** against the requirements as src/requirements.stet states them:
 
 - The crop that's found is inside the image, holds the whole head, has exactly the ratio, and has
   its head height and eye line in range, with no rounding.
 - If any such crop exists, one is found, and none is wider or taller.
+- No such crop of the same size is more nearly centered on the eyes, or has its eye line nearer the
+  exact middle of its range. A tie goes right, or down.
 - Each conflict that's found is real: no rectangle meets all of its requirements, and one does as
   soon as any of them is given up. Rectangles of up to 10^18 pixels a side are considered.
 - No such conflict is missed, and giving up one requirement from each leaves a crop.
 - Both searches finish, and their arithmetic never overflows.
 
-Reading the options, the choice among equally large crops, and the printed text, with the numbers
-that it gives as explanation, are only tested. The solver is also tested against trying every
-rectangle on small images.
+**What's printed:**
+
+- Once the options are read, the command writes their job's answer to standard output, and nothing
+  else. It exits with 0 if a crop exists, with 1 if none does, and with 3 if the write fails.
+- A crop's four lines give that crop's size, place, edges, head height and eye line. Its percentages
+  are worked out to the nearest hundredth.
+- In the line that explains a requirement, the image's size, the room above and below the eyes and
+  the ratio's smallest size are right. The heights that are worked out for the head are just those
+  that put it in its range.
+
+The proofs stop short of these, which are only tested:
+
+- Splitting the command line, giving each option's text to the right reader, and refusing a mistake
+  with its message and exit code 2. That includes eyes outside the head's box.
+- Spelling out a percentage, a range, the head's box, and the sentence that gives the head's heights.
+  Every percentage that can be printed is tried.
+- Laying out the conflicts that were found, with a paragraph for each and a line for each member.
+
+The tests run the whole command on 800 drawn jobs, typed in mixed notations, and compare its output
+and exit code with text that's written separately. Half are small, and get their answers from trying
+rectangles one by one. The rest are shaped like photos, of up to 10^18 pixels a side, and get theirs
+from the proved searches. test/run.sh runs the built program on the largest numbers.

@@ -77,8 +77,8 @@ The proofs stop short of these, which are only tested:
 
 - Splitting the command line, giving each option's text to the right reader, and refusing a mistake
   with its message and exit code 2. That includes eyes outside the head's box.
-- Spelling out a percentage, a range, the head's box, and the sentence that gives the head's heights.
-  Every percentage that can be printed is tried.
+- Spelling out a percentage, a range, the head's box, and the sentence that gives the head's
+  heights. Every percentage that can be printed is tried.
 - Laying out the conflicts that were found, with a paragraph for each and a line for each member.
 
 The tests run the whole command on 800 drawn jobs, typed in mixed notations, and compare its output

@@ -43,7 +43,8 @@ spec fn job_of(options: Options) -> Job {
 }
 
 fn main() -> u8 {
-  // The answer is for the options that were read.
+  // The options are always read, and the answer is for them.
+  claim cli.read<Options>(_, _, _, _, _) called
   claim before answer(job) {
     any cli.read<Options>(_, _, _, _, _) returned options { job == job_of(options) }
   }

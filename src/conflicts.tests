@@ -66,3 +66,16 @@ test "agrees with trying rectangles in and out of the image" {
     expect find(job).map(set => set.list()) == model.conflicts(job)
   }
 }
+
+test "requirements don't conflict just because the crop that meets them is enormous" {
+  // A height of 9 * 10^18 px suits both this ratio and this eye line.
+  two_thirds = "0.666666666666666667"
+  job = model.job("3000x4000", "1000x1400+1000+900", "1500,1550", "35:45", "0-1", two_thirds)
+  expect names(job) == ["inside_image eye_line"]
+}
+
+test "a head height that needs an enormous crop is stopped by the image" {
+  tiny = "0.000000000000000001"
+  job = model.job("3000x4000", "1000x1400+1000+900", "1500,1550", "1:1", tiny, "0-1")
+  expect names(job) == ["inside_image head_height"]
+}

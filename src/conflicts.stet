@@ -1,10 +1,10 @@
 // Explains why there's no crop, by solving the job again for each set of requirements.
-import ./geometry { Rect }
+import ./geometry { Region }
 import ./requirements { Job, Requirement, RequirementSet, all_bits, meets_each }
 import ./solver
 
 pub spec fn can_be_met(job: Job, set: RequirementSet) -> Bool {
-  any crop: Rect { meets_each(crop, job, set) }
+  any crop: Region { meets_each(crop, job, set) }
 }
 
 pub spec fn is_subset(part: RequirementSet, whole: RequirementSet) -> Bool {

@@ -15,6 +15,14 @@ pub data Dimensions { width: Length, height: Length }
 pub data Point { x: Coordinate, y: Coordinate }
 pub data Rect { left: Edge, top: Edge, width: Length, height: Length }
 
+// A rectangle of any size, anywhere. A claim that no crop exists has to cover all of these, since
+// one that only covered Rects could blame a requirement for the program's own limit.
+pub spec data Region { left: Int, top: Int, width: Int, height: Int } where width > 0, height > 0
+
+pub spec fn Rect.region(self) -> Region {
+  Region { left: @left, top: @top, width: @width, height: @height }
+}
+
 pub fn Rect.right(self) -> Int { @left + @width }
 pub fn Rect.bottom(self) -> Int { @top + @height }
 

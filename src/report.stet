@@ -5,7 +5,7 @@ import ./heights { Heights, is_true_of }
 import ./requirements { Job, Requirement, RequirementSet, meets }
 
 pub fn crop_text(job: Job, crop: Rect) -> Text {
-  proved require meets(crop, job, :inside_image) and meets(crop, job, :whole_head)
+  proved require meets(crop.region(), job, :inside_image) and meets(crop.region(), job, :whole_head)
 
   spec right = crop.left + crop.width
   spec bottom = crop.top + crop.height

@@ -1,6 +1,6 @@
 // What the photographer asks for. `meets` is the spec that the claims elsewhere are proved against.
 import ./fractions { Range, Ratio }
-import ./geometry { Dimensions, Point, Rect }
+import ./geometry { Dimensions, Point, Rect, Region }
 
 // The head's box runs from crown to chin, and may stick out of the image.
 pub data Job {
@@ -14,7 +14,7 @@ pub data Job {
 
 pub type Requirement = inside_image | whole_head | ratio | head_height | eye_line
 
-pub spec fn meets(crop: Rect, job: Job, requirement: Requirement) -> Bool {
+pub spec fn meets(crop: Region, job: Job, requirement: Requirement) -> Bool {
   right = crop.left + crop.width
   bottom = crop.top + crop.height
   match requirement {
@@ -36,7 +36,7 @@ pub spec fn is_in_range(part: Int, whole: Int, range: Range) -> Bool {
     and part * range.high.denominator <= range.high.numerator * whole
 }
 
-pub spec fn meets_each(crop: Rect, job: Job, set: RequirementSet) -> Bool {
+pub spec fn meets_each(crop: Region, job: Job, set: RequirementSet) -> Bool {
   every requirement: Requirement {
     if set.has(requirement) { meets(crop, job, requirement) }
   }
@@ -44,7 +44,7 @@ pub spec fn meets_each(crop: Rect, job: Job, set: RequirementSet) -> Bool {
 
 // Says that a crop is centered on the eyes at least as nearly as another of its size, and that its
 // eye line is at least as near the middle of the range. A tie goes to the right, or down.
-pub spec fn is_placed_as_well(crop: Rect, other: Rect, job: Job) -> Bool {
+pub spec fn is_placed_as_well(crop: Region, other: Region, job: Job) -> Bool {
   is_as_near(past_center(job, crop.left, crop.width), past_center(job, other.left, other.width))
     and is_as_near(
       past_middle(job, crop.top, crop.height),

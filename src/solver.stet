@@ -6,7 +6,7 @@
 part proofs/solver
 
 import ./fractions { Fraction, Numerator, Ratio }
-import ./geometry { Dimensions, Edge, Length, Rect, max_number }
+import ./geometry { Dimensions, Edge, Length, Rect, Region, max_number }
 import ./lattice { Slope }
 import ./requirements {
   Job, Requirement, RequirementSet, all_requirements, is_as_near, is_in_range, is_placed_as_well,
@@ -17,22 +17,22 @@ pub fn largest_crop(job: Job) -> Rect? {
   claim terminates
   claim never panics except ["deep recursion"]
   claim if result is some(crop) {
-    every requirement: Requirement { meets(crop, job, requirement) }
+    every requirement: Requirement { meets(crop.region(), job, requirement) }
   }
 
   // If any crop would do, there's a result, and it's at least as wide and as tall.
-  claim every other: Rect {
+  claim every other: Region {
     if every requirement: Requirement { meets(other, job, requirement) } {
       result is some(crop) and crop.width >= other.width and crop.height >= other.height
     }
   }
 
   // No crop of the same size is better placed.
-  claim every other: Rect {
+  claim every other: Region {
     if result is some(crop)
         and other.height == crop.height
         and every requirement: Requirement { meets(other, job, requirement) } {
-      other.width == crop.width and is_placed_as_well(crop, other, job)
+      other.width == crop.width and is_placed_as_well(crop.region(), other, job)
     }
   }
 
@@ -41,24 +41,24 @@ pub fn largest_crop(job: Job) -> Rect? {
 
 // Returns the tallest crop that meets the requirements in `kept`, whatever becomes of the others.
 pub fn tallest_crop(job: Job, kept: RequirementSet) -> Rect? {
-  claim if result is some(crop) { meets_each(crop, job, kept) }
-  claim every other: Rect {
+  claim if result is some(crop) { meets_each(crop.region(), job, kept) }
+  claim every other: Region {
     if meets_each(other, job, kept) { result is some(crop) and crop.height >= other.height }
   }
 
-  claim every other: Rect {
+  claim every other: Region {
     if result is some(crop)
         and other.width == crop.width
         and other.height == crop.height
         and meets_each(other, job, kept) {
-      is_placed_as_well(crop, other, job)
+      is_placed_as_well(crop.region(), other, job)
     }
   }
 
   size = try size_to_try(job, kept)
 
   // This is why one size is enough: it's at least as tall as any crop, so it's tall enough.
-  prove every other: Rect {
+  prove every other: Region {
     if meets_each(other, job, kept) { is_tall_enough(job, kept, size.height) }
   }
 
@@ -81,7 +81,7 @@ fn size_to_try(job: Job, kept: RequirementSet) -> Dimensions? {
       })
   }
 
-  claim every other: Rect {
+  claim every other: Region {
     if meets_each(other, job, kept) {
       result is some(size) and size.height >= other.height and is_good_width(job, kept, size.width)
     }
@@ -96,7 +96,7 @@ fn size_to_try(job: Job, kept: RequirementSet) -> Dimensions? {
   if kept.has(:eye_line) { units = last_with_eye_pixel(job, unit.height, units) }
 
   // Any crop is a whole number of units too, and passes each of those limits.
-  prove every other: Rect {
+  prove every other: Region {
     if meets_each(other, job, kept) {
       units > 0
         and units * unit.height >= other.height

@@ -64,7 +64,7 @@ spec fn is_good_top(job: Job, kept: RequirementSet, top: Int, height: Int) -> Bo
     and (if kept.has(:eye_line) { is_in_range(top + height - job.eyes.y, height, job.eye_line) })
 }
 
-proof fn crop_is_short_enough(crop: Rect, job: Job, kept: RequirementSet) {
+proof fn crop_is_short_enough(crop: Region, job: Job, kept: RequirementSet) {
   require meets_each(crop, job, kept)
   claim is_short_enough(job, kept, crop.height) and is_good_width(job, kept, crop.width)
   claim if kept.has(:eye_line) { has_eye_pixel(job, crop.height) }

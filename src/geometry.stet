@@ -11,6 +11,11 @@ pub type Coordinate = Int where -max_number <= it <= max_number
 // This is wide enough for a box around any point, and for any crop around that box.
 pub type Edge = Int where -3 * max_number <= it <= 3 * max_number
 
+// A crop that can leave the image may have to be as tall as the product of two numbers that were
+// typed, and then be rounded up to a multiple of another such product.
+pub const max_extent: i128 = 2 * i128(max_number) * max_number
+pub type Extent = i128 where 0 <= it <= max_extent
+
 pub data Dimensions { width: Length, height: Length }
 pub data Point { x: Coordinate, y: Coordinate }
 pub data Rect { left: Edge, top: Edge, width: Length, height: Length }

@@ -3,8 +3,7 @@
 // The eyes are a whole number of pixels above the crop's bottom edge. A narrow range for the eye
 // line holds no whole number at most heights, so a crop can fail where a smaller one works. Trying
 // each height in turn could take as many steps as the image has rows. This takes fewer than 100.
-import ./fractions { Numerator }
-import ./geometry { Length, max_number }
+import ./geometry { Extent, Length }
 
 pub type Rise = i128 where 0 <= it <= 1_000_000_000_000_000_000_000_000_000_000_000_000
 
@@ -26,7 +25,7 @@ pub spec fn are_in_order(low: Slope, high: Slope) -> Bool {
 
 // Returns the greatest x up to `limit` at which a whole y lies between the lines. That may be 0,
 // where they meet. It shrinks the problem as Euclid's algorithm does.
-pub fn last_column(low: Slope, high: Slope, limit: Numerator) -> Numerator {
+pub fn last_column(low: Slope, high: Slope, limit: Extent) -> Extent {
   proved require are_in_order(low, high)
   claim result <= limit and has_point(low, high, result)
   claim every x in 0..=limit {
@@ -49,9 +48,9 @@ pub fn last_column(low: Slope, high: Slope, limit: Numerator) -> Numerator {
   // Both slopes are now between 0 and 1. Swap the axes to find the last row that has a point.
   swapped_low = Slope { rise: high.run, run: high_rise }
   swapped_high = Slope { rise: low.run, run: low_rise }
-  row_limit = Int(i128(limit) * high_rise / high.run)
+  row_limit = scale(limit, high_rise, high.run, limit)
   row = last_column(swapped_low, swapped_high, row_limit)
-  column = Int(min(i128(row) * low.run / low_rise, limit))
+  column = scale(row, low.run, low_rise, limit)
 
   // The swapped lines have a point at (row, column), so the original ones have one in this column.
   prove is_between(swapped_low, swapped_high, row, column)
@@ -68,6 +67,14 @@ pub fn last_column(low: Slope, high: Slope, limit: Numerator) -> Numerator {
   }
 
   column
+}
+
+// Returns x * rise / run, rounded down, or `limit` if that's less. The product may not fit an i128.
+fn scale(x: Extent, rise: Length, run: Length, limit: Extent) -> Extent {
+  claim result == min(x * rise / run, limit)
+
+  if x / run > limit / rise { return limit }
+  min(x / run * rise + x % run * rise / run, limit)
 }
 
 proof fn any_point(low: Slope, high: Slope, x: Int, y: Int) {

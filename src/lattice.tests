@@ -1,3 +1,5 @@
+import ./geometry { max_extent, max_number }
+
 fn last_column_by_trying(low: Slope, high: Slope, limit: Int) -> Int {
   for x in reverse 1..=limit {
     if low.rise * x <= high.rise * x / high.run * low.run { return x }
@@ -27,4 +29,14 @@ test "a single line has a point only at each multiple of its run" {
   line = Slope { rise: 420_196_140_727_489_673, run: 679_891_637_638_612_258 }
   expect last_column(line, line, max_number) == line.run
   expect last_column(line, line, line.run - 1) == 0
+}
+
+test "the limit can be far beyond an Int" {
+  line = Slope { rise: 420_196_140_727_489_673, run: 679_891_637_638_612_258 }
+  expect last_column(line, line, max_extent) == max_extent / line.run * line.run
+
+  // The flat line reaches the steep one's last row at a column that no i128 holds.
+  flat = Slope { rise: 1, run: max_number }
+  steep = Slope { rise: 1, run: 2 }
+  expect last_column(flat, steep, max_extent) == max_extent
 }

@@ -153,7 +153,7 @@ fn last_with_eye_pixel(job: Job, unit_height: Length, limit: Numerator) -> Numer
   low = slope(job.eye_line.low, unit_height)
   high = slope(job.eye_line.high, unit_height)
 
-  lattice.last_column(low, high, limit)
+  Int(lattice.last_column(low, high, limit))
 }
 
 // The pixels that a fraction of the crop's height gains with each unit.

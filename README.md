@@ -59,7 +59,7 @@ These are proved for every input.
 - No such crop of the same size is more nearly centered on the eyes, or has its eye line nearer the
   exact middle of its range. A tie goes right, or down.
 - Each conflict that's found is real: no rectangle meets all of its requirements, and one does as
-  soon as any of them is given up. Rectangles of up to 10^18 pixels a side are considered.
+  soon as any of them is given up. That covers rectangles of any size.
 - No such conflict is missed, and giving up one requirement from each leaves a crop.
 - Both searches finish, and their arithmetic never overflows.
 

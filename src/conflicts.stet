@@ -1,11 +1,6 @@
 // Explains why there's no crop, by solving the job again for each set of requirements.
-import ./geometry { Region }
-import ./requirements { Job, Requirement, RequirementSet, all_bits, meets_each }
-import ./solver
-
-pub spec fn can_be_met(job: Job, set: RequirementSet) -> Bool {
-  any crop: Region { meets_each(crop, job, set) }
-}
+import ./requirements { Job, Requirement, RequirementSet, all_bits, can_be_met }
+import ./solver { has_crop }
 
 pub spec fn is_subset(part: RequirementSet, whole: RequirementSet) -> Bool {
   every requirement: Requirement {
@@ -55,12 +50,6 @@ fn is_conflict(job: Job, set: RequirementSet) -> Bool {
   claim result == is_minimal_conflict(job, set)
 
   not has_crop(job, set) and set.list().all(requirement => has_crop(job, set.without(requirement)))
-}
-
-fn has_crop(job: Job, set: RequirementSet) -> Bool {
-  claim result == can_be_met(job, set)
-
-  solver.tallest_crop(job, set) is not none
 }
 
 // Takes requirements out of an impossible set, for as long as it stays impossible.

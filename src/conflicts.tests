@@ -45,12 +45,13 @@ test "a crop that meets each set is found just when the set has no conflict in i
   for _ in 0..300 {
     job = model.small_job(edit rng)
     conflicts = find(job)
+    met = model.groups_met(job)
     for bits in 0..=all_bits {
       kept = RequirementSet { bits }
       is_blocked = conflicts.any(conflict => (conflict.bits & bits) == conflict.bits)
-      if solver.tallest_crop(job, kept) is some(crop) {
+      if has_crop(job, kept) {
         expect not is_blocked
-        expect not kept.list().any(requirement => model.breaks(crop, job, requirement))
+        expect model.is_met(met, bits)
       } else {
         expect is_blocked
         expect model.crops_in_image(job, kept.list()).is_empty()

@@ -1,7 +1,7 @@
 // Exact fractions. No float is used anywhere, since 0.7 as a float isn't seven tenths.
 part proofs/fractions
 
-import ./geometry { Length, max_number }
+import ./geometry { Extent, Length, Region, max_extent, max_number }
 import ./notation {
   Quotient, are_digits, typed_fraction, typed_numeral, typed_quotient, typed_range, typed_ratio,
 }
@@ -46,14 +46,27 @@ pub fn Fraction.ceil_of(self, length: Length) -> Numerator {
 }
 
 // Returns the greatest length of which this share fits in `room`, or 0 if there's none.
-pub fn Fraction.longest_within(self, room: Int) -> Numerator {
-  claim every length: Length {
-    (length <= result) == (@numerator * length <= room * @denominator)
+pub fn Fraction.longest_within(self, room: Int) -> Extent {
+  claim every length: Extent {
+    if length > 0 {
+      (length <= result) == (@numerator * length <= room * @denominator)
+    }
   }
 
   if room < 0 { return 0 }
-  if @numerator == 0 { return max_number }
-  Int(min(i128(room) * @denominator / @numerator, max_number))
+  if @numerator == 0 { return max_extent }
+  min(i128(room) * @denominator / @numerator, max_extent)
+}
+
+// Returns the least length of which this share holds `part`, if any does.
+pub fn Fraction.shortest_holding(self, part: Numerator) -> Extent? {
+  claim every length: Extent {
+    (result is some(least) and least <= length) == (part * @denominator <= @numerator * length)
+  }
+
+  if part == 0 { return 0 }
+  if @numerator == 0 { return none }
+  (i128(part) * @denominator + @numerator - 1) / @numerator
 }
 
 // How many steps a pixel has to be cut into to make both ends of any length's range whole.
@@ -89,9 +102,9 @@ pub fn Range.middle_of(self, length: Length) -> Numerator {
 // Says that this has the same shape as `ratio`, and that every size of that shape is a whole
 // multiple of it.
 pub spec fn Ratio.is_unit_of(self, ratio: Ratio) -> Bool {
-  @width * ratio.height == @height * ratio.width and every width: Length, height: Length {
-    if width * ratio.height == height * ratio.width {
-      height % @height == 0 and width == height / @height * @width
+  @width * ratio.height == @height * ratio.width and every crop: Region {
+    if crop.width * ratio.height == crop.height * ratio.width {
+      crop.height % @height == 0 and crop.width == crop.height / @height * @width
     }
   }
 }
@@ -101,9 +114,9 @@ pub fn Ratio.in_lowest_terms(self) -> Ratio {
 
   divisor = @width.gcd(@height)
   lowest = Ratio { width: @width / divisor, height: @height / divisor }
-  prove every width: Length, height: Length {
-    if width * @height == height * @width {
-      height % lowest.height == 0 and width == height / lowest.height * lowest.width
+  prove every crop: Region {
+    if crop.width * @height == crop.height * @width {
+      crop.height % lowest.height == 0 and crop.width == crop.height / lowest.height * lowest.width
     }
   } by {
     spec (a, b) = bezout(@width, @height)
@@ -114,8 +127,8 @@ pub fn Ratio.in_lowest_terms(self) -> Ratio {
       divisor,
       a * (divisor / common),
       b * (divisor / common),
-      width,
-      height,
+      crop.width,
+      crop.height,
     )
   }
 

@@ -36,6 +36,10 @@ pub fn Rect.has(self, point: Point) -> Bool {
   @left <= point.x <= @right() and @top <= point.y <= @bottom()
 }
 
+pub fn Dimensions.holds(self, rect: Rect) -> Bool {
+  0 <= rect.left and rect.right() <= @width and 0 <= rect.top and rect.bottom() <= @height
+}
+
 pub Dimensions is Shown {
   fn text(self) -> Text { "{@width}x{@height}" }
 }

@@ -6,7 +6,7 @@ import ./conflicts
 import ./fractions { Range, Ratio }
 import ./geometry { Dimensions, Point, Rect }
 import ./report
-import ./requirements { Job, all_requirements }
+import ./requirements { Job, all_requirements, can_be_met }
 import ./solver
 
 // Finds the largest whole-pixel crop of a portrait that meets a print's requirements, or says which
@@ -79,7 +79,7 @@ fn main() -> u8 {
 data Answer { exit_code: u8, text: Text }
 
 fn answer(job: Job) -> Answer {
-  claim result.exit_code == if conflicts.can_be_met(job, all_requirements) { 0 } else { 1 }
+  claim result.exit_code == if can_be_met(job, all_requirements) { 0 } else { 1 }
   claim if solver.largest_crop(job) returns some(crop) {
     result.text == report.crop_text(job, crop)
   }

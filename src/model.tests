@@ -79,12 +79,7 @@ fn off_middle(crop: Rect, job: Job) -> Int {
 // Lists the groups of a small job's requirements that no rectangle meets, though one meets all but
 // any one of them.
 pub fn conflicts(job: Job) -> List<List<Requirement>> {
-  // Each group is a number, with a bit for each requirement.
-  var met = Set<Int>()
-  for crop in telling_rectangles(job) {
-    met.add(Requirement.all.sum(it => if breaks(crop, job, it) { 0 } else { 1 << Int(it) }))
-  }
-
+  met = groups_met(job)
   var found = List<List<Requirement>>()
   for group in 0..32 {
     members = Requirement.all.filter(member => (group & (1 << Int(member))) != 0)
@@ -96,7 +91,17 @@ pub fn conflicts(job: Job) -> List<List<Requirement>> {
   found
 }
 
-fn is_met(met: Set<Int>, group: Int) -> Bool { met.any(larger => (larger & group) == group) }
+// Finds the group that each rectangle meets, as a number with a bit for each requirement.
+pub fn groups_met(job: Job) -> Set<Int> {
+  var met = Set<Int>()
+  for crop in telling_rectangles(job) {
+    met.add(Requirement.all.sum(it => if breaks(crop, job, it) { 0 } else { 1 << Int(it) }))
+  }
+
+  met
+}
+
+pub fn is_met(met: Set<Int>, group: Int) -> Bool { met.any(larger => (larger & group) == group) }
 
 // Lists enough rectangles, in and out of the image, to meet any group that can be met. No small job
 // asks for more than 36 px of height, or for a multiple of more than 36.

@@ -42,6 +42,10 @@ pub spec fn meets_each(crop: Region, job: Job, set: RequirementSet) -> Bool {
   }
 }
 
+pub spec fn can_be_met(job: Job, set: RequirementSet) -> Bool {
+  any crop: Region { meets_each(crop, job, set) }
+}
+
 // Says that a crop is centered on the eyes at least as nearly as another of its size, and that its
 // eye line is at least as near the middle of the range. A tie goes to the right, or down.
 pub spec fn is_placed_as_well(crop: Region, other: Region, job: Job) -> Bool {

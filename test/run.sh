@@ -38,3 +38,7 @@ height=679891637638612258
 eye_line=420196140727489673/$height
 expect 0 "${height}x$height+" --image "${most}x$most" "$@" --eye-line "$eye_line"
 expect 1 'eye line:' --image "$((height - 1))x$most" "$@" --eye-line "$eye_line"
+
+# Only a crop of 10^36 pixels a side gives this head its height, so the image is in the way.
+expect 1 'inside the image:' --image "${most}x$most" --head "${most}x$most+0+0" \
+  --eyes "$half,$half" --ratio 1:1 --head-height "1/$most" --eye-line 0-1

@@ -10,6 +10,9 @@ spec fn is_short_enough(job: Job, kept: RequirementSet, height: Int) -> Bool {
     and (if kept.has(:head_height) {
       head_low.numerator * height <= job.head.height * head_low.denominator
     })
+    and (if kept.has(:inside_image) and kept.has(:ratio) {
+      height * job.ratio.width <= job.image.width * job.ratio.height
+    })
     and (if kept.has(:inside_image) and kept.has(:eye_line) {
       low.numerator * height <= (job.image.height - job.eyes.y) * low.denominator
         and (high.denominator - high.numerator) * height <= job.eyes.y * high.denominator
@@ -22,9 +25,11 @@ spec fn is_tall_enough(job: Job, kept: RequirementSet, height: Int) -> Bool {
   low = job.eye_line.low
   high = job.eye_line.high
   chin = job.head.top + job.head.height
-  (if kept.has(:whole_head) { job.head.height <= height })
-    and (if kept.has(:whole_head) and kept.has(:inside_image) {
-      job.head.top >= 0 and chin <= job.image.height
+  height > 0
+    and (if kept.has(:whole_head) { job.head.height <= height })
+    and (if kept.has(:whole_head) and kept.has(:inside_image) { job.image.holds(job.head) })
+    and (if kept.has(:whole_head) and kept.has(:ratio) {
+      job.head.width * job.ratio.height <= height * job.ratio.width
     })
     and (if kept.has(:head_height) {
       job.head.height * head_high.denominator <= head_high.numerator * height
@@ -41,36 +46,85 @@ spec fn has_eye_pixel(job: Job, height: Int) -> Bool {
   is_in_range(high.numerator * height / high.denominator, height, job.eye_line)
 }
 
-spec fn is_good_width(job: Job, kept: RequirementSet, width: Int) -> Bool {
-  (if kept.has(:inside_image) { width <= job.image.width })
-    and (if kept.has(:whole_head) { job.head.width <= width })
-    and (if kept.has(:whole_head) and kept.has(:inside_image) {
-      job.head.left >= 0 and job.head.left + job.head.width <= job.image.width
-    })
+// These are just the heights that a crop can have.
+spec fn is_good_height(job: Job, kept: RequirementSet, height: Int) -> Bool {
+  is_short_enough(job, kept, height)
+    and is_tall_enough(job, kept, height)
+    and (if kept.has(:ratio) { height * job.ratio.width % job.ratio.height == 0 })
+    and (if kept.has(:eye_line) { has_eye_pixel(job, height) })
 }
 
-spec fn is_good_left(job: Job, kept: RequirementSet, left: Int, width: Int) -> Bool {
-  (if kept.has(:inside_image) { left >= 0 and left + width <= job.image.width })
-    and (if kept.has(:whole_head) {
-      left <= job.head.left and job.head.left + job.head.width <= left + width
-    })
+proof fn is_whole_units(ratio: Ratio, unit: Ratio, height: Int) {
+  require unit.is_unit_of(ratio), height > 0, height * ratio.width % ratio.height == 0
+  claim height % unit.height == 0
+
+  spec crop = Region { left: 0, top: 0, width: height * ratio.width / ratio.height, height }
+  prove crop.width * ratio.height == crop.height * ratio.width
 }
 
-spec fn is_good_top(job: Job, kept: RequirementSet, top: Int, height: Int) -> Bool {
-  (if kept.has(:inside_image) { top >= 0 and top + height <= job.image.height })
-    and (if kept.has(:whole_head) {
-      top <= job.head.top and job.head.top + job.head.height <= top + height
-    })
-    and (if kept.has(:eye_line) { is_in_range(top + height - job.eyes.y, height, job.eye_line) })
-}
-
-proof fn crop_is_short_enough(crop: Region, job: Job, kept: RequirementSet) {
+proof fn crop_has_good_height(crop: Region, job: Job, kept: RequirementSet) {
   require meets_each(crop, job, kept)
-  claim is_short_enough(job, kept, crop.height) and is_good_width(job, kept, crop.width)
-  claim if kept.has(:eye_line) { has_eye_pixel(job, crop.height) }
-  claim if kept.has(:ratio) {
-    crop.width * job.ratio.height == crop.height * job.ratio.width
+  claim is_good_height(job, kept, crop.height)
+}
+
+proof fn height_has_crop(job: Job, kept: RequirementSet, height: Int) {
+  require is_good_height(job, kept, height)
+  claim can_be_met(job, kept)
+
+  spec width = if kept.has(:ratio) {
+    height * job.ratio.width / job.ratio.height
+  } else if kept.has(:whole_head) {
+    job.head.width
+  } else {
+    1
   }
+
+  // Each edge goes as far right, or down, as the requirements let it.
+  spec left = edge_within(kept, job.image.width - width, job.head.left)
+  spec lowest = edge_within(kept, job.image.height - height, job.head.top)
+  spec high = job.eye_line.high
+  spec eye_top = job.eyes.y + high.numerator * height / high.denominator - height
+  spec top = if not kept.has(:eye_line) {
+    lowest
+  } else if kept.has(:inside_image) or kept.has(:whole_head) {
+    min(lowest, eye_top)
+  } else {
+    eye_top
+  }
+
+  prove meets_each(Region { left, top, width, height }, job, kept)
+}
+
+spec fn edge_within(kept: RequirementSet, for_image: Int, for_head: Int) -> Int {
+  if not kept.has(:inside_image) { return for_head }
+  if kept.has(:whole_head) { min(for_image, for_head) } else { for_image }
+}
+
+// Returns a good height that's within max_extent, given any good height. The upper half of that
+// range is tall enough if any height is, and has one that suits both the ratio and the eye line.
+spec fn height_in_reach(job: Job, kept: RequirementSet, height: Int) -> Int {
+  require is_good_height(job, kept, height)
+  claim is_good_height(job, kept, result) and result <= max_extent
+
+  if height <= max_extent { return height }
+  step = job.ratio.height * job.eye_line.high.denominator
+  shorter = max_extent / step * step
+  prove max_number * max_number <= shorter <= max_extent
+  prove is_short_enough(job, kept, shorter)
+  prove is_tall_enough(job, kept, shorter)
+  prove shorter * job.ratio.width % job.ratio.height == 0
+  prove has_eye_pixel(job, shorter)
+  shorter
+}
+
+spec fn is_good_left(job: Job, left: Int, width: Int) -> Bool {
+  0 <= left <= job.head.left and job.head.left + job.head.width <= left + width <= job.image.width
+}
+
+spec fn is_good_top(job: Job, top: Int, height: Int) -> Bool {
+  0 <= top <= job.head.top
+    and job.head.top + job.head.height <= top + height <= job.image.height
+    and is_in_range(top + height - job.eyes.y, height, job.eye_line)
 }
 
 // A top edge that's on the way from the ideal one to another puts the eye line nearer the middle.

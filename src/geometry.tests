@@ -31,3 +31,10 @@ test "a rectangle has the points on its edges, and none beyond them" {
   y = each(0..10)
   expect rect.has(Point { x, y }) == (x is 2..=6 and y is 3..=8)
 }
+
+test "a rectangle's left and top go up to 10^18 either way, and no further" {
+  sign = each("+", "-")
+  expect Rect.read("3x4{sign}1000000000000000000{sign}1000000000000000000") is not none
+  expect Rect.read("3x4{sign}1000000000000000001+0") is none
+  expect Rect.read("3x4+0{sign}1000000000000000001") is none
+}

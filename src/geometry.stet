@@ -1,6 +1,6 @@
 // Sizes and places in whole pixels. Coordinates name the lines between pixels, counted right and
 // down from the image's top left corner, so a rectangle's bottom is its top plus its height.
-import ./notation { typed_point, typed_rect, typed_size }
+import ./notation { is_length, is_position, typed_point, typed_rect, typed_size }
 
 // The spec gives no limit. This one lets a sum of a few numbers fit an Int, and a product an i128.
 pub const max_number = 1_000_000_000_000_000_000
@@ -49,9 +49,8 @@ pub Dimensions is FromText {
 
   fn read(text: Str) -> Dimensions? {
     claim if result is some(size) { typed_size(text) == (size.width, size.height) }
-    claim every size: Dimensions {
-      if typed_size(text) == (size.width, size.height) { result is not none }
-    }
+    claim (result is not none)
+      == (typed_size(text) is some((width, height)) and is_length(width) and is_length(height))
 
     (width, some(height)) = text.cut('x') else return none
     Dimensions { width: try read_length(width), height: try read_length(height) }
@@ -67,9 +66,8 @@ pub Point is FromText {
 
   fn read(text: Str) -> Point? {
     claim if result is some(point) { typed_point(text) == (point.x, point.y) }
-    claim every point: Point {
-      if typed_point(text) == (point.x, point.y) { result is not none }
-    }
+    claim (result is not none)
+      == (typed_point(text) is some((x, y)) and is_position(x) and is_position(y))
 
     (x, some(y)) = text.cut(',') else return none
     Point { x: try Coordinate.of(try x.to_int()), y: try Coordinate.of(try y.to_int()) }
@@ -94,9 +92,12 @@ pub Rect is FromText {
 
   fn read(text: Str) -> Rect? {
     claim if result is some(rect) { spells(text, rect) }
-    claim every rect: Rect {
-      if spells(text, rect) { result is not none }
-    }
+    claim (result is not none)
+      == (typed_rect(text) is some(typed)
+        and is_length(typed.width)
+        and is_length(typed.height)
+        and is_position(typed.left)
+        and is_position(typed.top))
 
     left_at = try text.find_in(signs)
     top_at = try text.bytes.find_last_where(byte => signs.has(byte))

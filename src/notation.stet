@@ -1,6 +1,11 @@
 // What each option's text means, in numbers of any size. This is the spec that the readers are
 // proved against, so it shares no code with them.
-import ./geometry { max_number }
+
+// The limit that the user is told of. It's stated again here, so that the code can't move it.
+const limit = 1_000_000_000_000_000_000
+
+pub spec fn is_length(number: Int) -> Bool { 1 <= number <= limit }
+pub spec fn is_position(number: Int) -> Bool { -limit <= number <= limit }
 
 // The number digits / 10^places.
 pub spec data Numeral { digits: Int, places: Int }
@@ -59,7 +64,7 @@ pub spec fn Quotient.is_at_most(self, other: Quotient) -> Bool {
 // have been moved equally far to make them whole.
 pub spec fn Quotient.fits(self) -> Bool {
   places = max(@top.places, @bottom.places)
-  @top.shifted(places) <= max_number and 0 < @bottom.shifted(places) <= max_number
+  @top.shifted(places) <= limit and 0 < @bottom.shifted(places) <= limit
 }
 
 // Says that it fits, and is at most 1.

@@ -8,9 +8,6 @@ pub const max_number = 1_000_000_000_000_000_000
 pub type Length = Int where 1 <= it <= max_number
 pub type Coordinate = Int where -max_number <= it <= max_number
 
-// This is wide enough for a box around any point, and for any crop around that box.
-pub type Edge = Int where -3 * max_number <= it <= 3 * max_number
-
 // A crop that can leave the image may have to be as tall as the product of two numbers that were
 // typed, and then be rounded up to a multiple of another such product.
 pub const max_extent: i128 = 2 * i128(max_number) * max_number
@@ -18,7 +15,7 @@ pub type Extent = i128 where 0 <= it <= max_extent
 
 pub data Dimensions { width: Length, height: Length }
 pub data Point { x: Coordinate, y: Coordinate }
-pub data Rect { left: Edge, top: Edge, width: Length, height: Length }
+pub data Rect { left: Coordinate, top: Coordinate, width: Length, height: Length }
 
 // A rectangle of any size, anywhere. A claim that no crop exists has to cover all of these, since
 // one that only covered Rects could blame a requirement for the program's own limit.
@@ -70,7 +67,7 @@ pub Point is FromText {
       == (typed_point(text) is some((x, y)) and is_position(x) and is_position(y))
 
     (x, some(y)) = text.cut(',') else return none
-    Point { x: try Coordinate.of(try x.to_int()), y: try Coordinate.of(try y.to_int()) }
+    Point { x: try read_coordinate(x), y: try read_coordinate(y) }
   }
 }
 
@@ -102,15 +99,15 @@ pub Rect is FromText {
     left_at = try text.find_in(signs)
     top_at = try text.bytes.find_last_where(byte => signs.has(byte))
     size = try Dimensions.read(try text.slice(0, left_at))
-    left = try read_edge(try text.slice(left_at, top_at))
-    top = try read_edge(try text.slice(top_at, text.size))
+    left = try read_coordinate(try text.slice(left_at, top_at))
+    top = try read_coordinate(try text.slice(top_at, text.size))
     Rect { left, top, width: size.width, height: size.height }
   }
 }
 
 fn read_length(text: Str) -> Length? { Length.of(try text.parse_digits(10)) }
-fn read_edge(text: Str) -> Edge? { Edge.of(try text.to_int()) }
+fn read_coordinate(text: Str) -> Coordinate? { Coordinate.of(try text.to_int()) }
 
-fn with_sign(edge: Edge) -> Text {
+fn with_sign(edge: Coordinate) -> Text {
   if edge < 0 { "{edge}" } else { "+{edge}" }
 }

@@ -1,6 +1,6 @@
 // Puts the answer into words.
 import ./fractions { percent }
-import ./geometry { Edge, Length, Rect }
+import ./geometry { Coordinate, Length, Rect }
 import ./heights { Heights, is_true_of }
 import ./requirements { Job, Requirement, RequirementSet, meets }
 
@@ -110,7 +110,7 @@ spec fn room_text(conflict: RequirementSet, above: Int, below: Int) -> [u8] {
 }
 
 // Says how the eyes divide the image or the head, if the eye line is in the conflict.
-fn around_eyes(job: Job, conflict: RequirementSet, top: Edge, height: Length) -> Text {
+fn around_eyes(job: Job, conflict: RequirementSet, top: Coordinate, height: Length) -> Text {
   bottom = top + height
   if not conflict.has(:eye_line) { return "" }
   if job.eyes.y < top or job.eyes.y > bottom { return ", and the eyes are outside it" }

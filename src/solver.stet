@@ -6,7 +6,7 @@
 part proofs/solver
 
 import ./fractions { Fraction, Ratio }
-import ./geometry { Edge, Extent, Length, Rect, Region, max_extent, max_number }
+import ./geometry { Coordinate, Extent, Length, Rect, Region, max_extent, max_number }
 import ./lattice { Slope }
 import ./requirements {
   Job, Requirement, RequirementSet, all_requirements, can_be_met, is_as_near, is_in_range,
@@ -167,10 +167,10 @@ fn slope(fraction: Fraction, unit_height: Length) -> Slope {
 }
 
 // Centers the crop on the eyes, as nearly as it can.
-fn left_edge(job: Job, width: Length) -> Edge {
+fn left_edge(job: Job, width: Length) -> Coordinate {
   proved require job.image.holds(job.head), job.head.width <= width <= job.image.width
   claim is_good_left(job, result, width)
-  claim every other: Edge {
+  claim every other: Coordinate {
     if is_good_left(job, other, width) {
       is_as_near(past_center(job, result, width), past_center(job, other, width))
     }
@@ -182,10 +182,10 @@ fn left_edge(job: Job, width: Length) -> Edge {
 }
 
 // Puts the eye line in the middle of its range, as nearly as it can.
-fn top_edge(job: Job, height: Length) -> Edge {
+fn top_edge(job: Job, height: Length) -> Coordinate {
   proved require is_good_height(job, all_requirements, height)
   claim is_good_top(job, result, height)
-  claim every other: Edge {
+  claim every other: Coordinate {
     if is_good_top(job, other, height) {
       is_as_near(past_middle(job, result, height), past_middle(job, other, height))
     }
@@ -200,7 +200,7 @@ fn top_edge(job: Job, height: Length) -> Edge {
 
   ideal = job.eyes.y + job.eye_line.middle_of(height) - height
   top = tops.nearest(ideal)
-  prove every other: Edge {
+  prove every other: Coordinate {
     if is_good_top(job, other, height) {
       is_as_near(past_middle(job, top, height), past_middle(job, other, height))
     }

@@ -55,6 +55,16 @@ test "a mistake in the options is named, and exits with 2" with scenarios {
   })
 }
 
+test "a number that's too long is refused with the limit that it broke" with scenarios {
+  with_tool(() => {
+    percentage = run_command(passport.replace("70%-80%", "1.11111111111111111%-80%"))
+    expect percentage.exit_code == 2 and percentage.stderr.contains("16 places in a percentage")
+
+    ratio = run_command(passport.replace("35:45", "123456789012:1.1234567"))
+    expect ratio.exit_code == 2 and ratio.stderr.contains("once both sides have as many places")
+  })
+}
+
 test "drawn small jobs get the answer that trying every rectangle gives" with scenarios {
   with_tool(() => {
     var rng = random.new(4), solved = 0

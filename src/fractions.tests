@@ -106,6 +106,48 @@ test "a drawn ratio is read exactly, or else has a 0 or is too long" (seed: u64)
   }
 }
 
+// Returns the number that a message gives for a limit, such as the 5 of "up to 5 places".
+fn stated(message: Str, limit: Str) -> Int {
+  (before, some(_)) = message.cut_text(" {limit}") else panic("it doesn't give this limit")
+  before.words().last()?.to_int() else panic("the limit has no number")
+}
+
+// Counts the digits of the longer decimal, once zeros have given both as many places.
+fn digits_a_side(a: Typed, b: Typed) -> Int {
+  max(a.text.cut('.').0.size, b.text.cut('.').0.size) + max(a.places, b.places)
+}
+
+test "a drawn number that keeps to what a refusal asks for isn't refused" (seed: u64) {
+  side_limit = "digits a side once both sides have as many places"
+  var rng = random.new(seed)
+  for _ in 0..100 {
+    a = draw_decimal(edit rng)
+    b = draw_decimal(edit rng)
+    if a.places <= stated(Range.misfit, "places in a decimal") and a.digits <= ten_to(a.places) {
+      expect Range.read(a.text) is not none
+    }
+
+    if a.places <= stated(Range.misfit, "places in a percentage")
+        and a.digits <= ten_to(a.places + 2) {
+      expect Range.read("{a.text}%") is not none
+    }
+
+    if a.digits == 0 or b.digits == 0 { continue }
+    if digits_a_side(a, b) <= stated(Range.misfit, side_limit) {
+      // One of these is at most 1.
+      expect (Range.read("{a.text}/{b.text}") else Range.read("{b.text}/{a.text}")) is not none
+    }
+
+    if digits_a_side(a, b) <= stated(Ratio.misfit, side_limit) {
+      expect Ratio.read("{a.text}:{b.text}") is not none
+    }
+  }
+}
+
+fn ten_to(power: Int) -> i128 {
+  Int(10).pow(power / 2) * i128(Int(10).pow(power - power / 2))
+}
+
 test "a percentage can have 16 places, since it's a quotient of 100" {
   expect is_worth(read_fraction("71.1111111111111111%"), 711_111_111_111_111_111, max_number)
   expect read_fraction("1.11111111111111111%") is none

@@ -203,8 +203,9 @@ pub Range is Shown {
 }
 
 pub Range is FromText {
-  misfit = "must be LOW-HIGH, with 0 <= LOW <= HIGH <= 1 and up to 18 digits in a number, "
-    + "such as 70%-80%, 0.7-0.8 or 32/45-36/45"
+  misfit = "must be LOW-HIGH, with 0 <= LOW <= HIGH <= 1, such as 70%-80%, 0.7-0.8 or 32/45-36/45. "
+    + "There can be 18 places in a decimal, 16 places in a percentage, and in a quotient "
+    + "18 digits a side once both sides have as many places"
 
   // A single fraction is a range that has only that value.
   fn read(text: Str) -> Range? {
@@ -233,7 +234,8 @@ pub Ratio is Shown {
 }
 
 pub Ratio is FromText {
-  misfit = "must be WIDTH:HEIGHT, both above 0 and of up to 18 digits, such as 35:45 or 3.5:4.5"
+  misfit = "must be WIDTH:HEIGHT, both above 0, such as 35:45 or 3.5:4.5. "
+    + "There can be 18 digits a side once both sides have as many places"
 
   fn read(text: Str) -> Ratio? {
     claim if result is some(ratio) {

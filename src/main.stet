@@ -10,9 +10,9 @@ import ./requirements { Job, all_requirements, can_be_met }
 import ./solver
 
 // Finds the largest whole-pixel crop of a portrait that meets a print's requirements, or says which
-// of them make it impossible. Positions are pixels from the image's top left corner. A number can
-// have up to 18 digits. Exits with 0 for a crop, 1 if there's none, 2 for a mistake in the options,
-// and 3 if the answer can't be written.
+// of them make it impossible. Positions are pixels from the image's top left corner. Your numbers
+// are never rounded, so a very long one is refused. Exits with 0 for a crop, 1 if there's none, 2
+// for a mistake in the options, and 3 if the answer can't be written.
 data Options {
   image: Dimensions,   // the image's size, such as 3000x4000
   head: Rect,          // the box around the head, crown to chin, such as 1000x1400+1000+900

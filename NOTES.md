@@ -23,10 +23,12 @@
   eyes at y = 1550 are 1550 px below the image's top. A crop's edge may touch the head's box.
 - When two places are equally good, the crop goes half a pixel right, or down.
 - Each end of a range has its own `%`. `70-80%` is refused, since `0.5-80%` would be ambiguous.
-- Sizes go up to 10^18, and a decimal can have 18 places, so that the arithmetic stays exact. In a
-  ratio or a quotient, both numbers have to be within 10^18 once they're scaled to whole numbers. A
-  percentage is a quotient of 100, so it can have 16 places. Anything longer is refused, and never
-  rounded.
+- Sizes and positions go up to 10^18, and a decimal can have 18 places, so that the arithmetic stays
+  exact. In a ratio or a quotient, both numbers have to be within 10^18 once they're scaled to whole
+  numbers. A percentage is a quotient of 100, so it can have 16 places. Zeros at the end count as
+  places. Anything longer is refused with its limit, and never rounded.
+- That limit is only on what's typed. Requirements that need a crop larger than any image are said
+  to conflict with the image, and not with each other.
 - An option that's given twice is refused.
 - The percentages beside a crop are rounded to two places, with a half going up, for display only.
 - The explanation of why there's no crop is the answer, so it goes to standard output.

@@ -48,8 +48,8 @@ These are proved for every input.
 **Your numbers,** against the notation as src/notation.stet states it:
 
 - A size, a box, a point, a ratio or a range that's accepted has exactly the value that you typed.
-- Its text is refused only if it's malformed, is out of range (a size of 0, a fraction above 1, a
-  range that falls), or is too long to hold exactly.
+- Its text is refused just when it's malformed, is out of range (a size of 0, a fraction above 1, a
+  range that falls), or has a number that's beyond 10^18 once it's scaled to be whole.
 
 **The answer,** against the requirements as src/requirements.stet states them:
 
@@ -76,10 +76,12 @@ These are proved for every input.
 The proofs stop short of these, which are only tested:
 
 - Splitting the command line, giving each option's text to the right reader, and refusing a mistake
-  with its message and exit code 2. That includes eyes outside the head's box.
+  with its message and exit code 2. That includes eyes outside the head's box, and the limits that
+  the messages give.
 - Spelling out a percentage, a range, the head's box, and the sentence that gives the head's
   heights. Every percentage that can be printed is tried.
-- Laying out the conflicts that were found, with a paragraph for each and a line for each member.
+- Laying out the conflicts that were found, with a paragraph for each, and a line for each member
+  that gives its right name. Nothing is proved of the line that explains the eye line.
 
 The tests run the whole command on 800 drawn jobs, typed in mixed notations, and compare its output
 and exit code with text that's written separately. Half are small, and get their answers from trying

@@ -42,8 +42,6 @@ pub fn largest_crop(job: Job) -> Rect? {
     if meets_each(other, job, all_requirements) { height >= other.height and width >= other.width }
   } by {
     crop_has_good_height(other, job, all_requirements)
-    prove height >= other.height
-    mul_monotonic(other.height, height, job.ratio.width)
   }
 
   Rect { left: left_edge(job, width), top: top_edge(job, height), width, height }
@@ -60,7 +58,6 @@ pub fn has_crop(job: Job, kept: RequirementSet) -> Bool {
   prove every other: Region {
     if meets_each(other, job, kept) { tallest is not none }
   } by {
-    crop_has_good_height(other, job, kept)
     prove is_good_height(job, kept, height_in_reach(job, kept, other.height))
   }
 
@@ -91,7 +88,6 @@ fn tallest_height(job: Job, kept: RequirementSet) -> Extent? {
     spec other_units = other / unit
     prove other == other_units * unit
     prove if kept.has(:eye_line) { has_eye_pixel(job, other_units * unit) }
-    prove other_units <= units
   }
 
   if height >= try least_height(job, kept) { height } else { none }

@@ -1,19 +1,20 @@
 # Notes
 
 ## Open questions about the spec
-- **Is a head that sticks out of the image a mistake in the input?** It's taken as a real photo that
-  can't be cropped, so the command names "inside the image" and "whole head" as a conflict. Eyes
-  outside the head's box can't be real, and are refused as a mistake.
-- **Does "portrait" rule out a square or wide print?** It's taken to describe the photo, since some
-  identity photos are square. Any ratio is accepted.
+- **Does a zero before the point count toward a length's six digits?** Every digit that's typed is
+  counted, as zeros at the end are. So `0.123456in` is refused, and `.123456in` isn't.
+- **How does a conflict show a range whose ends are equal, but in different units?** It shows both,
+  as in `1in-25.4mm` or `4.5mm-10%`, so that each length is in the unit that it was given in.
 
 ## Rules that must always hold
 1. The crop that I'm given is inside my image, has the whole head in it, and has exactly the print's
    ratio in whole pixels.
-2. Its head height and eye line are within my ranges, with no rounding.
-3. If any crop would do, I get one, and no larger one would do.
+2. It meets every rule that I gave for head height, eye line, headroom and resolution, with no
+   rounding, in whichever units I gave them.
+3. If any crop would do, I get one, and no larger one would do, even when the eye line and the
+   headroom agree on a whole pixel at only a few heights.
 4. When I'm told that some requirements conflict, they really do, and each one named is part of the
-   cause.
+   cause. A requirement that I left out restricts nothing, and is never named.
 5. When there's no crop, I'm told all that's in the way: if I give up one requirement from each
    conflict, there is a crop.
 6. My numbers are used exactly as I typed them, or else refused.
@@ -21,8 +22,14 @@
 ## Other rules that a user would notice
 - Positions name the lines between pixels: a head at top 900 and 1400 tall has its chin at 2300, and
   eyes at y = 1550 are 1550 px below the image's top. A crop's edge may touch the head's box.
+- A head that sticks out of the image is a conflict. Eyes outside the head's box can't be real, and
+  are refused as a mistake.
+- Square and wide prints are accepted.
 - When two places are equally good, the crop goes half a pixel right, or down.
-- Each end of a range has its own `%`. `70-80%` is refused, since `0.5-80%` would be ambiguous.
+- Each end of a range has its own `%` or unit, and a bare number is a fraction. So `70-80%` and
+  `32-36mm` are refused, and `0.5-36mm` starts at half of the print's height.
+- A length is a decimal and then `mm` or `in`, in lower case. It can be 0, or the print's whole
+  height. A print has one unit, after its height.
 - Sizes and positions go up to 10^18, and a decimal can have 18 places, so that the arithmetic stays
   exact. In a ratio or a quotient, both numbers have to be within 10^18 once they're scaled to whole
   numbers. A percentage is a quotient of 100, so it can have 16 places. Zeros at the end count as
@@ -31,4 +38,5 @@
   to conflict with the image, and not with each other.
 - An option that's given twice is refused.
 - The percentages beside a crop are rounded to two places, with a half going up, for display only.
+  The printed length beside each is rounded from the pixels, and not from the percentage.
 - The explanation of why there's no crop is the answer, so it goes to standard output.

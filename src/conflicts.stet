@@ -20,6 +20,9 @@ pub fn find(job: Job) -> List<RequirementSet> {
   claim never panics except ["deep recursion"]
   claim every set: RequirementSet { result.has(set) == is_minimal_conflict(job, set) }
 
+  // A requirement that was left out is never blamed.
+  claim every conflict in result { job.gives_each(conflict) }
+
   // Nothing else is in the way: giving up a requirement from each conflict leaves a crop.
   claim every kept: RequirementSet {
     can_be_met(job, kept) or any conflict in result { is_subset(conflict, kept) }
@@ -49,7 +52,10 @@ pub fn find(job: Job) -> List<RequirementSet> {
 fn is_conflict(job: Job, set: RequirementSet) -> Bool {
   claim result == is_minimal_conflict(job, set)
 
-  not has_crop(job, set) and set.list().all(requirement => has_crop(job, set.without(requirement)))
+  members = set.list()
+  members.all(member => job.gives(member))
+    and not has_crop(job, set)
+    and members.all(member => has_crop(job, set.without(member)))
 }
 
 // Takes requirements out of an impossible set, for as long as it stays impossible.

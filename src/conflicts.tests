@@ -41,9 +41,10 @@ test "separate causes are all named" {
 }
 
 test "a crop that meets each set is found just when the set has no conflict in it" {
+  rules = each(model.Rules.all)
   var rng = random.new(2)
   for _ in 0..300 {
-    job = model.small_job(edit rng)
+    job = model.small_job(rules, edit rng)
     conflicts = find(job)
     met = model.groups_met(job)
     for bits in 0..=all_bits {
@@ -61,9 +62,10 @@ test "a crop that meets each set is found just when the set has no conflict in i
 }
 
 test "agrees with trying rectangles in and out of the image" {
+  rules = each(model.Rules.all)
   var rng = random.new(3)
   for _ in 0..200 {
-    job = model.small_job(edit rng)
+    job = model.small_job(rules, edit rng)
     expect find(job).map(set => set.list()) == model.conflicts(job)
   }
 }

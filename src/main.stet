@@ -19,7 +19,7 @@ data Options {
   eyes: Point,         // the point midway between the eyes, such as 1500,1550
   ratio: Ratio,        // the print's width to its height, such as 35:45
   head_height: Range,  // crown to chin, over the crop's height, such as 70%-80% or 32/45-36/45
-  eye_line: Range,     // bottom edge to eyes, over the crop's height, such as 0.5-0.7
+  eye_line: Range?,    // bottom edge to eyes, over the crop's height, such as 0.5-0.7
 } where head.has(eyes), "--eyes must be inside the --head box"
 
 Options is cli.Cli {

@@ -26,6 +26,20 @@ test "a crop is printed" with scenarios {
   with_tool(() => { expect run_command(passport) == CommandResult { stdout } })
 }
 
+test "with no eye line, a third of the spare height goes above the crown" with scenarios {
+  arguments = "--image 4000x6000 --head 1000x1400+1500+900 --eyes 2000,1550 --ratio 50:70 "
+    + "--head-height 31/70-36/70"
+  stdout = """
+    crop:        2255x3157+873+314
+    edges:       left 873, top 314, right 3128, bottom 3471
+    head height: 1400 of 3157 px (44.35%)
+    eye line:    1921 of 3157 px (60.85%)
+
+    """
+
+  with_tool(() => { expect run_command(arguments) == CommandResult { stdout } })
+}
+
 test "an impossible job is explained, and exits with 1" with scenarios {
   stdout = """
     No crop is possible.
@@ -66,10 +80,11 @@ test "a number that's too long is refused with the limit that it broke" with sce
 }
 
 test "drawn small jobs get the answer that trying every rectangle gives" with scenarios {
+  rules = each(model.Rules.all)
   with_tool(() => {
     var rng = random.new(4), solved = 0
     for _ in 0..400 {
-      job = model.small_job(edit rng)
+      job = model.small_job(rules, edit rng)
       run = run_command(transcript.command_line(job, edit rng))
       if model.best_crop(job) is some(crop) {
         solved += 1
@@ -86,10 +101,11 @@ test "drawn small jobs get the answer that trying every rectangle gives" with sc
 
 // These have too many rectangles to try, so the proved searches say what should be printed.
 test "drawn photos, up to the largest size, have their answers printed exactly" with scenarios {
+  rules = each(model.Rules.all)
   with_tool(() => {
     var rng = random.new(5), solved = 0
     for _ in 0..400 {
-      job = model.photo_job(edit rng)
+      job = model.photo_job(rules, edit rng)
       run = run_command(transcript.command_line(job, edit rng))
       if solver.largest_crop(job) is some(crop) {
         solved += 1

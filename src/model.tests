@@ -12,7 +12,8 @@ pub fn breaks(crop: Rect, job: Job, requirement: Requirement) -> Bool {
     :whole_head => not encloses(crop, job.head)
     :ratio => i128(crop.width) * job.ratio.height != i128(crop.height) * job.ratio.width
     :head_height => is_outside(job.head.height, crop.height, job.head_height)
-    :eye_line => is_outside(crop.top + crop.height - job.eyes.y, crop.height, job.eye_line)
+    :eye_line => job.eye_line is some(range)
+      and is_outside(crop.top + crop.height - job.eyes.y, crop.height, range)
   }
 }
 
@@ -53,7 +54,7 @@ pub fn best_crop(job: Job) -> Rect? {
     crop => (
       -crop.width * crop.height,
       off_center(crop, job),
-      off_middle(crop, job),
+      off_ideal(crop, job),
       -crop.left,
       -crop.top,
     )
@@ -65,15 +66,25 @@ fn off_center(crop: Rect, job: Job) -> Int {
   ((job.eyes.x - crop.left) - (crop.left + crop.width - job.eyes.x)).abs()
 }
 
-// How much further the eye line is from one end of its range than from the other, in steps of a
-// pixel that are small enough to make both ends whole.
-fn off_middle(crop: Rect, job: Job) -> Int {
-  Range { low, high } = job.eye_line
+fn off_ideal(crop: Rect, job: Job) -> Int {
+  if job.eye_line is some(range) {
+    return off_middle(crop.top + crop.height - job.eyes.y, crop.height, range)
+  }
+
+  // A third of the spare height is above the head when twice as much is below it.
+  above = job.head.top - crop.top
+  below = crop.top + crop.height - (job.head.top + job.head.height)
+  (below - 2 * above).abs()
+}
+
+// How much further a part is from one end of its range than from the other, in steps of a pixel
+// that are small enough to make both ends whole.
+fn off_middle(part: Int, whole: Int, range: Range) -> Int {
+  Range { low, high } = range
   steps = low.denominator * high.denominator
-  eye_line = (crop.top + crop.height - job.eyes.y) * steps
-  lowest = crop.height * steps * low.numerator / low.denominator
-  highest = crop.height * steps * high.numerator / high.denominator
-  ((eye_line - lowest) - (highest - eye_line)).abs()
+  lowest = whole * steps * low.numerator / low.denominator
+  highest = whole * steps * high.numerator / high.denominator
+  ((part * steps - lowest) - (highest - part * steps)).abs()
 }
 
 // Lists the groups of a small job's requirements that no rectangle meets, though one meets all but
@@ -120,8 +131,11 @@ fn telling_rectangles(job: Job) -> List<Rect> {
   rectangles
 }
 
+// A drawn job has just a ratio, a head height and an eye line, or else any mix of rules.
+pub type Rules = basic | mixed
+
 // Makes a job on an image of up to 12 by 12. Most have no crop, and some heads stick out.
-pub fn small_job(edit rng: random.Rng) -> Job {
+pub fn small_job(rules: Rules, edit rng: random.Rng) -> Job {
   image = Dimensions { width: 4 + rng.below(9), height: 4 + rng.below(9) }
   head = Rect {
     left: rng.below(image.width - 1) - rng.below(2),
@@ -130,7 +144,7 @@ pub fn small_job(edit rng: random.Rng) -> Job {
     height: 1 + rng.below(4),
   }
 
-  Job {
+  var drawn = Job {
     image,
     head,
     eyes: Point {
@@ -141,6 +155,9 @@ pub fn small_job(edit rng: random.Rng) -> Job {
     head_height: small_range(edit rng),
     eye_line: small_range(edit rng),
   }
+
+  if rules is :mixed { vary(edit drawn, edit rng) }
+  drawn
 }
 
 fn small_range(edit rng: random.Rng) -> Range {
@@ -159,7 +176,7 @@ fn small_fraction(edit rng: random.Rng) -> Fraction {
 
 // Makes a job that's shaped like a real portrait. Half have thousands of pixels a side, and the
 // rest up to 10^18.
-pub fn photo_job(edit rng: random.Rng) -> Job {
+pub fn photo_job(rules: Rules, edit rng: random.Rng) -> Job {
   most = Int(10).pow(if rng.below(2) == 0 { 4 } else { 5 + rng.below(14) })
   image = Dimensions { width: most - rng.below(most / 2), height: most - rng.below(most / 2) }
   head = Rect {
@@ -169,7 +186,7 @@ pub fn photo_job(edit rng: random.Rng) -> Job {
     height: most / 10 + rng.below(most / 5),
   }
 
-  Job {
+  var drawn = Job {
     image,
     head,
     eyes: Point {
@@ -180,6 +197,9 @@ pub fn photo_job(edit rng: random.Rng) -> Job {
     head_height: photo_range(edit rng),
     eye_line: photo_range(edit rng),
   }
+
+  if rules is :mixed { vary(edit drawn, edit rng) }
+  drawn
 }
 
 // Its ends are from 40% to 80%, in millimeters of a print or in percent. Some are one exact value.
@@ -188,6 +208,11 @@ fn photo_range(edit rng: random.Rng) -> Range {
   a = Fraction { numerator: denominator * 2 / 5 + rng.below(denominator * 2 / 5), denominator }
   b = Fraction { numerator: denominator * 2 / 5 + rng.below(denominator * 2 / 5), denominator }
   range_of(a, if rng.below(5) == 0 { a } else { b })
+}
+
+// Changes which of a job's optional rules are given.
+fn vary(edit job: Job, edit rng: random.Rng) {
+  if rng.below(3) == 0 { job.eye_line = none }
 }
 
 // Makes a job from its numbers as they're typed.

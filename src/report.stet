@@ -97,7 +97,8 @@ fn explanation(job: Job, requirement: Requirement, conflict: RequirementSet) -> 
       "head height: {job.head_height} for a {job.head.height} px head {heights_text(needed)}"
     }
     :eye_line => {
-      "eye line: {job.eye_line} of the crop's height must be below the eyes, in whole pixels"
+      range = job.eye_line else panic("a requirement that's left out is in no conflict")
+      "eye line: {range} of the crop's height must be below the eyes, in whole pixels"
     }
   }
 }

@@ -2,17 +2,32 @@
 import ./fractions { Range, Ratio }
 import ./geometry { Dimensions, Point, Rect, Region }
 
-// The head's box runs from crown to chin, and may stick out of the image.
+// The head's box runs from crown to chin, and may stick out of the image. A requirement that's left
+// out restricts nothing.
 pub data Job {
   image: Dimensions,
   head: Rect,
   eyes: Point,
   ratio: Ratio,
   head_height: Range,
-  eye_line: Range,
+  eye_line: Range?,
 } where head.has(eyes)
 
 pub type Requirement = inside_image | whole_head | ratio | head_height | eye_line
+
+// Says whether the photographer asked for a requirement.
+pub fn Job.gives(self, requirement: Requirement) -> Bool {
+  match requirement {
+    :inside_image | :whole_head | :ratio | :head_height => true
+    :eye_line => @eye_line is not none
+  }
+}
+
+pub spec fn Job.gives_each(self, set: RequirementSet) -> Bool {
+  every requirement: Requirement {
+    if set.has(requirement) { @gives(requirement) }
+  }
+}
 
 pub spec fn meets(crop: Region, job: Job, requirement: Requirement) -> Bool {
   right = crop.left + crop.width
@@ -26,7 +41,9 @@ pub spec fn meets(crop: Region, job: Job, requirement: Requirement) -> Bool {
       and job.head.top + job.head.height <= bottom
     :ratio => crop.width * job.ratio.height == crop.height * job.ratio.width
     :head_height => is_in_range(job.head.height, crop.height, job.head_height)
-    :eye_line => is_in_range(bottom - job.eyes.y, crop.height, job.eye_line)
+    :eye_line => if job.eye_line is some(range) {
+      is_in_range(bottom - job.eyes.y, crop.height, range)
+    }
   }
 }
 
@@ -47,13 +64,10 @@ pub spec fn can_be_met(job: Job, set: RequirementSet) -> Bool {
 }
 
 // Says that a crop is centered on the eyes at least as nearly as another of its size, and that its
-// eye line is at least as near the middle of the range. A tie goes to the right, or down.
+// top edge is at least as near the ideal one. A tie goes to the right, or down.
 pub spec fn is_placed_as_well(crop: Region, other: Region, job: Job) -> Bool {
   is_as_near(past_center(job, crop.left, crop.width), past_center(job, other.left, other.width))
-    and is_as_near(
-      past_middle(job, crop.top, crop.height),
-      past_middle(job, other.top, other.height),
-    )
+    and is_as_near(past_ideal(job, crop.top, crop.height), past_ideal(job, other.top, other.height))
 }
 
 // How much more of a crop is to the right of the eyes than to their left.
@@ -62,8 +76,10 @@ pub spec fn past_center(job: Job, left: Int, width: Int) -> Int {
 }
 
 // This grows as a crop moves down, and is 0 where the eye line is in the middle of its range.
-pub spec fn past_middle(job: Job, top: Int, height: Int) -> Int {
-  job.eye_line.past_middle(top + height - job.eyes.y, height)
+// Without one, it's 0 where a third of the spare height is above the crown.
+pub spec fn past_ideal(job: Job, top: Int, height: Int) -> Int {
+  if job.eye_line is some(range) { return range.past_middle(top + height - job.eyes.y, height) }
+  (height - job.head.height) - 3 * (job.head.top - top)
 }
 
 // Says that an offset is nearer to 0 than another, or is as near and not below it.

@@ -5,12 +5,12 @@
 // large, and that has a whole pixel for the eye line. If that's too small, so are all the others.
 part proofs/solver
 
-import ./fractions { Fraction, Ratio }
-import ./geometry { Coordinate, Extent, Length, Rect, Region, max_extent, max_number }
+import ./fractions { Fraction, Range, Ratio }
+import ./geometry { Coordinate, Dimensions, Extent, Length, Rect, Region, max_extent, max_number }
 import ./lattice { Slope }
 import ./requirements {
   Job, Requirement, RequirementSet, all_requirements, can_be_met, is_as_near, is_in_range,
-  is_placed_as_well, meets, meets_each, past_center, past_middle,
+  is_placed_as_well, meets, meets_each, past_center, past_ideal,
 }
 
 pub fn largest_crop(job: Job) -> Rect? {
@@ -74,7 +74,7 @@ fn tallest_height(job: Job, kept: RequirementSet) -> Extent? {
   // The height is a whole number of units.
   unit = if kept.has(:ratio) { job.ratio.in_lowest_terms().height } else { 1 }
   var units: Extent = height_limit(job, kept) / unit
-  if kept.has(:eye_line) { units = last_with_eye_pixel(job, unit, units) }
+  if eye_level(job, kept) is some(level) { units = last_with_pixel(level, unit, units) }
   height = units * unit
 
   // This is why one height is enough to try: it's at least as tall as any crop.
@@ -87,7 +87,7 @@ fn tallest_height(job: Job, kept: RequirementSet) -> Extent? {
 
     spec other_units = other / unit
     prove other == other_units * unit
-    prove if kept.has(:eye_line) { has_eye_pixel(job, other_units * unit) }
+    prove if eye_level(job, kept) is some(level) { level.has_pixel(other_units * unit) }
   }
 
   if height >= try least_height(job, kept) { height } else { none }
@@ -108,9 +108,8 @@ fn height_limit(job: Job, kept: RequirementSet) -> Extent {
     limit = min(limit, i128(job.image.width) * job.ratio.height / job.ratio.width)
   }
 
-  if kept.has(:inside_image) and kept.has(:eye_line) {
-    limit = min(limit, job.eye_line.low.longest_within(job.image.height - job.eyes.y))
-    limit = min(limit, job.eye_line.high.complement().longest_within(job.eyes.y))
+  if kept.has(:inside_image) and eye_level(job, kept) is some(level) {
+    limit = min(limit, level.tallest_inside(job.image))
   }
 
   limit
@@ -122,7 +121,7 @@ fn least_height(job: Job, kept: RequirementSet) -> Extent? {
     (result is some(least) and least <= height) == is_tall_enough(job, kept, height)
   }
 
-  Job { image, head, eyes, ratio, head_height, eye_line } = job
+  Job { image, head, ratio, head_height, .. } = job
   var least: Extent = 1
   if kept.has(:head_height) {
     least = max(least, try head_height.high.shortest_holding(head.height))
@@ -136,23 +135,59 @@ fn least_height(job: Job, kept: RequirementSet) -> Extent? {
     least = max(least, (i128(head.width) * ratio.height + ratio.width - 1) / ratio.width)
   }
 
-  if kept.has(:eye_line) {
-    least = max(least, try eye_line.high.shortest_holding(head.bottom() - eyes.y))
-    least = max(least, try eye_line.low.complement().shortest_holding(eyes.y - head.top))
-  }
+  if eye_level(job, kept) is some(level) { least = max(least, try level.shortest_around(head)) }
 
   least
 }
 
-// Returns the most units, up to `limit`, at which the eye line's range has a whole pixel in it.
-fn last_with_eye_pixel(job: Job, unit_height: Length, limit: Extent) -> Extent {
-  claim result <= limit and has_eye_pixel(job, result * unit_height)
-  claim every units: Extent {
-    if units <= limit and has_eye_pixel(job, units * unit_height) { units <= result }
+// A line across the photo, and the shares of the crop's height that may be below it.
+data Level { y: Coordinate, range: Range }
+
+fn eye_level(job: Job, kept: RequirementSet) -> Level? {
+  if kept.has(:eye_line) { Level { y: job.eyes.y, range: try job.eye_line } } else { none }
+}
+
+// A taller crop would need more room than the image has below the level, or above it.
+fn Level.tallest_inside(self, image: Dimensions) -> Extent {
+  claim every height: Extent {
+    if height > 0 { (height <= result) == @has_room_in(image, height) }
   }
 
-  low = slope(job.eye_line.low, unit_height)
-  high = slope(job.eye_line.high, unit_height)
+  min(@range.low.longest_within(image.height - @y), @range.high.complement().longest_within(@y))
+}
+
+// A shorter crop would cut off the head below the level, or above it. Returns none if all would.
+fn Level.shortest_around(self, head: Rect) -> Extent? {
+  proved require head.top <= @y <= head.bottom()
+  claim every height: Extent {
+    (result is some(least) and least <= height) == @has_room_for(head, height)
+  }
+
+  for_chin = try @range.high.shortest_holding(head.bottom() - @y)
+  for_crown = try @range.low.complement().shortest_holding(@y - head.top)
+  max(for_chin, for_crown)
+}
+
+// Returns the top edges that put the level in its range.
+fn Level.tops(self, height: Length) -> Span {
+  Span {
+    first: @y + @range.low.ceil_of(height) - height,
+    last: @y + @range.high.floor_of(height) - height,
+  }
+}
+
+// Returns the top edge that puts the level nearest the middle of its range.
+fn Level.middle_top(self, height: Length) -> Int { @y + @range.middle_of(height) - height }
+
+// Returns the most units, up to `limit`, at which the level's range has a whole pixel in it.
+fn last_with_pixel(level: Level, unit_height: Length, limit: Extent) -> Extent {
+  claim result <= limit and level.has_pixel(result * unit_height)
+  claim every units: Extent {
+    if units <= limit and level.has_pixel(units * unit_height) { units <= result }
+  }
+
+  low = slope(level.range.low, unit_height)
+  high = slope(level.range.high, unit_height)
 
   lattice.last_column(low, high, limit)
 }
@@ -173,32 +208,29 @@ fn left_edge(job: Job, width: Length) -> Coordinate {
   }
 
   var lefts = Span { first: 0, last: job.image.width - width }
-  lefts.narrow(job.head.right() - width, job.head.left)
+  lefts.narrow(Span { first: job.head.right() - width, last: job.head.left })
   lefts.nearest(job.eyes.x - width / 2)
 }
 
-// Puts the eye line in the middle of its range, as nearly as it can.
+// Puts the top edge as near the ideal one as it can.
 fn top_edge(job: Job, height: Length) -> Coordinate {
   proved require is_good_height(job, all_requirements, height)
   claim is_good_top(job, result, height)
   claim every other: Coordinate {
     if is_good_top(job, other, height) {
-      is_as_near(past_middle(job, result, height), past_middle(job, other, height))
+      is_as_near(past_ideal(job, result, height), past_ideal(job, other, height))
     }
   }
 
-  least_above_eyes = height - job.eye_line.high.floor_of(height)
-  most_above_eyes = height - job.eye_line.low.ceil_of(height)
-
   var tops = Span { first: 0, last: job.image.height - height }
-  tops.narrow(job.head.bottom() - height, job.head.top)
-  tops.narrow(job.eyes.y - most_above_eyes, job.eyes.y - least_above_eyes)
+  tops.narrow(Span { first: job.head.bottom() - height, last: job.head.top })
+  if eye_level(job, all_requirements) is some(level) { tops.narrow(level.tops(height)) }
 
-  ideal = job.eyes.y + job.eye_line.middle_of(height) - height
+  ideal = ideal_top(job, height)
   top = tops.nearest(ideal)
   prove every other: Coordinate {
     if is_good_top(job, other, height) {
-      is_as_near(past_middle(job, top, height), past_middle(job, other, height))
+      is_as_near(past_ideal(job, top, height), past_ideal(job, other, height))
     }
   } by {
     prove tops.first <= other <= tops.last
@@ -208,12 +240,22 @@ fn top_edge(job: Job, height: Length) -> Coordinate {
   top
 }
 
+// Puts the eye line in the middle of its range, or else a third of the spare height above the
+// crown.
+fn ideal_top(job: Job, height: Length) -> Int {
+  proved require job.head.height <= height
+  claim is_ideal_top(job, result, height)
+
+  if eye_level(job, all_requirements) is some(level) { return level.middle_top(height) }
+  job.head.top - (height - job.head.height + 1) / 3
+}
+
 // The places that are still open to one edge of the crop, including both ends.
 data Span { first: Int, last: Int }
 
-fn Span.narrow(edit self, first: Int, last: Int) {
-  @first = max(@first, first)
-  @last = min(@last, last)
+fn Span.narrow(edit self, other: Span) {
+  @first = max(@first, other.first)
+  @last = min(@last, other.last)
 }
 
 fn Span.nearest(self, ideal: Int) -> Int {

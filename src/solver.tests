@@ -37,9 +37,10 @@ test "of two places that are equally good, the crop takes the one to the right, 
 }
 
 test "agrees with trying every rectangle" {
+  rules = each(model.Rules.all)
   var rng = random.new(1), solved = 0
   for _ in 0..3000 {
-    job = model.small_job(edit rng)
+    job = model.small_job(rules, edit rng)
     crop = largest_crop(job)
     expect crop == model.best_crop(job)
     if crop is not none { solved += 1 }

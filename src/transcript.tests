@@ -14,9 +14,9 @@ pub fn command_line(job: Job, edit rng: random.Rng) -> Text {
     "--eyes {job.eyes.x},{job.eyes.y}",
     "--ratio {with_point(job.ratio.width, places)}:{with_point(job.ratio.height, places)}",
     "--head-height {typed_range(job.head_height, edit rng)}",
-    "--eye-line {typed_range(job.eye_line, edit rng)}",
   ]
 
+  if job.eye_line is some(range) { options.push("--eye-line {typed_range(range, edit rng)}") }
   rng.shuffle(edit options)
   options.join(" ")
 }
@@ -71,7 +71,7 @@ pub fn conflicts_answer(job: Job, conflicts: [List<Requirement>]) -> Text {
 }
 
 fn reason(job: Job, requirement: Requirement, has_eye_line: Bool) -> Text {
-  Job { image, head, eyes, ratio, head_height, eye_line } = job
+  Job { image, head, eyes, ratio, head_height, .. } = job
   match requirement {
     :inside_image => "inside the image: it is {image.width}x{image.height} px"
       + if has_eye_line { room(eyes.y, image.height - eyes.y) } else { "" }
@@ -84,10 +84,13 @@ fn reason(job: Job, requirement: Requirement, has_eye_line: Bool) -> Text {
     }
     :head_height => "head height: {range_text(head_height)} for a {head.height} px head "
       + needed_heights(head.height, head_height)
-    :eye_line => "eye line: {range_text(eye_line)} of the crop's height must be below the eyes, "
-      + "in whole pixels"
+    :eye_line =>
+      "eye line: {range_text(given(job.eye_line))} of the crop's height must be below the eyes, "
+        + "in whole pixels"
   }
 }
+
+fn given<T>(take rule: T?) -> T { rule else panic("a rule that was left out is in a conflict") }
 
 fn room(above: Int, below: Int) -> Text {
   if min(above, below) < 0 { return ", and the eyes are outside it" }

@@ -4,8 +4,6 @@ part of solver
 // If a height meets these conditions, so does every smaller one.
 spec fn is_short_enough(job: Job, kept: RequirementSet, height: Int) -> Bool {
   head_low = job.head_height.low
-  low = job.eye_line.low
-  high = job.eye_line.high
   (if kept.has(:inside_image) { height <= job.image.height })
     and (if kept.has(:head_height) {
       head_low.numerator * height <= job.head.height * head_low.denominator
@@ -13,18 +11,14 @@ spec fn is_short_enough(job: Job, kept: RequirementSet, height: Int) -> Bool {
     and (if kept.has(:inside_image) and kept.has(:ratio) {
       height * job.ratio.width <= job.image.width * job.ratio.height
     })
-    and (if kept.has(:inside_image) and kept.has(:eye_line) {
-      low.numerator * height <= (job.image.height - job.eyes.y) * low.denominator
-        and (high.denominator - high.numerator) * height <= job.eyes.y * high.denominator
+    and (if kept.has(:inside_image) and eye_level(job, kept) is some(level) {
+      level.has_room_in(job.image, height)
     })
 }
 
 // If a height meets these conditions, so does every larger one.
 spec fn is_tall_enough(job: Job, kept: RequirementSet, height: Int) -> Bool {
   head_high = job.head_height.high
-  low = job.eye_line.low
-  high = job.eye_line.high
-  chin = job.head.top + job.head.height
   height > 0
     and (if kept.has(:whole_head) { job.head.height <= height })
     and (if kept.has(:whole_head) and kept.has(:inside_image) { job.image.holds(job.head) })
@@ -34,24 +28,40 @@ spec fn is_tall_enough(job: Job, kept: RequirementSet, height: Int) -> Bool {
     and (if kept.has(:head_height) {
       job.head.height * head_high.denominator <= head_high.numerator * height
     })
-    and (if kept.has(:whole_head) and kept.has(:eye_line) {
-      (chin - job.eyes.y) * high.denominator <= high.numerator * height
-        and (job.eyes.y - job.head.top) * low.denominator
-          <= (low.denominator - low.numerator) * height
+    and (if kept.has(:whole_head) and eye_level(job, kept) is some(level) {
+      level.has_room_for(job.head, height)
     })
 }
 
-spec fn has_eye_pixel(job: Job, height: Int) -> Bool {
-  high = job.eye_line.high
-  is_in_range(high.numerator * height / high.denominator, height, job.eye_line)
+spec fn Level.has_room_in(self, image: Dimensions, height: Int) -> Bool {
+  Range { low, high } = @range
+  low.numerator * height <= (image.height - @y) * low.denominator
+    and (high.denominator - high.numerator) * height <= @y * high.denominator
 }
+
+spec fn Level.has_room_for(self, head: Rect, height: Int) -> Bool {
+  Range { low, high } = @range
+  (head.top + head.height - @y) * high.denominator <= high.numerator * height
+    and (@y - head.top) * low.denominator <= (low.denominator - low.numerator) * height
+}
+
+spec fn Level.allows(self, bottom: Int, height: Int) -> Bool {
+  is_in_range(bottom - @y, height, @range)
+}
+
+// If the level allows any bottom edge, this is the lowest.
+spec fn Level.last_bottom(self, height: Int) -> Int {
+  @y + @range.high.numerator * height / @range.high.denominator
+}
+
+spec fn Level.has_pixel(self, height: Int) -> Bool { @allows(@last_bottom(height), height) }
 
 // These are just the heights that a crop can have.
 spec fn is_good_height(job: Job, kept: RequirementSet, height: Int) -> Bool {
   is_short_enough(job, kept, height)
     and is_tall_enough(job, kept, height)
     and (if kept.has(:ratio) { height * job.ratio.width % job.ratio.height == 0 })
-    and (if kept.has(:eye_line) { has_eye_pixel(job, height) })
+    and (if eye_level(job, kept) is some(level) { level.has_pixel(height) })
 }
 
 proof fn is_whole_units(ratio: Ratio, unit: Ratio, height: Int) {
@@ -82,14 +92,15 @@ proof fn height_has_crop(job: Job, kept: RequirementSet, height: Int) {
   // Each edge goes as far right, or down, as the requirements let it.
   spec left = edge_within(kept, job.image.width - width, job.head.left)
   spec lowest = edge_within(kept, job.image.height - height, job.head.top)
-  spec high = job.eye_line.high
-  spec eye_top = job.eyes.y + high.numerator * height / high.denominator - height
-  spec top = if not kept.has(:eye_line) {
-    lowest
-  } else if kept.has(:inside_image) or kept.has(:whole_head) {
-    min(lowest, eye_top)
+  spec top = if eye_level(job, kept) is some(level) {
+    spec level_top = level.last_bottom(height) - height
+    if kept.has(:inside_image) or kept.has(:whole_head) {
+      min(lowest, level_top)
+    } else {
+      level_top
+    }
   } else {
-    eye_top
+    lowest
   }
 
   prove meets_each(Region { left, top, width, height }, job, kept)
@@ -107,13 +118,13 @@ spec fn height_in_reach(job: Job, kept: RequirementSet, height: Int) -> Int {
   claim is_good_height(job, kept, result) and result <= max_extent
 
   if height <= max_extent { return height }
-  step = job.ratio.height * job.eye_line.high.denominator
+  step = job.ratio.height * (job.eye_line?.high.denominator else 1)
   shorter = max_extent / step * step
   prove max_number * max_number <= shorter <= max_extent
   prove is_short_enough(job, kept, shorter)
   prove is_tall_enough(job, kept, shorter)
   prove shorter * job.ratio.width % job.ratio.height == 0
-  prove has_eye_pixel(job, shorter)
+  prove if eye_level(job, kept) is some(level) { level.has_pixel(shorter) }
   shorter
 }
 
@@ -124,12 +135,22 @@ spec fn is_good_left(job: Job, left: Int, width: Int) -> Bool {
 spec fn is_good_top(job: Job, top: Int, height: Int) -> Bool {
   0 <= top <= job.head.top
     and job.head.top + job.head.height <= top + height <= job.image.height
-    and is_in_range(top + height - job.eyes.y, height, job.eye_line)
+    and (if eye_level(job, all_requirements) is some(level) { level.allows(top + height, height) })
 }
 
-// A top edge that's on the way from the ideal one to another puts the eye line nearer the middle.
+// Says that moving the top edge by a pixel, either way, wouldn't place the crop better.
+spec fn is_ideal_top(job: Job, top: Int, height: Int) -> Bool {
+  -pixel_worth(job) < 2 * past_ideal(job, top, height) <= pixel_worth(job)
+}
+
+// How much past_ideal grows as the crop moves down by a pixel.
+spec fn pixel_worth(job: Job) -> Int {
+  if job.eye_line is some(range) { 2 * range.steps() } else { 3 }
+}
+
+// A top edge that's on the way from the ideal one to another is placed at least as well.
 proof fn between_is_nearer(job: Job, height: Int, ideal: Int, top: Int, other: Int) {
-  require -job.eye_line.steps() < past_middle(job, ideal, height) <= job.eye_line.steps()
+  require is_ideal_top(job, ideal, height)
   require ideal <= top <= other or other <= top <= ideal
-  claim is_as_near(past_middle(job, top, height), past_middle(job, other, height))
+  claim is_as_near(past_ideal(job, top, height), past_ideal(job, other, height))
 }

@@ -284,9 +284,10 @@ fn read_quotient(top: Str, bottom: Str) -> (Numerator, Length)? {
   (numerator, denominator)
 }
 
-fn decimal_places(decimal: Str) -> Size { (decimal.cut('.').1 else "").size }
+pub fn decimal_places(decimal: Str) -> Size { (decimal.cut('.').1 else "").size }
 
-fn read_shifted(decimal: Str, places: Size) -> Int? {
+// Reads a decimal, and moves its point right by this many places.
+pub fn read_shifted(decimal: Str, places: Size) -> Int? {
   proved require places >= decimal_places(decimal)
   claim if result is some(number) {
     typed_numeral(decimal) is some(typed) and number == typed.shifted(places)

@@ -5,6 +5,7 @@ import io
 import ./conflicts
 import ./fractions { Range, Ratio }
 import ./geometry { Dimensions, Point, Rect }
+import ./prints { Print }
 import ./report
 import ./requirements { Job, all_requirements, can_be_met }
 import ./solver
@@ -17,28 +18,46 @@ data Options {
   image: Dimensions,   // the image's size, such as 3000x4000
   head: Rect,          // the box around the head, crown to chin, such as 1000x1400+1000+900
   eyes: Point,         // the point midway between the eyes, such as 1500,1550
-  ratio: Ratio,        // the print's width to its height, such as 35:45
+  print: Print?,       // the print's size, such as 35x45mm or 2x2in
+  ratio: Ratio?,       // or else just its width to its height, such as 35:45
   head_height: Range,  // crown to chin, over the crop's height, such as 70%-80% or 32/45-36/45
   eye_line: Range?,    // bottom edge to eyes, over the crop's height, such as 0.5-0.7
-} where head.has(eyes), "--eyes must be inside the --head box"
+}
+  where head.has(eyes), "--eyes must be inside the --head box",
+    (print is none) != (ratio is none), "exactly one of --print and --ratio is needed"
 
 Options is cli.Cli {
   image as "--image WxH",
   head as "--head WxH+LEFT+TOP",
   eyes as "--eyes X,Y",
+  print as "--print SIZE",
   ratio as "--ratio W:H",
   head_height as "--head-height LOW-HIGH",
   eye_line as "--eye-line LOW-HIGH"
 }
 
-spec fn job_of(options: Options) -> Job {
+spec fn is_job_of(job: Job, options: Options) -> Bool {
+  (job.image, job.head, job.eyes) == (options.image, options.head, options.eyes)
+    and job.print == options.print
+    and (if options.ratio is some(ratio) { job.ratio == ratio })
+    and (if options.print is some(print) {
+      (job.ratio.width, job.ratio.height) == (print.width, print.height)
+    })
+    and job.head_height == options.head_height
+    and job.eye_line == options.eye_line
+}
+
+fn Options.job(self) -> Job {
+  claim is_job_of(result, self)
+
   Job {
-    image: options.image,
-    head: options.head,
-    eyes: options.eyes,
-    ratio: options.ratio,
-    head_height: options.head_height,
-    eye_line: options.eye_line,
+    image: @image,
+    head: @head,
+    eyes: @eyes,
+    ratio: @ratio else @print?.ratio() else panic("one of the two is given"),
+    head_height: @head_height,
+    eye_line: @eye_line,
+    print: @print,
   }
 }
 
@@ -46,7 +65,7 @@ fn main() -> u8 {
   // The options are always read, and the answer is for them.
   claim cli.read<Options>(_, _, _, _, _) called
   claim before answer(job) {
-    any cli.read<Options>(_, _, _, _, _) returned options { job == job_of(options) }
+    any cli.read<Options>(_, _, _, _, _) returned options { is_job_of(job, options) }
   }
 
   // Once they're read, that answer is written, and nothing else is.
@@ -67,8 +86,7 @@ fn main() -> u8 {
     return cli.report(e)
   }
 
-  Options { image, head, eyes, ratio, head_height, eye_line } = options
-  Answer { exit_code, text } = answer(Job { image, head, eyes, ratio, head_height, eye_line })
+  Answer { exit_code, text } = answer(options.job())
   io.write_stdout(text) catch e {
     return io.report(3, "portrait-crop: the output was lost: {e}")
   }

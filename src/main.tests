@@ -10,6 +10,8 @@ fn with_tool(scene: fn()) { scenarios.run(main, autostart: false, scene) }
 const passport = "--image 3000x4000 --head 1000x1400+1000+900 --eyes 1500,1550 --ratio 35:45 "
   + "--head-height 70%-80% --eye-line 50%-70%"
 
+const printed_passport = passport.replace("--ratio 35:45", "--print 35x45mm")
+
 fn refusal(message: Str) -> CommandResult {
   CommandResult { exit_code: 2, stderr: "portrait-crop: {message} (see --help)\n" }
 }
@@ -66,6 +68,31 @@ test "a mistake in the options is named, and exits with 2" with scenarios {
       == refusal("--image {Dimensions.misfit}")
     expect run_command(passport.replace("70%-80%", "70-80"))
       == refusal("--head-height {Range.misfit}")
+  })
+}
+
+test "a print gives the ratio, the printed lengths and the resolution" with scenarios {
+  stdout = """
+    crop:        1554x1998+723+751
+    edges:       left 723, top 751, right 2277, bottom 2749
+    head height: 1400 of 1998 px (70.07%, 31.53 mm)
+    eye line:    1199 of 1998 px (60.01%, 27 mm)
+    resolution:  1127 dpi
+
+    """
+
+  with_tool(() => {
+    expect run_command(printed_passport) == CommandResult { stdout }
+  })
+}
+
+test "exactly one of a print and a ratio is needed" with scenarios {
+  with_tool(() => {
+    needed = refusal("exactly one of --print and --ratio is needed")
+    expect run_command("{passport} --print 35x45mm") == needed
+    expect run_command(passport.replace("--ratio 35:45 ", "")) == needed
+    expect run_command(printed_passport.replace("35x45mm", "35x0mm"))
+      == refusal("--print {Print.misfit}")
   })
 }
 

@@ -2,6 +2,7 @@
 import random
 import ./fractions { Fraction, Range, Ratio }
 import ./geometry { Dimensions, Point, Rect }
+import ./prints { Print, Unit }
 import ./requirements { Job, Requirement }
 
 pub fn breaks(crop: Rect, job: Job, requirement: Requirement) -> Bool {
@@ -213,6 +214,12 @@ fn photo_range(edit rng: random.Rng) -> Range {
 // Changes which of a job's optional rules are given.
 fn vary(edit job: Job, edit rng: random.Rng) {
   if rng.below(3) == 0 { job.eye_line = none }
+  if rng.below(3) == 0 { return }
+
+  // The print's sides are the ratio's, times a decimal.
+  scale = (1 + rng.below(300)) * Int(10).pow(3 + rng.below(4))
+  unit = rng.choice(Unit.all) else panic("there are choices")
+  job.print = Print { width: job.ratio.width * scale, height: job.ratio.height * scale, unit }
 }
 
 // Makes a job from its numbers as they're typed.

@@ -73,6 +73,25 @@ pub spec fn Quotient.is_share(self) -> Bool { @fits() and @numerator() <= @denom
 // Moves the point right by at least as many places as it has.
 pub spec fn Numeral.shifted(self, places: Int) -> Int { @digits * pow10(places - @places) }
 
+// A length or a print's side is a numeral of up to six digits, counting every zero.
+pub spec fn typed_short_numeral(text: [u8]) -> Numeral? {
+  (whole, after_point) = text.cut('.')
+  if (whole + (after_point else [])).size > 6 { none } else { typed_numeral(text) }
+}
+
+pub spec data TypedPrint { width: Numeral, height: Numeral, is_in_inches: Bool }
+
+// WIDTHxHEIGHT, and then the unit of both.
+pub spec fn typed_print(text: [u8]) -> TypedPrint? {
+  if not text.ends_with("mm") and not text.ends_with("in") { return none }
+  (width, some(height)) = text[..text.size - 2].cut('x') else return none
+  TypedPrint {
+    width: try typed_short_numeral(width),
+    height: try typed_short_numeral(height),
+    is_in_inches: text.ends_with("in"),
+  }
+}
+
 // WIDTHxHEIGHT, in digits with no sign.
 pub spec fn typed_size(text: [u8]) -> (Int, Int)? {
   (width, some(height)) = text.cut('x') else return none

@@ -9,22 +9,36 @@ pub fn crop_text(job: Job, crop: Rect) -> Text {
 
   spec right = crop.left + crop.width
   spec bottom = crop.top + crop.height
-  spec head = job.head.height
-  spec eye_line = bottom - job.eyes.y
   claim result
     == "crop:        {crop.width}x{crop.height}+{crop.left}+{crop.top}\n"
       + "edges:       left {crop.left}, top {crop.top}, right {right}, bottom {bottom}\n"
-      + "head height: {head} of {crop.height} px ({percent(head, crop.height)})\n"
-      + "eye line:    {eye_line} of {crop.height} px ({percent(eye_line, crop.height)})\n"
+      + "head height: {share_text(job, job.head.height, crop.height)}\n"
+      + "eye line:    {share_text(job, bottom - job.eyes.y, crop.height)}\n"
+      + (if job.print is some(print) { "resolution:  {print.dpi(crop.height)} dpi\n" } else { "" })
 
-  below_eyes = crop.bottom() - job.eyes.y
-  """
+  var text = """
     crop:        {crop}
     edges:       left {crop.left}, top {crop.top}, right {crop.right()}, bottom {crop.bottom()}
-    head height: {job.head.height} of {crop.height} px ({percent(job.head.height, crop.height)})
-    eye line:    {below_eyes} of {crop.height} px ({percent(below_eyes, crop.height)})
+    head height: {share_text(job, job.head.height, crop.height)}
+    eye line:    {share_text(job, crop.bottom() - job.eyes.y, crop.height)}
 
     """
+
+  if job.print is some(print) { text.add("resolution:  {print.dpi(crop.height)} dpi\n") }
+  text
+}
+
+fn share_text(job: Job, part: Int, whole: Length) -> Text {
+  require 0 <= part <= whole
+  claim result
+    == if job.print is some(print) {
+      "{part} of {whole} px ({percent(part, whole)}, {print.length_text(part, whole)})"
+    } else {
+      "{part} of {whole} px ({percent(part, whole)})"
+    }
+
+  printed = if job.print is some(print) { ", {print.length_text(part, whole)}" } else { "" }
+  "{part} of {whole} px ({percent(part, whole)}{printed})"
 }
 
 pub fn conflicts_text(job: Job, conflicts: [RequirementSet]) -> Text {

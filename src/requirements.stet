@@ -1,6 +1,7 @@
 // What the photographer asks for. `meets` is the spec that the claims elsewhere are proved against.
 import ./fractions { Range, Ratio }
 import ./geometry { Dimensions, Point, Rect, Region }
+import ./prints { Print }
 
 // The head's box runs from crown to chin, and may stick out of the image. A requirement that's left
 // out restricts nothing.
@@ -11,6 +12,7 @@ pub data Job {
   ratio: Ratio,
   head_height: Range,
   eye_line: Range?,
+  print: Print? = none,
 } where head.has(eyes)
 
 pub type Requirement = inside_image | whole_head | ratio | head_height | eye_line

@@ -3,6 +3,7 @@
 import random
 import ./fractions { Fraction, Range }
 import ./geometry { Rect }
+import ./prints { Print, Unit }
 import ./requirements { Job, Requirement }
 
 // Writes the options in a drawn order, and each number in a drawn notation.
@@ -12,7 +13,11 @@ pub fn command_line(job: Job, edit rng: random.Rng) -> Text {
     "--image {job.image.width}x{job.image.height}",
     "--head {box_text(job.head)}",
     "--eyes {job.eyes.x},{job.eyes.y}",
-    "--ratio {with_point(job.ratio.width, places)}:{with_point(job.ratio.height, places)}",
+    if job.print is some(print) {
+      "--print {decimal(print.width, 6)}x{decimal(print.height, 6)}{symbol(print.unit)}"
+    } else {
+      "--ratio {with_point(job.ratio.width, places)}:{with_point(job.ratio.height, places)}"
+    },
     "--head-height {typed_range(job.head_height, edit rng)}",
   ]
 
@@ -38,17 +43,39 @@ fn typed_fraction(fraction: Fraction, edit rng: random.Rng) -> Text {
 
 pub fn crop_answer(job: Job, crop: Rect) -> Text {
   bottom = crop.top + crop.height
-  """
+  var text = """
     crop:        {box_text(crop)}
     edges:       left {crop.left}, top {crop.top}, right {crop.left + crop.width}, bottom {bottom}
-    head height: {share_text(job.head.height, crop.height)}
-    eye line:    {share_text(bottom - job.eyes.y, crop.height)}
+    head height: {share_text(job, job.head.height, crop.height)}
+    eye line:    {share_text(job, bottom - job.eyes.y, crop.height)}
 
     """
+
+  if job.print is some(print) {
+    too_many = bisect(dpi => dpi * print.height > crop.height * one_inch(print.unit))
+      else panic("a drawn print isn't that small")
+    text.add("resolution:  {too_many - 1} dpi\n")
+  }
+
+  text
 }
 
-fn share_text(part: i128, whole: i128) -> Text {
-  "{part} of {whole} px ({percentage(Int((part * 20_000 / whole + 1) / 2))})"
+fn share_text(job: Job, part: i128, whole: i128) -> Text {
+  share = percentage(Int((part * 20_000 / whole + 1) / 2))
+  print = job.print else return "{part} of {whole} px ({share})"
+  places = if print.unit is :inch { 3 } else { 2 }
+  one_place_more = Int(part * print.height / whole) / Int(10).pow(5 - places)
+  length = decimal((one_place_more + 5) / 10, places)
+  "{part} of {whole} px ({share}, {length} {symbol(print.unit)})"
+}
+
+fn symbol(unit: Unit) -> Str {
+  if unit is :inch { "in" } else { "mm" }
+}
+
+// In millionths of the unit.
+fn one_inch(unit: Unit) -> i128 {
+  if unit is :inch { 1_000_000 } else { 25_400_000 }
 }
 
 pub fn conflicts_answer(job: Job, conflicts: [List<Requirement>]) -> Text {
@@ -163,4 +190,13 @@ fn with_point(digits: Int, places: Int) -> Text {
   if places == 0 { return "{digits}" }
   unit = Int(10).pow(places)
   "{digits / unit}.{(digits % unit).zero_pad(places)}"
+}
+
+// Does the same, with no zeros at the end of its decimals.
+fn decimal(digits: Int, places: Int) -> Text {
+  if places > 0 and digits % 10 == 0 {
+    decimal(digits / 10, places - 1)
+  } else {
+    with_point(digits, places)
+  }
 }

@@ -3,21 +3,28 @@ part proofs/fractions
 
 import ./geometry { Extent, Length, Region, max_extent, max_number }
 import ./notation {
-  Quotient, are_digits, typed_fraction, typed_numeral, typed_quotient, typed_range, typed_ratio,
+  Quotient, are_digits, typed_fraction, typed_numeral, typed_quotient, typed_ratio,
 }
+import ./prints { Measure }
 
 pub type Numerator = Int where 0 <= it <= max_number
 
 // A share of the crop's height, from 0 to 1.
 pub data Fraction { numerator: Numerator, denominator: Length } where numerator <= denominator
 
-// The fractions from `low` to `high`, including both.
-pub data Range { low: Fraction, high: Fraction } where is_at_most(low, high)
+// The fractions from `low` to `high`, including both. An end that was given as a length on the
+// print keeps that length too, just to be shown.
+pub data Range {
+  low: Fraction,
+  high: Fraction,
+  low_length: Measure? = none,
+  high_length: Measure? = none,
+} where is_at_most(low, high)
 
 // The print's shape. It doesn't have to be in lowest terms.
 pub data Ratio { width: Length, height: Length }
 
-fn is_at_most(a: Fraction, b: Fraction) -> Bool {
+pub fn is_at_most(a: Fraction, b: Fraction) -> Bool {
   i128(a.numerator) * b.denominator <= i128(b.numerator) * a.denominator
 }
 
@@ -198,34 +205,9 @@ fn percent_text(points: BasisPoints) -> Text {
 
 pub Range is Shown {
   fn text(self) -> Text {
-    if is_at_most(@high, @low) { "{@low}" } else { "{@low}-{@high}" }
-  }
-}
-
-pub Range is FromText {
-  misfit = "must be LOW-HIGH, with 0 <= LOW <= HIGH <= 1, such as 70%-80%, 0.7-0.8 or 32/45-36/45. "
-    + "There can be 18 places in a decimal, 16 places in a percentage, and in a quotient "
-    + "18 digits a side once both sides have as many places"
-
-  // A single fraction is a range that has only that value.
-  fn read(text: Str) -> Range? {
-    claim if result is some(range) {
-      typed_range(text) is some((low, high))
-        and low.is_worth(range.low.numerator, range.low.denominator)
-        and high.is_worth(range.high.numerator, range.high.denominator)
-    }
-
-    claim (result is not none)
-      == (typed_range(text) is some((low, high))
-        and low.is_share()
-        and high.is_share()
-        and low.is_at_most(high))
-
-    (first, second) = text.cut('-')
-    low = try read_fraction(first)
-    high = try read_fraction(second else first)
-    proof if typed_range(text) is some(typed) { order_is_kept(typed.0, typed.1, low, high) }
-    if is_at_most(low, high) { Range { low, high } } else { none }
+    low = @low_length?.text() else @low.text()
+    high = @high_length?.text() else @high.text()
+    if is_at_most(@high, @low) and @low_length == @high_length { low } else { "{low}-{high}" }
   }
 }
 
@@ -251,7 +233,7 @@ pub Ratio is FromText {
   }
 }
 
-fn read_fraction(text: Str) -> Fraction? {
+pub fn read_fraction(text: Str) -> Fraction? {
   claim if result is some(fraction) {
     typed_fraction(text) is some(typed) and typed.is_worth(fraction.numerator, fraction.denominator)
   }

@@ -1,4 +1,10 @@
 import random
+import ./bounds { Bounds }
+
+// Reads a range as a job with no print does.
+fn Range.read(text: Str) -> Range? {
+  (try Bounds.read(text)).on(none) catch _ { return none }
+}
 
 fn is_worth(fraction: Fraction?, numerator: Int, denominator: Int) -> Bool {
   fraction is some(it) and i128(it.numerator) * denominator == i128(numerator) * it.denominator
@@ -123,17 +129,17 @@ test "a drawn number that keeps to what a refusal asks for isn't refused" (seed:
   for _ in 0..100 {
     a = draw_decimal(edit rng)
     b = draw_decimal(edit rng)
-    if a.places <= stated(Range.misfit, "places in a decimal") and a.digits <= ten_to(a.places) {
+    if a.places <= stated(Bounds.misfit, "places in a decimal") and a.digits <= ten_to(a.places) {
       expect Range.read(a.text) is not none
     }
 
-    if a.places <= stated(Range.misfit, "places in a percentage")
+    if a.places <= stated(Bounds.misfit, "places in a percentage")
         and a.digits <= ten_to(a.places + 2) {
       expect Range.read("{a.text}%") is not none
     }
 
     if a.digits == 0 or b.digits == 0 { continue }
-    if digits_a_side(a, b) <= stated(Range.misfit, side_limit) {
+    if digits_a_side(a, b) <= stated(Bounds.misfit, side_limit) {
       // One of these is at most 1.
       expect (Range.read("{a.text}/{b.text}") else Range.read("{b.text}/{a.text}")) is not none
     }
@@ -158,7 +164,7 @@ test "a fraction is printed exactly" (fraction: Fraction) {
 }
 
 test "a range and a ratio are printed exactly" (range: Range, ratio: Ratio) {
-  again = Range.read("{range}")
+  again = Range.read("{Range { low: range.low, high: range.high }}")
   expect is_worth(again?.low, range.low.numerator, range.low.denominator)
   expect is_worth(again?.high, range.high.numerator, range.high.denominator)
   expect Ratio.read("{ratio}") == ratio

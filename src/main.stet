@@ -2,6 +2,7 @@ must only panic explicitly
 
 import cli
 import io
+import ./bounds { Bounds }
 import ./conflicts
 import ./fractions { Range, Ratio }
 import ./geometry { Dimensions, Point, Rect }
@@ -15,13 +16,13 @@ import ./solver
 // are never rounded, so a very long one is refused. Exits with 0 for a crop, 1 if there's none, 2
 // for a mistake in the options, and 3 if the answer can't be written.
 data Options {
-  image: Dimensions,   // the image's size, such as 3000x4000
-  head: Rect,          // the box around the head, crown to chin, such as 1000x1400+1000+900
-  eyes: Point,         // the point midway between the eyes, such as 1500,1550
-  print: Print?,       // the print's size, such as 35x45mm or 2x2in
-  ratio: Ratio?,       // or else just its width to its height, such as 35:45
-  head_height: Range,  // crown to chin, over the crop's height, such as 70%-80% or 32/45-36/45
-  eye_line: Range?,    // bottom edge to eyes, over the crop's height, such as 0.5-0.7
+  image: Dimensions,    // the image's size, such as 3000x4000
+  head: Rect,           // the box around the head, crown to chin, such as 1000x1400+1000+900
+  eyes: Point,          // the point midway between the eyes, such as 1500,1550
+  print: Print?,        // the print's size, such as 35x45mm or 2x2in
+  ratio: Ratio?,        // or else just its width to its height, such as 35:45
+  head_height: Bounds,  // crown to chin, over the crop's height, such as 70%-80% or 32mm-36mm
+  eye_line: Bounds?,    // bottom edge to eyes, over the crop's height, such as 0.5-0.7
 }
   where head.has(eyes), "--eyes must be inside the --head box",
     (print is none) != (ratio is none), "exactly one of --print and --ratio is needed"
@@ -43,22 +44,37 @@ spec fn is_job_of(job: Job, options: Options) -> Bool {
     and (if options.print is some(print) {
       (job.ratio.width, job.ratio.height) == (print.width, print.height)
     })
-    and job.head_height == options.head_height
-    and job.eye_line == options.eye_line
+    and is_range_of(job.head_height, options.head_height, options.print)
+    and is_range_of(job.eye_line, options.eye_line, options.print)
+}
+
+spec fn is_range_of(range: Range?, given: Bounds?, print: Print?) -> Bool {
+  bounds = given else return range is none
+  range is some(shares) and bounds.comes_to(shares, print)
+}
+
+spec fn ranges_make_sense(options: Options) -> Bool {
+  options.head_height.makes_sense_on(options.print)
+    and (if options.eye_line is some(bounds) { bounds.makes_sense_on(options.print) })
 }
 
 fn Options.job(self) -> Job {
-  claim is_job_of(result, self)
+  claim succeeds == ranges_make_sense(self)
+  claim if succeeds { is_job_of(result, self) }
 
   Job {
     image: @image,
     head: @head,
     eyes: @eyes,
     ratio: @ratio else @print?.ratio() else panic("one of the two is given"),
-    head_height: @head_height,
-    eye_line: @eye_line,
+    head_height: @range("--head-height", @head_height),
+    eye_line: if @eye_line is some(bounds) { @range("--eye-line", bounds) } else { none },
     print: @print,
   }
+}
+
+fn Options.range(self, name: LogLine, bounds: Bounds) -> Range {
+  bounds.on(@print) catch e { fail cli.invalid("portrait-crop", "{name} {e.message}") }
 }
 
 fn main() -> u8 {
@@ -68,8 +84,11 @@ fn main() -> u8 {
     any cli.read<Options>(_, _, _, _, _) returned options { is_job_of(job, options) }
   }
 
-  // Once they're read, that answer is written, and nothing else is.
-  claim after cli.read<Options>(_, _, _, _, _) returned _ { io.write_stdout called }
+  // Once they're read, that answer is written unless a range makes no sense, and nothing else is.
+  claim after cli.read<Options>(_, _, _, _, _) returned options {
+    if ranges_make_sense(options) { io.write_stdout called }
+  }
+
   claim before io.write_stdout(bytes) {
     last answer(_) returned given and bytes == given.text.bytes
   }
@@ -86,7 +105,8 @@ fn main() -> u8 {
     return cli.report(e)
   }
 
-  Answer { exit_code, text } = answer(options.job())
+  job = options.job() catch e { return cli.report(e) }
+  Answer { exit_code, text } = answer(job)
   io.write_stdout(text) catch e {
     return io.report(3, "portrait-crop: the output was lost: {e}")
   }

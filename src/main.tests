@@ -7,8 +7,8 @@ import ./transcript
 
 fn with_tool(scene: fn()) { scenarios.run(main, autostart: false, scene) }
 
-const passport = "--image 3000x4000 --head 1000x1400+1000+900 --eyes 1500,1550 --ratio 35:45 "
-  + "--head-height 70%-80% --eye-line 50%-70%"
+const photo = "--image 3000x4000 --head 1000x1400+1000+900 --eyes 1500,1550"
+const passport = photo + " --ratio 35:45 --head-height 70%-80% --eye-line 50%-70%"
 
 const printed_passport = passport.replace("--ratio 35:45", "--print 35x45mm")
 
@@ -67,7 +67,7 @@ test "a mistake in the options is named, and exits with 2" with scenarios {
     expect run_command(passport.replace("3000x4000", "3000x0"))
       == refusal("--image {Dimensions.misfit}")
     expect run_command(passport.replace("70%-80%", "70-80"))
-      == refusal("--head-height {Range.misfit}")
+      == refusal("--head-height {Bounds.misfit}")
   })
 }
 
@@ -93,6 +93,39 @@ test "exactly one of a print and a ratio is needed" with scenarios {
     expect run_command(passport.replace("--ratio 35:45 ", "")) == needed
     expect run_command(printed_passport.replace("35x45mm", "35x0mm"))
       == refusal("--print {Print.misfit}")
+  })
+}
+
+test "a range's ends can be lengths, in either unit" with scenarios {
+  arguments = "{photo} --print 2x2in --head-height 1.1in-35mm --eye-line 1.125in-1.375in"
+  stdout = """
+    crop:        2545x2545+228+596
+    edges:       left 228, top 596, right 2773, bottom 3141
+    head height: 1400 of 2545 px (55.01%, 1.1 in)
+    eye line:    1591 of 2545 px (62.51%, 1.25 in)
+    resolution:  1272 dpi
+
+    """
+
+  with_tool(() => { expect run_command(arguments) == CommandResult { stdout } })
+}
+
+test "a range that makes no sense on the print is refused by name" with scenarios {
+  name = each("--head-height", "--eye-line")
+  start = if name == "--head-height" {
+    "{photo} {name}"
+  } else {
+    "{photo} --head-height 0-1 {name}"
+  }
+
+  with_tool(() => {
+    expect run_command("{start} 32mm-36mm --ratio 35:45")
+      == refusal("{name} has a length, so it needs --print")
+    expect run_command("{start} 32mm-2in --print 35x45mm")
+      == refusal("{name} has a length that's more than the print's height")
+    expect run_command("{start} 32mm-70% --print 35x45mm")
+      == refusal("{name} falls: its LOW is above its HIGH")
+    expect run_command("{start} 32.00000mm --print 35x45mm") == refusal("{name} {Bounds.misfit}")
   })
 }
 

@@ -1,8 +1,9 @@
 // A slow, plain model of SPEC.md that tries every rectangle, and small jobs to try it on.
 import random
+import ./bounds { Bounds }
 import ./fractions { Fraction, Range, Ratio }
 import ./geometry { Dimensions, Point, Rect }
-import ./prints { Print, Unit }
+import ./prints { Measure, Print, Unit }
 import ./requirements { Job, Requirement }
 
 pub fn breaks(crop: Rect, job: Job, requirement: Requirement) -> Bool {
@@ -81,7 +82,7 @@ fn off_ideal(crop: Rect, job: Job) -> Int {
 // How much further a part is from one end of its range than from the other, in steps of a pixel
 // that are small enough to make both ends whole.
 fn off_middle(part: Int, whole: Int, range: Range) -> Int {
-  Range { low, high } = range
+  Range { low, high, .. } = range
   steps = low.denominator * high.denominator
   lowest = whole * steps * low.numerator / low.denominator
   highest = whole * steps * high.numerator / high.denominator
@@ -219,7 +220,32 @@ fn vary(edit job: Job, edit rng: random.Rng) {
   // The print's sides are the ratio's, times a decimal.
   scale = (1 + rng.below(300)) * Int(10).pow(3 + rng.below(4))
   unit = rng.choice(Unit.all) else panic("there are choices")
-  job.print = Print { width: job.ratio.width * scale, height: job.ratio.height * scale, unit }
+  print = Print { width: job.ratio.width * scale, height: job.ratio.height * scale, unit }
+  job.print = print
+  job.head_height = with_lengths(job.head_height, print, edit rng)
+  if job.eye_line is some(it) { job.eye_line = with_lengths(it, print, edit rng) }
+}
+
+fn with_lengths(shares: Range, print: Print, edit rng: random.Rng) -> Range {
+  Range {
+    ..shares,
+    low_length: as_length(shares.low, print, edit rng),
+    high_length: as_length(shares.high, print, edit rng),
+  }
+}
+
+// Returns a share of the print's height in a drawn unit, if six digits give it exactly.
+fn as_length(share: Fraction, print: Print, edit rng: random.Rng) -> Measure? {
+  unit = rng.choice(Unit.all) else panic("there are choices")
+  dividend = print.height * share.numerator * (if print.unit is :inch { 127 } else { 5 })
+  divisor = share.denominator * (if unit is :inch { 127 } else { 5 })
+  millionths = dividend / divisor
+  last_place = Int(10).pow("{millionths / 1_000_000}".size)
+  if dividend % divisor != 0 or millionths % last_place != 0 or last_place > 1_000_000 {
+    return none
+  }
+
+  Measure { millionths, unit }
 }
 
 // Makes a job from its numbers as they're typed.
@@ -229,7 +255,11 @@ pub fn job(image: Str, head: Str, eyes: Str, ratio: Str, head_height: Str, eye_l
     head: Rect.read(head) else panic("a bad head"),
     eyes: Point.read(eyes) else panic("bad eyes"),
     ratio: Ratio.read(ratio) else panic("a bad ratio"),
-    head_height: Range.read(head_height) else panic("a bad head height"),
-    eye_line: Range.read(eye_line) else panic("a bad eye line"),
+    head_height: read_range(head_height),
+    eye_line: read_range(eye_line),
   }
+}
+
+pub fn read_range(text: Str) -> Range {
+  (Bounds.read(text) else panic("a bad range")).on(none) catch e { panic("{e.message}") }
 }

@@ -37,10 +37,25 @@ pub spec fn typed_fraction(text: [u8]) -> Quotient? {
   typed_quotient(top, bottom)
 }
 
-// A range is its two ends, or one fraction that's both.
-pub spec fn typed_range(text: [u8]) -> (Quotient, Quotient)? {
+// The Bool says whether a length is in inches, or else in millimeters.
+pub spec type TypedEnd = share(Quotient) | length(Numeral, Bool)
+
+// An end of a range is a length if it has a unit, and otherwise a fraction.
+pub spec fn typed_end(text: [u8]) -> TypedEnd? {
+  if not has_unit(text) { return :share(try typed_fraction(text)) }
+  :length(try typed_short_numeral(text[..text.size - 2]), text.ends_with("in"))
+}
+
+pub spec fn has_unit(text: [u8]) -> Bool { text.ends_with("mm") or text.ends_with("in") }
+
+pub spec fn TypedEnd.fits(self) -> Bool {
+  if self is :share(quotient) { quotient.is_share() }
+}
+
+// A range is its two ends, or one that's both.
+pub spec fn typed_range(text: [u8]) -> (TypedEnd, TypedEnd)? {
   (low, high) = text.cut('-')
-  (try typed_fraction(low), try typed_fraction(high else low))
+  (try typed_end(low), try typed_end(high else low))
 }
 
 pub spec fn typed_ratio(text: [u8]) -> Quotient? {
@@ -54,10 +69,6 @@ pub spec fn Quotient.denominator(self) -> Int { @bottom.digits * pow10(@top.plac
 // Says that this is exactly numerator / denominator.
 pub spec fn Quotient.is_worth(self, numerator: Int, denominator: Int) -> Bool {
   @denominator() > 0 and @numerator() * denominator == numerator * @denominator()
-}
-
-pub spec fn Quotient.is_at_most(self, other: Quotient) -> Bool {
-  @numerator() * other.denominator() <= other.numerator() * @denominator()
 }
 
 // Says that it doesn't divide by 0, and that both numerals are within the limit once their points
@@ -83,7 +94,7 @@ pub spec data TypedPrint { width: Numeral, height: Numeral, is_in_inches: Bool }
 
 // WIDTHxHEIGHT, and then the unit of both.
 pub spec fn typed_print(text: [u8]) -> TypedPrint? {
-  if not text.ends_with("mm") and not text.ends_with("in") { return none }
+  if not has_unit(text) { return none }
   (width, some(height)) = text[..text.size - 2].cut('x') else return none
   TypedPrint {
     width: try typed_short_numeral(width),

@@ -17,6 +17,14 @@ pub type Side = Millionths where it > 0
 
 pub data Print { width: Side, height: Side, unit: Unit }
 
+// A length on the print, in the unit that it was given in.
+pub data Measure { millionths: Millionths, unit: Unit }
+
+// An inch is 25.4 mm. This is stated apart from the table, so that a slip there can't move it.
+pub spec fn in_tenths_of_mm(amount: Int, unit: Unit) -> Int {
+  if unit is :inch { amount * 254 } else { amount * 10 }
+}
+
 pub fn Print.ratio(self) -> Ratio { Ratio { width: @width, height: @height } }
 
 // Returns the pixels to an inch of a crop that's this tall, rounded down.
@@ -28,10 +36,7 @@ pub fn Print.dpi(self, crop_height: Length) -> i128 {
 
 // Says that a crop's height, over the print's height in inches, is at least `dpi`.
 pub spec fn Print.has_dpi(self, crop_height: Int, dpi: Int) -> Bool {
-  match @unit {
-    :inch => crop_height * 1_000_000 >= dpi * @height
-    :millimeter => crop_height * 25_400_000 >= dpi * @height
-  }
+  crop_height * in_tenths_of_mm(1_000_000, :inch) >= dpi * in_tenths_of_mm(@height, @unit)
 }
 
 // Writes how long some of a crop's height is on the print, such as "32.11 mm".
@@ -55,6 +60,10 @@ pub fn Print.length_text(self, part: Int, crop_height: Length) -> Text {
 
 fn decimal_text(millionths: Int) -> Text {
   "{millionths / million}.{(millionths % million).zero_pad(6)}".without_trailing_zeros()
+}
+
+pub Measure is Shown {
+  fn text(self) -> Text { "{decimal_text(@millionths)}{@unit.symbol}" }
 }
 
 pub Print is Shown {
@@ -88,12 +97,12 @@ pub Print is FromText {
   }
 }
 
-fn cut_unit(text: Str) -> (Str, Unit)? {
+pub fn cut_unit(text: Str) -> (Str, Unit)? {
   if text.strip_suffix("mm") is some(rest) { return (rest, :millimeter) }
   (try text.strip_suffix("in"), :inch)
 }
 
-fn read_millionths(decimal: Str) -> Millionths? {
+pub fn read_millionths(decimal: Str) -> Millionths? {
   claim if result is some(millionths) {
     typed_short_numeral(decimal) is some(typed) and millionths == typed.shifted(6)
   }

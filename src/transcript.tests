@@ -3,7 +3,7 @@
 import random
 import ./fractions { Fraction, Range }
 import ./geometry { Rect }
-import ./prints { Print, Unit }
+import ./prints { Measure, Unit }
 import ./requirements { Job, Requirement }
 
 // Writes the options in a drawn order, and each number in a drawn notation.
@@ -27,9 +27,12 @@ pub fn command_line(job: Job, edit rng: random.Rng) -> Text {
 }
 
 fn typed_range(range: Range, edit rng: random.Rng) -> Text {
-  low = typed_fraction(range.low, edit rng)
-  if range.low == range.high and rng.below(2) == 0 { return low }
-  "{low}-{typed_fraction(range.high, edit rng)}"
+  low = length_text(range.low_length) else typed_fraction(range.low, edit rng)
+  if range.low == range.high and range.low_length == range.high_length and rng.below(2) == 0 {
+    return low
+  }
+
+  "{low}-{length_text(range.high_length) else typed_fraction(range.high, edit rng)}"
 }
 
 fn typed_fraction(fraction: Fraction, edit rng: random.Rng) -> Text {
@@ -125,7 +128,7 @@ fn room(above: Int, below: Int) -> Text {
 }
 
 fn needed_heights(head: i128, range: Range) -> Text {
-  Range { low, high } = range
+  Range { low, high, .. } = range
   shortest =
     bisect(height => head * high.denominator <= height * high.numerator) else return "fits no crop"
   too_tall = bisect(height => head * low.denominator < height * low.numerator)
@@ -161,12 +164,21 @@ fn box_text(box: Rect) -> Text {
 }
 
 fn range_text(range: Range) -> Text {
-  Range { low, high } = range
-  if low.numerator * high.denominator == high.numerator * low.denominator {
-    return fraction_text(low)
+  Range { low, high, low_length, high_length } = range
+  first = length_text(low_length) else fraction_text(low)
+  second = length_text(high_length) else fraction_text(high)
+  is_one_value = if low_length is none and high_length is none {
+    low.numerator * high.denominator == high.numerator * low.denominator
+  } else {
+    first == second
   }
 
-  "{fraction_text(low)}-{fraction_text(high)}"
+  if is_one_value { first } else { "{first}-{second}" }
+}
+
+fn length_text(length: Measure?) -> Text? {
+  Measure { millionths, unit } = try length
+  "{decimal(millionths, 6)}{symbol(unit)}"
 }
 
 fn fraction_text(fraction: Fraction) -> Text {

@@ -41,12 +41,6 @@ proof fn shifting_keeps_worth(typed: Quotient, places: Int) {
   pow10_of_sum(typed.bottom.places, places - typed.bottom.places)
 }
 
-// Quotients compare as the fractions that they're worth do.
-proof fn order_is_kept(a: Quotient, b: Quotient, low: Fraction, high: Fraction) {
-  require a.is_worth(low.numerator, low.denominator), b.is_worth(high.numerator, high.denominator)
-  claim a.is_at_most(b) == (low.numerator * high.denominator <= high.numerator * low.denominator)
-}
-
 proof fn share_is_kept(typed: Quotient, numerator: Int, denominator: Int) {
   require denominator > 0, typed.is_worth(numerator, denominator)
   claim (typed.numerator() <= typed.denominator()) == (numerator <= denominator)

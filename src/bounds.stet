@@ -1,0 +1,136 @@
+// A range as it's typed, whose ends may be lengths on the print, and the shares that it comes to.
+import ./fractions { Fraction, Range, is_at_most, read_fraction }
+import ./notation { TypedEnd, typed_end, typed_range }
+import ./prints { Measure, Print, cut_unit, in_tenths_of_mm, read_millionths }
+
+pub type End = share(Fraction) | length(Measure)
+
+pub data Bounds { low: End, high: End }
+
+// Each message follows the option's name.
+pub table Problem | message: LogLine {
+  no_print        | "has a length, so it needs --print"
+  too_long        | "has a length that's more than the print's height"
+  falls           | "falls: its LOW is above its HIGH"
+}
+
+// Turns each length into its share of the print's height.
+pub fn Bounds.on(self, print: Print?) -> Range {
+  claim succeeds == @makes_sense_on(print)
+  claim if succeeds { @comes_to(result, print) }
+
+  low = @low.share_of(print)
+  high = @high.share_of(print)
+  if not is_at_most(low, high) { fail Problem.falls }
+  Range { low, high, low_length: @low.measure(), high_length: @high.measure() }
+}
+
+fn End.share_of(self, print: Print?) -> Fraction {
+  match self {
+    :share(fraction) => fraction
+    :length(length) => {
+      Print { height, unit, .. } = print else fail Problem.no_print
+      numerator = length.millionths * length.unit.tenths_of_mm
+      denominator = height * unit.tenths_of_mm
+      if numerator > denominator { fail Problem.too_long }
+      Fraction { numerator, denominator }
+    }
+  }
+}
+
+fn End.measure(self) -> Measure? {
+  if self is :length(length) { length } else { none }
+}
+
+// An end is worth `part` of `whole`. A length is worth nothing without a print.
+pub spec data Worth { part: Int, whole: Int }
+
+pub spec fn End.worth_on(self, print: Print?) -> Worth? {
+  match self {
+    :share(fraction) => Worth { part: fraction.numerator, whole: fraction.denominator }
+    :length(length) => {
+      paper = try print
+      Worth {
+        part: in_tenths_of_mm(length.millionths, length.unit),
+        whole: in_tenths_of_mm(paper.height, paper.unit),
+      }
+    }
+  }
+}
+
+// Says that each length has a print and is within its height, and that the range doesn't fall.
+pub spec fn Bounds.makes_sense_on(self, print: Print?) -> Bool {
+  @low.worth_on(print) is some(low)
+    and @high.worth_on(print) is some(high)
+    and low.part <= low.whole
+    and high.part <= high.whole
+    and low.part * high.whole <= high.part * low.whole
+}
+
+pub spec fn Bounds.comes_to(self, range: Range, print: Print?) -> Bool {
+  @low.comes_to(range.low, range.low_length, print)
+    and @high.comes_to(range.high, range.high_length, print)
+}
+
+pub spec fn End.comes_to(self, share: Fraction, shown: Measure?, print: Print?) -> Bool {
+  @worth_on(print) is some(worth)
+    and share.numerator * worth.whole == worth.part * share.denominator
+    and match self {
+      :share(_) => shown is none
+      :length(length) => shown == length
+    }
+}
+
+pub End is Shown {
+  fn text(self) -> Text {
+    match self {
+      :share(fraction) => "{fraction}"
+      :length(length) => "{length}"
+    }
+  }
+}
+
+pub Bounds is Shown {
+  fn text(self) -> Text { "{@low}-{@high}" }
+}
+
+pub Bounds is FromText {
+  misfit = "must be LOW-HIGH, with 0 <= LOW <= HIGH <= 1, such as 70%-80%, 0.7-0.8 or 32/45-36/45. "
+    + "With --print, each end can be a length, as in 32mm-36mm or 1in-80%. "
+    + "There can be 6 digits in a length, 18 places in a decimal, 16 places in a percentage, "
+    + "and in a quotient 18 digits a side once both sides have as many places"
+
+  // A single end is a range that has only that value.
+  fn read(text: Str) -> Bounds? {
+    claim if result is some(bounds) {
+      typed_range(text) is some((low, high)) and bounds.low.is_as(low) and bounds.high.is_as(high)
+    }
+
+    claim (result is not none)
+      == (typed_range(text) is some((low, high)) and low.fits() and high.fits())
+
+    (first, second) = text.cut('-')
+    Bounds { low: try read_end(first), high: try read_end(second else first) }
+  }
+}
+
+pub spec fn End.is_as(self, typed: TypedEnd) -> Bool {
+  match self {
+    :share(fraction) =>
+      typed is :share(quotient) and quotient.is_worth(fraction.numerator, fraction.denominator)
+    :length(length) => typed is :length(numeral, is_in_inches)
+      and length.millionths == numeral.shifted(6)
+      and (length.unit is :inch) == is_in_inches
+  }
+}
+
+fn read_end(text: Str) -> End? {
+  claim if result is some(end) { typed_end(text) is some(typed) and end.is_as(typed) }
+  claim (result is not none) == (typed_end(text) is some(typed) and typed.fits())
+
+  if cut_unit(text) is some((decimal, unit)) {
+    return :length(Measure { millionths: try read_millionths(decimal), unit })
+  }
+
+  :share(try read_fraction(text))
+}

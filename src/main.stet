@@ -6,7 +6,7 @@ import ./bounds { Bounds }
 import ./conflicts
 import ./fractions { Range, Ratio }
 import ./geometry { Dimensions, Point, Rect }
-import ./prints { Print }
+import ./prints { Dpi, Print }
 import ./report
 import ./requirements { Job, all_requirements, can_be_met }
 import ./solver
@@ -23,9 +23,11 @@ data Options {
   ratio: Ratio?,        // or else just its width to its height, such as 35:45
   head_height: Bounds,  // crown to chin, over the crop's height, such as 70%-80% or 32mm-36mm
   eye_line: Bounds?,    // bottom edge to eyes, over the crop's height, such as 0.5-0.7
+  min_dpi: Dpi?,        // the fewest pixels to an inch of the print, such as 600
 }
   where head.has(eyes), "--eyes must be inside the --head box",
-    (print is none) != (ratio is none), "exactly one of --print and --ratio is needed"
+    (print is none) != (ratio is none), "exactly one of --print and --ratio is needed",
+    min_dpi is none or print is not none, "--min-dpi needs --print"
 
 Options is cli.Cli {
   image as "--image WxH",
@@ -34,12 +36,13 @@ Options is cli.Cli {
   print as "--print SIZE",
   ratio as "--ratio W:H",
   head_height as "--head-height LOW-HIGH",
-  eye_line as "--eye-line LOW-HIGH"
+  eye_line as "--eye-line LOW-HIGH",
+  min_dpi as "--min-dpi N"
 }
 
 spec fn is_job_of(job: Job, options: Options) -> Bool {
   (job.image, job.head, job.eyes) == (options.image, options.head, options.eyes)
-    and job.print == options.print
+    and (job.print, job.min_dpi) == (options.print, options.min_dpi)
     and (if options.ratio is some(ratio) { job.ratio == ratio })
     and (if options.print is some(print) {
       (job.ratio.width, job.ratio.height) == (print.width, print.height)
@@ -70,6 +73,7 @@ fn Options.job(self) -> Job {
     head_height: @range("--head-height", @head_height),
     eye_line: if @eye_line is some(bounds) { @range("--eye-line", bounds) } else { none },
     print: @print,
+    min_dpi: @min_dpi,
   }
 }
 

@@ -97,7 +97,8 @@ test "exactly one of a print and a ratio is needed" with scenarios {
 }
 
 test "a range's ends can be lengths, in either unit" with scenarios {
-  arguments = "{photo} --print 2x2in --head-height 1.1in-35mm --eye-line 1.125in-1.375in"
+  arguments =
+    "{photo} --print 2x2in --head-height 1.1in-35mm --eye-line 1.125in-1.375in " + "--min-dpi 300"
   stdout = """
     crop:        2545x2545+228+596
     edges:       left 228, top 596, right 2773, bottom 3141
@@ -126,6 +127,35 @@ test "a range that makes no sense on the print is refused by name" with scenario
     expect run_command("{start} 32mm-70% --print 35x45mm")
       == refusal("{name} falls: its LOW is above its HIGH")
     expect run_command("{start} 32.00000mm --print 35x45mm") == refusal("{name} {Bounds.misfit}")
+  })
+}
+
+test "a photo with too few pixels is explained" with scenarios {
+  arguments = "--image 1200x1600 --head 500x700+350+300 --eyes 600,630 --print 35x45mm "
+    + "--head-height 32mm-36mm --min-dpi 600"
+  stdout = """
+    No crop is possible.
+
+    These requirements can't be met together:
+      head height: 32mm-36mm for a 700 px head needs a crop 875 to 984 px tall
+      resolution: 600 dpi needs a crop at least 1063 px tall
+
+    """
+
+  with_tool(() => {
+    expect run_command(arguments) == CommandResult { exit_code: 1, stdout }
+  })
+}
+
+test "a resolution needs a print, and is a whole number from 1 to 999999" with scenarios {
+  with_tool(() => {
+    expect run_command("{passport} --min-dpi 600") == refusal("--min-dpi needs --print")
+    expect run_command("{printed_passport} --min-dpi 1").exit_code == 0
+    expect run_command("{printed_passport} --min-dpi 999999").exit_code == 1
+    for dpi in ["0", "-1", "1000000", "600.5", "600dpi"] {
+      run = run_command("{printed_passport} --min-dpi {dpi}")
+      expect run.exit_code == 2 and run.stderr.starts_with("portrait-crop: --min-dpi ")
+    }
   })
 }
 

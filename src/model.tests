@@ -3,7 +3,7 @@ import random
 import ./bounds { Bounds }
 import ./fractions { Fraction, Range, Ratio }
 import ./geometry { Dimensions, Point, Rect }
-import ./prints { Measure, Print, Unit }
+import ./prints { Dpi, Measure, Print, Unit }
 import ./requirements { Job, Requirement }
 
 pub fn breaks(crop: Rect, job: Job, requirement: Requirement) -> Bool {
@@ -16,7 +16,14 @@ pub fn breaks(crop: Rect, job: Job, requirement: Requirement) -> Bool {
     :head_height => is_outside(job.head.height, crop.height, job.head_height)
     :eye_line => job.eye_line is some(range)
       and is_outside(crop.top + crop.height - job.eyes.y, crop.height, range)
+    :resolution =>
+      job.min_dpi is some(dpi) and job.print is some(print) and dpi_of(crop.height, print) < dpi
   }
+}
+
+// It's rounded down.
+fn dpi_of(height: i128, print: Print) -> i128 {
+  height * (if print.unit is :inch { 1_000_000 } else { 25_400_000 }) / print.height
 }
 
 fn encloses(outer: Rect, inner: Rect) -> Bool {
@@ -94,7 +101,7 @@ fn off_middle(part: Int, whole: Int, range: Range) -> Int {
 pub fn conflicts(job: Job) -> List<List<Requirement>> {
   met = groups_met(job)
   var found = List<List<Requirement>>()
-  for group in 0..32 {
+  for group in 0..1 << Requirement.all.size {
     members = Requirement.all.filter(member => (group & (1 << Int(member))) != 0)
     if not is_met(met, group) and members.all(member => is_met(met, group - (1 << Int(member)))) {
       found.push(members)
@@ -224,6 +231,9 @@ fn vary(edit job: Job, edit rng: random.Rng) {
   job.print = print
   job.head_height = with_lengths(job.head_height, print, edit rng)
   if job.eye_line is some(it) { job.eye_line = with_lengths(it, print, edit rng) }
+  if rng.below(3) > 0 {
+    job.min_dpi = Dpi.of(dpi_of(rng.below(job.image.height + 3), print))
+  }
 }
 
 fn with_lengths(shares: Range, print: Print, edit rng: random.Rng) -> Range {

@@ -15,6 +15,8 @@ const million = 1_000_000
 pub type Millionths = Int where 0 <= it < million * million
 pub type Side = Millionths where it > 0
 
+pub type Dpi = Int where 1 <= it <= 999_999
+
 pub data Print { width: Side, height: Side, unit: Unit }
 
 // A length on the print, in the unit that it was given in.
@@ -32,6 +34,14 @@ pub fn Print.dpi(self, crop_height: Length) -> i128 {
   claim @has_dpi(crop_height, result) and not @has_dpi(crop_height, result + 1)
 
   i128(crop_height) * million * Unit.inch.tenths_of_mm / (@height * @unit.tenths_of_mm)
+}
+
+// Returns the least height of a crop that has this resolution.
+pub fn Print.shortest_with(self, dpi: Dpi) -> Length {
+  claim @has_dpi(result, dpi) and not @has_dpi(result - 1, dpi)
+
+  inch = million * Unit.inch.tenths_of_mm
+  Int((i128(dpi) * @height * @unit.tenths_of_mm + inch - 1) / inch)
 }
 
 // Says that a crop's height, over the print's height in inches, is at least `dpi`.

@@ -23,6 +23,12 @@ test "the resolution is rounded down" {
   expect [print("2x2in").dpi(1199), print("50.8x50.8mm").dpi(1200)] == [599, 600]
 }
 
+test "a resolution needs a height that's rounded up" {
+  expect [print("35x45mm").shortest_with(600), print("2x2in").shortest_with(600)] == [1063, 1200]
+  expect print("1x.000001mm").shortest_with(1) == 1
+  expect print("1x999999in").shortest_with(999_999) == 999_998_000_001
+}
+
 fn printed_length(size: Str, part: Int, whole: Length) -> Text {
   print(size).length_text(part, whole)
 }

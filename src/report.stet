@@ -95,6 +95,14 @@ fn explanation(job: Job, requirement: Requirement, conflict: RequirementSet) -> 
     }
   }
 
+  claim if requirement is :resolution and job.min_dpi is some(dpi) and job.print is some(print) {
+    any least: Length {
+      print.has_dpi(least, dpi)
+        and not print.has_dpi(least - 1, dpi)
+        and result == "resolution: {dpi} dpi needs a crop at least {least} px tall"
+    }
+  }
+
   match requirement {
     :inside_image => {
       "inside the image: it is {job.image} px{around_eyes(job, conflict, 0, job.image.height)}"
@@ -111,10 +119,17 @@ fn explanation(job: Job, requirement: Requirement, conflict: RequirementSet) -> 
       "head height: {job.head_height} for a {job.head.height} px head {heights_text(needed)}"
     }
     :eye_line => {
-      range = job.eye_line else panic("a requirement that's left out is in no conflict")
-      "eye line: {range} of the crop's height must be below the eyes, in whole pixels"
+      "eye line: {given(job.eye_line)} of the crop's height must be below the eyes, in whole pixels"
+    }
+    :resolution => {
+      dpi = given(job.min_dpi)
+      "resolution: {dpi} dpi needs a crop at least {given(job.print).shortest_with(dpi)} px tall"
     }
   }
+}
+
+fn given<T>(take rule: T?) -> T {
+  rule else panic("a requirement that's left out is in no conflict")
 }
 
 // What has to be said of the room above and below the eyes.

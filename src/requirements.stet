@@ -1,7 +1,7 @@
 // What the photographer asks for. `meets` is the spec that the claims elsewhere are proved against.
 import ./fractions { Range, Ratio }
 import ./geometry { Dimensions, Point, Rect, Region }
-import ./prints { Print }
+import ./prints { Dpi, Print }
 
 // The head's box runs from crown to chin, and may stick out of the image. A requirement that's left
 // out restricts nothing.
@@ -13,15 +13,17 @@ pub data Job {
   head_height: Range,
   eye_line: Range?,
   print: Print? = none,
-} where head.has(eyes)
+  min_dpi: Dpi? = none,
+} where head.has(eyes), min_dpi is none or print is not none
 
-pub type Requirement = inside_image | whole_head | ratio | head_height | eye_line
+pub type Requirement = inside_image | whole_head | ratio | head_height | eye_line | resolution
 
 // Says whether the photographer asked for a requirement.
 pub fn Job.gives(self, requirement: Requirement) -> Bool {
   match requirement {
     :inside_image | :whole_head | :ratio | :head_height => true
     :eye_line => @eye_line is not none
+    :resolution => @min_dpi is not none
   }
 }
 
@@ -45,6 +47,9 @@ pub spec fn meets(crop: Region, job: Job, requirement: Requirement) -> Bool {
     :head_height => is_in_range(job.head.height, crop.height, job.head_height)
     :eye_line => if job.eye_line is some(range) {
       is_in_range(bottom - job.eyes.y, crop.height, range)
+    }
+    :resolution => if job.min_dpi is some(dpi) and job.print is some(print) {
+      print.has_dpi(crop.height, dpi)
     }
   }
 }
@@ -94,7 +99,7 @@ pub data RequirementSet { bits: Bits }
 
 pub type Bits = Int where 0 <= it <= all_bits
 
-pub const all_bits = 31
+pub const all_bits = 63
 pub const all_requirements = RequirementSet { bits: all_bits }
 
 table bit(requirement: Requirement) -> Int {
@@ -103,6 +108,7 @@ table bit(requirement: Requirement) -> Int {
   :ratio        => 4
   :head_height  => 8
   :eye_line     => 16
+  :resolution   => 32
 }
 
 pub fn RequirementSet.has(self, requirement: Requirement) -> Bool {
@@ -122,5 +128,5 @@ pub fn RequirementSet.list(self) -> List<Requirement> {
 test "a set lists what hasn't been taken out" {
   expect all_requirements.list() == Requirement.all
   fewer = all_requirements.without(:ratio).without(:inside_image).without(:ratio)
-  expect fewer.list() == [:whole_head, :head_height, :eye_line]
+  expect fewer.list() == [:whole_head, :head_height, :eye_line, :resolution]
 }

@@ -115,7 +115,8 @@ fn height_limit(job: Job, kept: RequirementSet) -> Extent {
   limit
 }
 
-// Any shorter crop would make the head too large, or would cut it off. Returns none if all would.
+// Any shorter crop would make the head too large, cut it off or have too few pixels. Returns none
+// if all would.
 fn least_height(job: Job, kept: RequirementSet) -> Extent? {
   claim every height: Extent {
     (result is some(least) and least <= height) == is_tall_enough(job, kept, height)
@@ -125,6 +126,10 @@ fn least_height(job: Job, kept: RequirementSet) -> Extent? {
   var least: Extent = 1
   if kept.has(:head_height) {
     least = max(least, try head_height.high.shortest_holding(head.height))
+  }
+
+  if kept.has(:resolution) and job.min_dpi is some(dpi) and job.print is some(print) {
+    least = max(least, print.shortest_with(dpi))
   }
 
   if not kept.has(:whole_head) { return least }

@@ -22,6 +22,7 @@ pub fn command_line(job: Job, edit rng: random.Rng) -> Text {
   ]
 
   if job.eye_line is some(range) { options.push("--eye-line {typed_range(range, edit rng)}") }
+  if job.min_dpi is some(dpi) { options.push("--min-dpi {dpi}") }
   rng.shuffle(edit options)
   options.join(" ")
 }
@@ -117,6 +118,12 @@ fn reason(job: Job, requirement: Requirement, has_eye_line: Bool) -> Text {
     :eye_line =>
       "eye line: {range_text(given(job.eye_line))} of the crop's height must be below the eyes, "
         + "in whole pixels"
+    :resolution => {
+      (dpi, print) = (given(job.min_dpi), given(job.print))
+      least = bisect(height => height * one_inch(print.unit) >= i128(dpi) * print.height)
+        else panic("a drawn print isn't that large")
+      "resolution: {dpi} dpi needs a crop at least {least} px tall"
+    }
   }
 }
 

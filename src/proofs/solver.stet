@@ -20,6 +20,9 @@ spec fn is_short_enough(job: Job, kept: RequirementSet, height: Int) -> Bool {
 spec fn is_tall_enough(job: Job, kept: RequirementSet, height: Int) -> Bool {
   head_high = job.head_height.high
   height > 0
+    and (if kept.has(:resolution) and job.min_dpi is some(dpi) and job.print is some(print) {
+      print.has_dpi(height, dpi)
+    })
     and (if kept.has(:whole_head) { job.head.height <= height })
     and (if kept.has(:whole_head) and kept.has(:inside_image) { job.image.holds(job.head) })
     and (if kept.has(:whole_head) and kept.has(:ratio) {

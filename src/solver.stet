@@ -5,9 +5,10 @@
 // large, and that has a whole pixel for the eye line. If that's too small, so are all the others.
 part proofs/solver
 
+import big { Integer }
 import ./fractions { Fraction, Range, Ratio }
 import ./geometry { Coordinate, Dimensions, Extent, Length, Rect, Region, max_extent, max_number }
-import ./lattice { Slope }
+import ./lattice { Band, Line, Spot, floor_div }
 import ./requirements {
   Job, Requirement, RequirementSet, all_requirements, can_be_met, is_as_near, is_in_range,
   is_placed_as_well, meets, meets_each, past_center, past_ideal,
@@ -36,7 +37,8 @@ pub fn largest_crop(job: Job) -> Rect? {
     }
   }
 
-  height = Int(try tallest_height(job, all_requirements))
+  tallest = try tallest_height(job, all_requirements)
+  height = tallest.to_int() else panic("it's no taller than the image")
   width = Int(i128(height) * job.ratio.width / job.ratio.height)
   prove every other: Region {
     if meets_each(other, job, all_requirements) { height >= other.height and width >= other.width }
@@ -52,7 +54,7 @@ pub fn has_crop(job: Job, kept: RequirementSet) -> Bool {
   claim result == can_be_met(job, kept)
 
   tallest = tallest_height(job, kept)
-  proof if tallest is some(height) { height_has_crop(job, kept, height) }
+  proof if tallest is some(height) { height_has_crop(job, kept, height.value()) }
 
   // Nothing is missed by stopping at max_extent.
   prove every other: Region {
@@ -65,32 +67,32 @@ pub fn has_crop(job: Job, kept: RequirementSet) -> Bool {
 }
 
 // Returns the greatest height, up to max_extent, of a crop that meets the requirements in `kept`.
-fn tallest_height(job: Job, kept: RequirementSet) -> Extent? {
-  claim if result is some(height) { is_good_height(job, kept, height) }
+fn tallest_height(job: Job, kept: RequirementSet) -> Integer? {
+  claim if result is some(height) { is_good_height(job, kept, height.value()) }
   claim every other: Extent {
-    if is_good_height(job, kept, other) { result is some(height) and height >= other }
+    if is_good_height(job, kept, other) { result is some(height) and height.value() >= other }
   }
+
+  least = try least_height(job, kept)
 
   // The height is a whole number of units.
   unit = if kept.has(:ratio) { job.ratio.in_lowest_terms().height } else { 1 }
-  var units: Extent = height_limit(job, kept) / unit
-  if eye_level(job, kept) is some(level) { units = last_with_pixel(level, unit, units) }
-  height = units * unit
+  var units = Integer.from_i128(height_limit(job, kept) / unit)
+  if eye_level(job, kept) is some(level) {
+    units = try lattice.last_shared_column(level.band(unit), level.band(unit), units)
+  }
 
   // This is why one height is enough to try: it's at least as tall as any crop.
+  height = units.mul_int(unit)
   prove every other: Extent {
-    if is_good_height(job, kept, other) { height >= other }
+    if is_good_height(job, kept, other) { height.value() >= other }
   } by {
     proof if kept.has(:ratio) {
       is_whole_units(job.ratio, job.ratio.in_lowest_terms(), other)
     }
-
-    spec other_units = other / unit
-    prove other == other_units * unit
-    prove if eye_level(job, kept) is some(level) { level.has_pixel(other_units * unit) }
   }
 
-  if height >= try least_height(job, kept) { height } else { none }
+  if height.compare(Integer.from_i128(least)) >= 0 { height } else { none }
 }
 
 // Any taller crop would make the head too small, or would run off the image.
@@ -184,22 +186,17 @@ fn Level.tops(self, height: Length) -> Span {
 // Returns the top edge that puts the level nearest the middle of its range.
 fn Level.middle_top(self, height: Length) -> Int { @y + @range.middle_of(height) - height }
 
-// Returns the most units, up to `limit`, at which the level's range has a whole pixel in it.
-fn last_with_pixel(level: Level, unit_height: Length, limit: Extent) -> Extent {
-  claim result <= limit and level.has_pixel(result * unit_height)
-  claim every units: Extent {
-    if units <= limit and level.has_pixel(units * unit_height) { units <= result }
-  }
-
-  low = slope(level.range.low, unit_height)
-  high = slope(level.range.high, unit_height)
-
-  lattice.last_column(low, high, limit)
+// Returns the bottom edges that put the level in its range, for each number of units in the height.
+fn Level.band(self, unit_height: Length) -> Band {
+  Band { low: @bottom_line(@range.low, unit_height), high: @bottom_line(@range.high, unit_height) }
 }
 
-// The pixels that a fraction of the crop's height gains with each unit.
-fn slope(fraction: Fraction, unit_height: Length) -> Slope {
-  Slope { rise: i128(fraction.numerator) * unit_height, run: fraction.denominator }
+fn Level.bottom_line(self, share: Fraction, unit_height: Length) -> Line {
+  Line {
+    rise: Integer.from_i128(i128(share.numerator) * unit_height),
+    offset: Integer.from_i128(i128(@y) * share.denominator),
+    run: Integer.from_int(share.denominator),
+  }
 }
 
 // Centers the crop on the eyes, as nearly as it can.

@@ -82,3 +82,20 @@ test "a head height that needs an enormous crop is stopped by the image" {
   job = model.job("3000x4000", "1000x1400+1000+900", "1500,1550", "1:1", tiny, "0-1")
   expect names(job) == ["inside_image head_height"]
 }
+
+test "an eye line and a headroom that leave no room for the forehead conflict" {
+  job = model.job("3000x4000", "1000x1400+1000+900", "1500,1550", "35:45", "0-1", "60%-70%")
+  expect names(Job { ..job, headroom: model.read_range("40%-50%") }).has("eye_line headroom")
+}
+
+test "an eye line and a headroom don't conflict just because they need an enormous crop" {
+  // They leave 1 / (10^18 * (10^18 - 1)) of the height for the forehead, which is 10^18 px tall.
+  most = Int(10).pow(18)
+  job = model.job("1x{most}", "1x{most}+0+0", "0,{most}", "1:1", "0-1", "{most - 2}/{most - 1}-1")
+  expect names(Job { ..job, headroom: model.read_range("1/{most}-1") }) == [
+    "inside_image whole_head ratio",
+    "inside_image ratio head_height",
+    "inside_image eye_line",
+    "inside_image headroom",
+  ]
+}

@@ -32,6 +32,11 @@ pub fn Fraction.complement(self) -> Fraction {
   Fraction { numerator: @denominator - @numerator, denominator: @denominator }
 }
 
+// Returns what's left of the height, once a share in this range is taken from it.
+pub fn Range.complement(self) -> Range {
+  Range { low: @high.complement(), high: @low.complement() }
+}
+
 // Returns this share of a length, rounded down.
 pub fn Fraction.floor_of(self, length: Length) -> Numerator {
   claim result <= length

@@ -9,7 +9,7 @@ pub type Length = Int where 1 <= it <= max_number
 pub type Coordinate = Int where -max_number <= it <= max_number
 
 // A crop that can leave the image may have to be as tall as the product of two numbers that were
-// typed, and then be rounded up to a multiple of another such product.
+// typed. This leaves room above that.
 pub const max_extent: i128 = 2 * i128(max_number) * max_number
 pub type Extent = i128 where 0 <= it <= max_extent
 

@@ -23,6 +23,7 @@ data Options {
   ratio: Ratio?,        // or else just its width to its height, such as 35:45
   head_height: Bounds,  // crown to chin, over the crop's height, such as 70%-80% or 32mm-36mm
   eye_line: Bounds?,    // bottom edge to eyes, over the crop's height, such as 0.5-0.7
+  headroom: Bounds?,    // top edge to crown, over the crop's height, such as 5%-12% or 3mm-5mm
   min_dpi: Dpi?,        // the fewest pixels to an inch of the print, such as 600
 }
   where head.has(eyes), "--eyes must be inside the --head box",
@@ -37,6 +38,7 @@ Options is cli.Cli {
   ratio as "--ratio W:H",
   head_height as "--head-height LOW-HIGH",
   eye_line as "--eye-line LOW-HIGH",
+  headroom as "--headroom LOW-HIGH",
   min_dpi as "--min-dpi N"
 }
 
@@ -49,6 +51,7 @@ spec fn is_job_of(job: Job, options: Options) -> Bool {
     })
     and is_range_of(job.head_height, options.head_height, options.print)
     and is_range_of(job.eye_line, options.eye_line, options.print)
+    and is_range_of(job.headroom, options.headroom, options.print)
 }
 
 spec fn is_range_of(range: Range?, given: Bounds?, print: Print?) -> Bool {
@@ -59,6 +62,7 @@ spec fn is_range_of(range: Range?, given: Bounds?, print: Print?) -> Bool {
 spec fn ranges_make_sense(options: Options) -> Bool {
   options.head_height.makes_sense_on(options.print)
     and (if options.eye_line is some(bounds) { bounds.makes_sense_on(options.print) })
+    and (if options.headroom is some(bounds) { bounds.makes_sense_on(options.print) })
 }
 
 fn Options.job(self) -> Job {
@@ -72,6 +76,7 @@ fn Options.job(self) -> Job {
     ratio: @ratio else @print?.ratio() else panic("one of the two is given"),
     head_height: @range("--head-height", @head_height),
     eye_line: if @eye_line is some(bounds) { @range("--eye-line", bounds) } else { none },
+    headroom: if @headroom is some(bounds) { @range("--headroom", bounds) } else { none },
     print: @print,
     min_dpi: @min_dpi,
   }

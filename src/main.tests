@@ -112,7 +112,7 @@ test "a range's ends can be lengths, in either unit" with scenarios {
 }
 
 test "a range that makes no sense on the print is refused by name" with scenarios {
-  name = each("--head-height", "--eye-line")
+  name = each("--head-height", "--eye-line", "--headroom")
   start = if name == "--head-height" {
     "{photo} {name}"
   } else {
@@ -127,6 +127,69 @@ test "a range that makes no sense on the print is refused by name" with scenario
     expect run_command("{start} 32mm-70% --print 35x45mm")
       == refusal("{name} falls: its LOW is above its HIGH")
     expect run_command("{start} 32.00000mm --print 35x45mm") == refusal("{name} {Bounds.misfit}")
+  })
+}
+
+test "a passport's rules are taken as they're written" with scenarios {
+  arguments = "{photo} --print 35x45mm --head-height 32mm-36mm --headroom 3mm-5mm --min-dpi 600"
+  stdout = """
+    crop:        1526x1962+737+726
+    edges:       left 737, top 726, right 2263, bottom 2688
+    head height: 1400 of 1962 px (71.36%, 32.11 mm)
+    eye line:    1138 of 1962 px (58%, 26.1 mm)
+    headroom:    174 of 1962 px (8.87%, 3.99 mm)
+    resolution:  1107 dpi
+
+    """
+
+  with_tool(() => { expect run_command(arguments) == CommandResult { stdout } })
+}
+
+test "the headroom can keep the eye line from the middle of its range" with scenarios {
+  arguments =
+    "{photo} --print 35x45mm --head-height 29mm-34mm --eye-line 26mm-28mm " + "--headroom 3mm-10%"
+  stdout = """
+    crop:        1687x2169+657+684
+    edges:       left 657, top 684, right 2344, bottom 2853
+    head height: 1400 of 2169 px (64.55%, 29.05 mm)
+    eye line:    1303 of 2169 px (60.07%, 27.03 mm)
+    headroom:    216 of 2169 px (9.96%, 4.48 mm)
+    resolution:  1224 dpi
+
+    """
+
+  with_tool(() => { expect run_command(arguments) == CommandResult { stdout } })
+}
+
+test "the eye line and the headroom together can limit the size" with scenarios {
+  arguments = "{photo} --ratio 1:1 --head-height 50%-69% --eye-line 56%-58% --headroom 5%-12%"
+  stdout = """
+    crop:        2164x2164+418+641
+    edges:       left 418, top 641, right 2582, bottom 2805
+    head height: 1400 of 2164 px (64.7%)
+    eye line:    1255 of 2164 px (57.99%)
+    headroom:    259 of 2164 px (11.97%)
+
+    """
+
+  with_tool(() => { expect run_command(arguments) == CommandResult { stdout } })
+}
+
+test "a photo with too little headroom is explained" with scenarios {
+  arguments = "--image 3000x4000 --head 1000x1400+1000+110 --eyes 1500,760 --print 35x45mm "
+    + "--head-height 32mm-36mm --headroom 3mm-5.50mm"
+  stdout = """
+    No crop is possible.
+
+    These requirements can't be met together:
+      inside the image: it is 3000x4000 px
+      head height: 32mm-36mm for a 1400 px head needs a crop 1750 to 1968 px tall
+      headroom: 3mm-5.5mm of the crop's height must be above the crown (y = 110), in whole pixels
+
+    """
+
+  with_tool(() => {
+    expect run_command(arguments) == CommandResult { exit_code: 1, stdout }
   })
 }
 

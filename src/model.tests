@@ -16,6 +16,8 @@ pub fn breaks(crop: Rect, job: Job, requirement: Requirement) -> Bool {
     :head_height => is_outside(job.head.height, crop.height, job.head_height)
     :eye_line => job.eye_line is some(range)
       and is_outside(crop.top + crop.height - job.eyes.y, crop.height, range)
+    :headroom =>
+      job.headroom is some(range) and is_outside(job.head.top - crop.top, crop.height, range)
     :resolution =>
       job.min_dpi is some(dpi) and job.print is some(print) and dpi_of(crop.height, print) < dpi
   }
@@ -80,8 +82,10 @@ fn off_ideal(crop: Rect, job: Job) -> Int {
     return off_middle(crop.top + crop.height - job.eyes.y, crop.height, range)
   }
 
-  // A third of the spare height is above the head when twice as much is below it.
   above = job.head.top - crop.top
+  if job.headroom is some(range) { return off_middle(above, crop.height, range) }
+
+  // A third of the spare height is above the head when twice as much is below it.
   below = crop.top + crop.height - (job.head.top + job.head.height)
   (below - 2 * above).abs()
 }
@@ -124,7 +128,8 @@ pub fn groups_met(job: Job) -> Set<Int> {
 pub fn is_met(met: Set<Int>, group: Int) -> Bool { met.any(larger => (larger & group) == group) }
 
 // Lists enough rectangles, in and out of the image, to meet any group that can be met. No small job
-// asks for more than 36 px of height, or for a multiple of more than 36.
+// asks for more than 36 px of height and a multiple of 36, or with headroom, for more than 48 and a
+// multiple of 12.
 fn telling_rectangles(job: Job) -> List<Rect> {
   var rectangles = List<Rect>()
   for height in 1..=72 {
@@ -165,7 +170,14 @@ pub fn small_job(rules: Rules, edit rng: random.Rng) -> Job {
     eye_line: small_range(edit rng),
   }
 
-  if rules is :mixed { vary(edit drawn, edit rng) }
+  if rules is :basic { return drawn }
+  if rng.below(3) > 0 {
+    // These are in twelfths, so that `telling_rectangles` needn't go far to see if they agree.
+    drawn.eye_line = range_of(twelfths(rng.below(13)), twelfths(rng.below(13)))
+    drawn.headroom = range_of(twelfths(rng.below(5)), twelfths(rng.below(13)))
+  }
+
+  vary(edit drawn, edit rng)
   drawn
 }
 
@@ -173,7 +185,9 @@ fn small_range(edit rng: random.Rng) -> Range {
   range_of(small_fraction(edit rng), small_fraction(edit rng))
 }
 
-fn range_of(a: Fraction, b: Fraction) -> Range {
+fn twelfths(count: Int) -> Fraction { Fraction { numerator: count, denominator: 12 } }
+
+pub fn range_of(a: Fraction, b: Fraction) -> Range {
   is_rising = a.numerator * b.denominator <= b.numerator * a.denominator
   if is_rising { Range { low: a, high: b } } else { Range { low: b, high: a } }
 }
@@ -207,7 +221,15 @@ pub fn photo_job(rules: Rules, edit rng: random.Rng) -> Job {
     eye_line: photo_range(edit rng),
   }
 
-  if rules is :mixed { vary(edit drawn, edit rng) }
+  if rules is :basic { return drawn }
+  if rng.below(3) > 0 {
+    drawn.headroom = range_of(
+      Fraction { numerator: rng.below(20), denominator: 100 },
+      Fraction { numerator: rng.below(20), denominator: 45 },
+    )
+  }
+
+  vary(edit drawn, edit rng)
   drawn
 }
 
@@ -231,6 +253,7 @@ fn vary(edit job: Job, edit rng: random.Rng) {
   job.print = print
   job.head_height = with_lengths(job.head_height, print, edit rng)
   if job.eye_line is some(it) { job.eye_line = with_lengths(it, print, edit rng) }
+  if job.headroom is some(it) { job.headroom = with_lengths(it, print, edit rng) }
   if rng.below(3) > 0 {
     job.min_dpi = Dpi.of(dpi_of(rng.below(job.image.height + 3), print))
   }

@@ -14,6 +14,11 @@ pub fn crop_text(job: Job, crop: Rect) -> Text {
       + "edges:       left {crop.left}, top {crop.top}, right {right}, bottom {bottom}\n"
       + "head height: {share_text(job, job.head.height, crop.height)}\n"
       + "eye line:    {share_text(job, bottom - job.eyes.y, crop.height)}\n"
+      + (if job.headroom is not none {
+        "headroom:    {share_text(job, job.head.top - crop.top, crop.height)}\n"
+      } else {
+        ""
+      })
       + (if job.print is some(print) { "resolution:  {print.dpi(crop.height)} dpi\n" } else { "" })
 
   var text = """
@@ -23,6 +28,10 @@ pub fn crop_text(job: Job, crop: Rect) -> Text {
     eye line:    {share_text(job, crop.bottom() - job.eyes.y, crop.height)}
 
     """
+
+  if job.headroom is not none {
+    text.add("headroom:    {share_text(job, job.head.top - crop.top, crop.height)}\n")
+  }
 
   if job.print is some(print) { text.add("resolution:  {print.dpi(crop.height)} dpi\n") }
   text
@@ -120,6 +129,10 @@ fn explanation(job: Job, requirement: Requirement, conflict: RequirementSet) -> 
     }
     :eye_line => {
       "eye line: {given(job.eye_line)} of the crop's height must be below the eyes, in whole pixels"
+    }
+    :headroom => {
+      "headroom: {given(job.headroom)} of the crop's height must be above the crown "
+        + "(y = {job.head.top}), in whole pixels"
     }
     :resolution => {
       dpi = given(job.min_dpi)

@@ -12,17 +12,26 @@ pub data Job {
   ratio: Ratio,
   head_height: Range,
   eye_line: Range?,
+  headroom: Range? = none,
   print: Print? = none,
   min_dpi: Dpi? = none,
 } where head.has(eyes), min_dpi is none or print is not none
 
-pub type Requirement = inside_image | whole_head | ratio | head_height | eye_line | resolution
+pub type Requirement =
+  | inside_image
+  | whole_head
+  | ratio
+  | head_height
+  | eye_line
+  | headroom
+  | resolution
 
 // Says whether the photographer asked for a requirement.
 pub fn Job.gives(self, requirement: Requirement) -> Bool {
   match requirement {
     :inside_image | :whole_head | :ratio | :head_height => true
     :eye_line => @eye_line is not none
+    :headroom => @headroom is not none
     :resolution => @min_dpi is not none
   }
 }
@@ -47,6 +56,9 @@ pub spec fn meets(crop: Region, job: Job, requirement: Requirement) -> Bool {
     :head_height => is_in_range(job.head.height, crop.height, job.head_height)
     :eye_line => if job.eye_line is some(range) {
       is_in_range(bottom - job.eyes.y, crop.height, range)
+    }
+    :headroom => if job.headroom is some(range) {
+      is_in_range(job.head.top - crop.top, crop.height, range)
     }
     :resolution => if job.min_dpi is some(dpi) and job.print is some(print) {
       print.has_dpi(crop.height, dpi)
@@ -83,9 +95,11 @@ pub spec fn past_center(job: Job, left: Int, width: Int) -> Int {
 }
 
 // This grows as a crop moves down, and is 0 where the eye line is in the middle of its range.
-// Without one, it's 0 where a third of the spare height is above the crown.
+// Without one it goes by the headroom, and with neither it's 0 where a third of the spare height is
+// above the crown.
 pub spec fn past_ideal(job: Job, top: Int, height: Int) -> Int {
   if job.eye_line is some(range) { return range.past_middle(top + height - job.eyes.y, height) }
+  if job.headroom is some(range) { return -range.past_middle(job.head.top - top, height) }
   (height - job.head.height) - 3 * (job.head.top - top)
 }
 
@@ -99,7 +113,7 @@ pub data RequirementSet { bits: Bits }
 
 pub type Bits = Int where 0 <= it <= all_bits
 
-pub const all_bits = 63
+pub const all_bits = 127
 pub const all_requirements = RequirementSet { bits: all_bits }
 
 table bit(requirement: Requirement) -> Int {
@@ -108,7 +122,8 @@ table bit(requirement: Requirement) -> Int {
   :ratio        => 4
   :head_height  => 8
   :eye_line     => 16
-  :resolution   => 32
+  :headroom     => 32
+  :resolution   => 64
 }
 
 pub fn RequirementSet.has(self, requirement: Requirement) -> Bool {
@@ -128,5 +143,5 @@ pub fn RequirementSet.list(self) -> List<Requirement> {
 test "a set lists what hasn't been taken out" {
   expect all_requirements.list() == Requirement.all
   fewer = all_requirements.without(:ratio).without(:inside_image).without(:ratio)
-  expect fewer.list() == [:whole_head, :head_height, :eye_line, :resolution]
+  expect fewer.list() == [:whole_head, :head_height, :eye_line, :headroom, :resolution]
 }

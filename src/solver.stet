@@ -1,8 +1,8 @@
 // Finds the largest crop.
 //
-// Apart from rounding the eye line to a whole pixel, each way to fail rules out all crops above
-// some height, or all below one. So only one size has to be tried: the largest that isn't too
-// large, and that has a whole pixel for the eye line. If that's too small, so are all the others.
+// Apart from finding a whole pixel that suits the eye line and the headroom, each way to fail rules
+// out all crops above some height, or all below one. So only one size has to be tried: the largest
+// that isn't too large, and that has such a pixel. If that's too small, so are all the others.
 part proofs/solver
 
 import big { Integer }
@@ -13,6 +13,11 @@ import ./requirements {
   Job, Requirement, RequirementSet, all_requirements, can_be_met, is_as_near, is_in_range,
   is_placed_as_well, meets, meets_each, past_center, past_ideal,
 }
+
+// If any crop meets a set of requirements, one that's no taller than this does. The eye line and
+// the headroom may only agree from a height that's the product of three numbers that were typed,
+// and that's rounded up to a multiple of another such product.
+const reach = Integer.from_i128(max_extent).mul_int(max_number)
 
 pub fn largest_crop(job: Job) -> Rect? {
   claim terminates
@@ -56,7 +61,7 @@ pub fn has_crop(job: Job, kept: RequirementSet) -> Bool {
   tallest = tallest_height(job, kept)
   proof if tallest is some(height) { height_has_crop(job, kept, height.value()) }
 
-  // Nothing is missed by stopping at max_extent.
+  // Nothing is missed by stopping at `reach`.
   prove every other: Region {
     if meets_each(other, job, kept) { tallest is not none }
   } by {
@@ -66,29 +71,33 @@ pub fn has_crop(job: Job, kept: RequirementSet) -> Bool {
   tallest is not none
 }
 
-// Returns the greatest height, up to max_extent, of a crop that meets the requirements in `kept`.
+// Returns the greatest height, up to `reach`, of a crop that meets the requirements in `kept`.
 fn tallest_height(job: Job, kept: RequirementSet) -> Integer? {
   claim if result is some(height) { is_good_height(job, kept, height.value()) }
-  claim every other: Extent {
-    if is_good_height(job, kept, other) { result is some(height) and height.value() >= other }
+  claim every other: Region {
+    if other.height <= reach.value() and is_good_height(job, kept, other.height) {
+      result is some(height) and height.value() >= other.height
+    }
   }
 
   least = try least_height(job, kept)
 
   // The height is a whole number of units.
   unit = if kept.has(:ratio) { job.ratio.in_lowest_terms().height } else { 1 }
-  var units = Integer.from_i128(height_limit(job, kept) / unit)
-  if eye_level(job, kept) is some(level) {
-    units = try lattice.last_shared_column(level.band(unit), level.band(unit), units)
+  var units = floor_div(height_limit(job, kept), Integer.from_int(unit))
+  if levels(job, kept) is some((first, second)) {
+    units = try lattice.last_shared_column(first.band(unit), second.band(unit), units)
   }
 
   // This is why one height is enough to try: it's at least as tall as any crop.
   height = units.mul_int(unit)
-  prove every other: Extent {
-    if is_good_height(job, kept, other) { height.value() >= other }
+  prove every other: Region {
+    if other.height <= reach.value() and is_good_height(job, kept, other.height) {
+      height.value() >= other.height
+    }
   } by {
     proof if kept.has(:ratio) {
-      is_whole_units(job.ratio, job.ratio.in_lowest_terms(), other)
+      is_whole_units(job.ratio, job.ratio.in_lowest_terms(), other.height)
     }
   }
 
@@ -96,10 +105,16 @@ fn tallest_height(job: Job, kept: RequirementSet) -> Integer? {
 }
 
 // Any taller crop would make the head too small, or would run off the image.
-fn height_limit(job: Job, kept: RequirementSet) -> Extent {
-  claim every height: Extent {
-    if height > 0 { (height <= result) == is_short_enough(job, kept, height) }
+fn height_limit(job: Job, kept: RequirementSet) -> Integer {
+  claim result.value() <= reach.value()
+  claim every crop: Region {
+    if crop.height <= reach.value() {
+      (crop.height <= result.value()) == is_short_enough(job, kept, crop.height)
+    }
   }
+
+  has_least_head = kept.has(:head_height) and job.head_height.low.numerator > 0
+  if not kept.has(:inside_image) and not has_least_head { return reach }
 
   var limit: Extent = if kept.has(:inside_image) { job.image.height } else { max_extent }
   if kept.has(:head_height) {
@@ -110,11 +125,11 @@ fn height_limit(job: Job, kept: RequirementSet) -> Extent {
     limit = min(limit, i128(job.image.width) * job.ratio.height / job.ratio.width)
   }
 
-  if kept.has(:inside_image) and eye_level(job, kept) is some(level) {
-    limit = min(limit, level.tallest_inside(job.image))
+  if kept.has(:inside_image) and levels(job, kept) is some((first, second)) {
+    limit = min(limit, min(first.tallest_inside(job.image), second.tallest_inside(job.image)))
   }
 
-  limit
+  Integer.from_i128(limit)
 }
 
 // Any shorter crop would make the head too large, cut it off or have too few pixels. Returns none
@@ -142,7 +157,9 @@ fn least_height(job: Job, kept: RequirementSet) -> Extent? {
     least = max(least, (i128(head.width) * ratio.height + ratio.width - 1) / ratio.width)
   }
 
-  if eye_level(job, kept) is some(level) { least = max(least, try level.shortest_around(head)) }
+  if levels(job, kept) is some((first, second)) {
+    least = max(least, max(try first.shortest_around(head), try second.shortest_around(head)))
+  }
 
   least
 }
@@ -152,6 +169,22 @@ data Level { y: Coordinate, range: Range }
 
 fn eye_level(job: Job, kept: RequirementSet) -> Level? {
   if kept.has(:eye_line) { Level { y: job.eyes.y, range: try job.eye_line } } else { none }
+}
+
+// What isn't headroom is below the crown.
+fn crown_level(job: Job, kept: RequirementSet) -> Level? {
+  if kept.has(:headroom) {
+    Level { y: job.head.top, range: try job.headroom?.complement() }
+  } else {
+    none
+  }
+}
+
+// Returns the eyes' level and then the crown's. If only one has a range, it stands in for both.
+fn levels(job: Job, kept: RequirementSet) -> (Level, Level)? {
+  eyes = eye_level(job, kept)
+  crown = crown_level(job, kept)
+  (try (eyes else crown), try (crown else eyes))
 }
 
 // A taller crop would need more room than the image has below the level, or above it.
@@ -226,7 +259,10 @@ fn top_edge(job: Job, height: Length) -> Coordinate {
 
   var tops = Span { first: 0, last: job.image.height - height }
   tops.narrow(Span { first: job.head.bottom() - height, last: job.head.top })
-  if eye_level(job, all_requirements) is some(level) { tops.narrow(level.tops(height)) }
+  if levels(job, all_requirements) is some((first, second)) {
+    tops.narrow(first.tops(height))
+    tops.narrow(second.tops(height))
+  }
 
   ideal = ideal_top(job, height)
   top = tops.nearest(ideal)
@@ -242,13 +278,13 @@ fn top_edge(job: Job, height: Length) -> Coordinate {
   top
 }
 
-// Puts the eye line in the middle of its range, or else a third of the spare height above the
-// crown.
+// Puts the eye line in the middle of its range, or else the headroom in the middle of its own, or
+// else a third of the spare height above the crown.
 fn ideal_top(job: Job, height: Length) -> Int {
   proved require job.head.height <= height
   claim is_ideal_top(job, result, height)
 
-  if eye_level(job, all_requirements) is some(level) { return level.middle_top(height) }
+  if levels(job, all_requirements) is some((first, _)) { return first.middle_top(height) }
   job.head.top - (height - job.head.height + 1) / 3
 }
 

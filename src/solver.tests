@@ -36,6 +36,59 @@ test "of two places that are equally good, the crop takes the one to the right, 
   expect crop_text(job) == "41x41+30+30"
 }
 
+test "with no eye line, a tie in the headroom moves the crop down" {
+  // The middle of the range is 20.5 px.
+  job = model.job("100x100", "10x10+45+45", "50,50", "1:1", "10/41", "0-1")
+  expect crop_text(Job { ..job, eye_line: none, headroom: model.read_range("0-1") })
+    == "41x41+30+25"
+}
+
+// Draws a range that's a few pixels wide at most, and is near this share of this height.
+fn narrow_range(part: Int, height: Int, edit rng: random.Rng) -> Range {
+  denominator = 20 + rng.below(2000)
+  numerator = part * denominator / height
+  model.range_of(
+    Fraction { numerator, denominator },
+    Fraction { numerator: numerator + rng.below(3), denominator },
+  )
+}
+
+fn tallest_by_trying(job: Job) -> Int? {
+  for height in reverse job.head.height..=job.image.height {
+    for top in 0..=job.head.top {
+      crop = Rect { left: 0, top, width: height / job.ratio.height, height }
+      if not Requirement.all.any(requirement => model.breaks(crop, job, requirement)) {
+        return height
+      }
+    }
+  }
+
+  none
+}
+
+test "agrees with trying each height, when the eye line and the headroom seldom agree" {
+  var rng = random.new(7), solved = 0
+  for _ in 0..300 {
+    drop = rng.below(11)
+    height = 60 + rng.below(200)
+    above = rng.below(height / 2)
+    job = Job {
+      ..model.job("300x300", "1x10+0+130", "0,{130 + drop}", "1:{1 + rng.below(3)}", "0-1", "0-1"),
+      eye_line: narrow_range(height - above - drop, height + 1, edit rng),
+      headroom: narrow_range(above, height, edit rng),
+    }
+
+    crop = largest_crop(job)
+    expect crop?.height == tallest_by_trying(job)
+    if crop is some(found) {
+      solved += 1
+      expect not Requirement.all.any(requirement => model.breaks(found, job, requirement))
+    }
+  }
+
+  expect 30 < solved < 270
+}
+
 test "agrees with trying every rectangle" {
   rules = each(model.Rules.all)
   var rng = random.new(1), solved = 0

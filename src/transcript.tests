@@ -22,6 +22,7 @@ pub fn command_line(job: Job, edit rng: random.Rng) -> Text {
   ]
 
   if job.eye_line is some(range) { options.push("--eye-line {typed_range(range, edit rng)}") }
+  if job.headroom is some(range) { options.push("--headroom {typed_range(range, edit rng)}") }
   if job.min_dpi is some(dpi) { options.push("--min-dpi {dpi}") }
   rng.shuffle(edit options)
   options.join(" ")
@@ -54,6 +55,10 @@ pub fn crop_answer(job: Job, crop: Rect) -> Text {
     eye line:    {share_text(job, bottom - job.eyes.y, crop.height)}
 
     """
+
+  if job.headroom is not none {
+    text.add("headroom:    {share_text(job, job.head.top - crop.top, crop.height)}\n")
+  }
 
   if job.print is some(print) {
     too_many = bisect(dpi => dpi * print.height > crop.height * one_inch(print.unit))
@@ -118,6 +123,8 @@ fn reason(job: Job, requirement: Requirement, has_eye_line: Bool) -> Text {
     :eye_line =>
       "eye line: {range_text(given(job.eye_line))} of the crop's height must be below the eyes, "
         + "in whole pixels"
+    :headroom => "headroom: {range_text(given(job.headroom))} of the crop's height must be above "
+      + "the crown (y = {head.top}), in whole pixels"
     :resolution => {
       (dpi, print) = (given(job.min_dpi), given(job.print))
       least = bisect(height => height * one_inch(print.unit) >= i128(dpi) * print.height)

@@ -11,8 +11,8 @@ spec fn is_short_enough(job: Job, kept: RequirementSet, height: Int) -> Bool {
     and (if kept.has(:inside_image) and kept.has(:ratio) {
       height * job.ratio.width <= job.image.width * job.ratio.height
     })
-    and (if kept.has(:inside_image) and eye_level(job, kept) is some(level) {
-      level.has_room_in(job.image, height)
+    and (if kept.has(:inside_image) and levels(job, kept) is some((first, second)) {
+      first.has_room_in(job.image, height) and second.has_room_in(job.image, height)
     })
 }
 
@@ -31,8 +31,8 @@ spec fn is_tall_enough(job: Job, kept: RequirementSet, height: Int) -> Bool {
     and (if kept.has(:head_height) {
       job.head.height * head_high.denominator <= head_high.numerator * height
     })
-    and (if kept.has(:whole_head) and eye_level(job, kept) is some(level) {
-      level.has_room_for(job.head, height)
+    and (if kept.has(:whole_head) and levels(job, kept) is some((first, second)) {
+      first.has_room_for(job.head, height) and second.has_room_for(job.head, height)
     })
 }
 
@@ -57,14 +57,17 @@ spec fn Level.last_bottom(self, height: Int) -> Int {
   @y + @range.high.numerator * height / @range.high.denominator
 }
 
-spec fn Level.has_pixel(self, height: Int) -> Bool { @allows(@last_bottom(height), height) }
+spec fn share_pixel(first: Level, second: Level, height: Int) -> Bool {
+  bottom = min(first.last_bottom(height), second.last_bottom(height))
+  first.allows(bottom, height) and second.allows(bottom, height)
+}
 
 // These are just the heights that a crop can have.
 spec fn is_good_height(job: Job, kept: RequirementSet, height: Int) -> Bool {
   is_short_enough(job, kept, height)
     and is_tall_enough(job, kept, height)
     and (if kept.has(:ratio) { height * job.ratio.width % job.ratio.height == 0 })
-    and (if eye_level(job, kept) is some(level) { level.has_pixel(height) })
+    and (if levels(job, kept) is some((first, second)) { share_pixel(first, second, height) })
 }
 
 proof fn is_whole_units(ratio: Ratio, unit: Ratio, height: Int) {
@@ -95,8 +98,8 @@ proof fn height_has_crop(job: Job, kept: RequirementSet, height: Int) {
   // Each edge goes as far right, or down, as the requirements let it.
   spec left = edge_within(kept, job.image.width - width, job.head.left)
   spec lowest = edge_within(kept, job.image.height - height, job.head.top)
-  spec top = if eye_level(job, kept) is some(level) {
-    spec level_top = level.last_bottom(height) - height
+  spec top = if levels(job, kept) is some((first, second)) {
+    spec level_top = min(first.last_bottom(height), second.last_bottom(height)) - height
     if kept.has(:inside_image) or kept.has(:whole_head) {
       min(lowest, level_top)
     } else {
@@ -114,21 +117,21 @@ spec fn edge_within(kept: RequirementSet, for_image: Int, for_head: Int) -> Int 
   if kept.has(:whole_head) { min(for_image, for_head) } else { for_image }
 }
 
-// Returns a good height that's within max_extent, given any good height. The upper half of that
-// range is tall enough if any height is, and has one that suits both the ratio and the eye line.
+// Returns a good height that's within reach, given any good height. The upper half of that range is
+// tall enough if any height is, and has one that suits the ratio and has a pixel for both levels.
 spec fn height_in_reach(job: Job, kept: RequirementSet, height: Int) -> Int {
   require is_good_height(job, kept, height)
-  claim is_good_height(job, kept, result) and result <= max_extent
+  claim is_good_height(job, kept, result) and result <= reach.value()
 
-  if height <= max_extent { return height }
-  step = job.ratio.height * (job.eye_line?.high.denominator else 1)
-  shorter = max_extent / step * step
-  prove max_number * max_number <= shorter <= max_extent
-  prove is_short_enough(job, kept, shorter)
-  prove is_tall_enough(job, kept, shorter)
-  prove shorter * job.ratio.width % job.ratio.height == 0
-  prove if eye_level(job, kept) is some(level) { level.has_pixel(shorter) }
-  shorter
+  if height <= reach.value() { return height }
+  step = job.ratio.height
+    * if levels(job, kept) is some((first, second)) {
+      first.range.high.denominator * second.range.high.denominator
+    } else {
+      1
+    }
+
+  reach.value() / step * step
 }
 
 spec fn is_good_left(job: Job, left: Int, width: Int) -> Bool {
@@ -138,7 +141,9 @@ spec fn is_good_left(job: Job, left: Int, width: Int) -> Bool {
 spec fn is_good_top(job: Job, top: Int, height: Int) -> Bool {
   0 <= top <= job.head.top
     and job.head.top + job.head.height <= top + height <= job.image.height
-    and (if eye_level(job, all_requirements) is some(level) { level.allows(top + height, height) })
+    and (if levels(job, all_requirements) is some((first, second)) {
+      first.allows(top + height, height) and second.allows(top + height, height)
+    })
 }
 
 // Says that moving the top edge by a pixel, either way, wouldn't place the crop better.
@@ -148,7 +153,7 @@ spec fn is_ideal_top(job: Job, top: Int, height: Int) -> Bool {
 
 // How much past_ideal grows as the crop moves down by a pixel.
 spec fn pixel_worth(job: Job) -> Int {
-  if job.eye_line is some(range) { 2 * range.steps() } else { 3 }
+  if (job.eye_line else job.headroom) is some(range) { 2 * range.steps() } else { 3 }
 }
 
 // A top edge that's on the way from the ideal one to another is placed at least as well.

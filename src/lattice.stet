@@ -89,7 +89,7 @@ fn Band.last_column(self, limit: Integer) -> Integer? {
     }
   }
 
-  decreases @low.run.value() + @high.run.value()
+  decreases 2 * (@low.run.value() + @high.run.value()) + 1
 
   if @high.floor_at(limit).mul(@low.run).compare(@low.times_run(limit)) >= 0 { return limit }
 
@@ -120,7 +120,7 @@ fn Band.last_column_before(self, limit: Integer) -> Integer? {
     }
   }
 
-  decreases @low.run.value() + @high.run.value()
+  decreases 2 * (@low.run.value() + @high.run.value())
 
   // If a whole slope fits between theirs, it would lead from any earlier point to one at `limit`.
   Band { low, high } = self

@@ -51,6 +51,8 @@ fn share_text(job: Job, part: Int, whole: Length) -> Text {
 }
 
 pub fn conflicts_text(job: Job, conflicts: [RequirementSet]) -> Text {
+  proved require every conflict in conflicts { job.gives_each(conflict) }
+
   var text = "No crop is possible.\n"
   for conflict in conflicts {
     members = conflict.list()
@@ -74,6 +76,7 @@ pub fn conflicts_text(job: Job, conflicts: [RequirementSet]) -> Text {
 
 // Names a requirement, and gives the numbers that matter to this conflict.
 fn explanation(job: Job, requirement: Requirement, conflict: RequirementSet) -> Text {
+  proved require job.gives(requirement)
   claim if requirement is :inside_image {
     result.ends_with(
       " {job.image.width}x{job.image.height} px"
@@ -142,6 +145,8 @@ fn explanation(job: Job, requirement: Requirement, conflict: RequirementSet) -> 
 }
 
 fn given<T>(take rule: T?) -> T {
+  proved require rule is not none
+
   rule else panic("a requirement that's left out is in no conflict")
 }
 

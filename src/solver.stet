@@ -44,6 +44,7 @@ pub fn largest_crop(job: Job) -> Rect? {
 
   tallest = try tallest_height(job, all_requirements)
   height = tallest.to_int() else panic("it's no taller than the image")
+  prove height * job.ratio.width <= job.image.width * job.ratio.height
   width = Int(i128(height) * job.ratio.width / job.ratio.height)
   prove every other: Region {
     if meets_each(other, job, all_requirements) { height >= other.height and width >= other.width }
@@ -51,7 +52,15 @@ pub fn largest_crop(job: Job) -> Rect? {
     crop_has_good_height(other, job, all_requirements)
   }
 
-  Rect { left: left_edge(job, width), top: top_edge(job, height), width, height }
+  crop = Rect { left: left_edge(job, width), top: top_edge(job, height), width, height }
+  proof levels_are_requirements(crop.region(), job, all_requirements)
+  prove every other: Region {
+    if meets_each(other, job, all_requirements) { is_good_top(job, other.top, other.height) }
+  } by {
+    levels_are_requirements(other, job, all_requirements)
+  }
+
+  crop
 }
 
 // Says whether any rectangle meets the requirements in `kept`, whatever becomes of the others.
@@ -65,7 +74,9 @@ pub fn has_crop(job: Job, kept: RequirementSet) -> Bool {
   prove every other: Region {
     if meets_each(other, job, kept) { tallest is not none }
   } by {
-    prove is_good_height(job, kept, height_in_reach(job, kept, other.height))
+    crop_has_good_height(other, job, kept)
+    spec nearer = height_in_reach(job, kept, other.height)
+    is_in_reach(job, kept, tallest, Region { ..other, height: nearer })
   }
 
   tallest is not none
@@ -84,24 +95,39 @@ fn tallest_height(job: Job, kept: RequirementSet) -> Integer? {
 
   // The height is a whole number of units.
   unit = if kept.has(:ratio) { job.ratio.in_lowest_terms().height } else { 1 }
-  var units = floor_div(height_limit(job, kept), Integer.from_int(unit))
-  if levels(job, kept) is some((first, second)) {
-    units = try lattice.last_shared_column(first.band(unit), second.band(unit), units)
-  }
+  limit = height_limit(job, kept)
+  most_units = last_with_pixel(job, kept, unit, floor_div(limit, Integer.from_int(unit)))
 
   // This is why one height is enough to try: it's at least as tall as any crop.
-  height = units.mul_int(unit)
   prove every other: Region {
     if other.height <= reach.value() and is_good_height(job, kept, other.height) {
-      height.value() >= other.height
+      most_units is some(units) and units.value() * unit >= other.height
     }
   } by {
     proof if kept.has(:ratio) {
       is_whole_units(job.ratio, job.ratio.in_lowest_terms(), other.height)
     }
+
+    spec other_units = other.height / unit
+    prove other.height == other_units * unit
+    prove other.height <= limit.value()
+    prove other_units <= limit.value().floor_div(unit)
+    prove has_pixel(job, kept, other_units * unit)
+    prove most_units is some(units) and units.value() >= other_units
   }
 
-  if height.compare(Integer.from_i128(least)) >= 0 { height } else { none }
+  units = try most_units
+  height = units.mul_int(unit)
+  if height.compare(Integer.from_i128(least)) < 0 { return none }
+  prove height.value() <= limit.value()
+  prove is_short_enough(job, kept, height.value()) by {
+    limit_is_exact(job, kept, limit.value(), height.value())
+  }
+
+  proof taller_is_tall_enough(job, kept, least, height.value())
+  prove has_pixel(job, kept, height.value())
+  prove if kept.has(:ratio) { height.value() * job.ratio.width % job.ratio.height == 0 }
+  height
 }
 
 // Any taller crop would make the head too small, or would run off the image.
@@ -210,6 +236,9 @@ fn Level.shortest_around(self, head: Rect) -> Extent? {
 
 // Returns the top edges that put the level in its range.
 fn Level.tops(self, height: Length) -> Span {
+  claim result.first == @first_bottom(height) - height
+    and result.last == @last_bottom(height) - height
+
   Span {
     first: @y + @range.low.ceil_of(height) - height,
     last: @y + @range.high.floor_of(height) - height,
@@ -219,8 +248,60 @@ fn Level.tops(self, height: Length) -> Span {
 // Returns the top edge that puts the level nearest the middle of its range.
 fn Level.middle_top(self, height: Length) -> Int { @y + @range.middle_of(height) - height }
 
+// Returns the most units, up to `limit`, at which some whole pixel suits both levels.
+fn last_with_pixel(
+  job: Job,
+  kept: RequirementSet,
+  unit_height: Length,
+  limit: Integer,
+) -> Integer? {
+  claim if result is some(units) {
+    units.value() <= limit.value() and has_pixel(job, kept, units.value() * unit_height)
+  }
+
+  claim every other: Region {
+    if other.height % unit_height == 0
+        and other.height / unit_height <= limit.value()
+        and has_pixel(job, kept, other.height) {
+      result is some(units) and units.value() >= other.height / unit_height
+    }
+  }
+
+  (first, second) = levels(job, kept) else return limit
+  (a, b) = (first.band(unit_height), second.band(unit_height))
+  last = lattice.last_shared_column(a, b, limit)
+  proof if last is some(units) {
+    spec bottom = lattice.shared_row(a, b, units.value())
+    same_bottoms(first, a, unit_height, units.value(), bottom)
+    same_bottoms(second, b, unit_height, units.value(), bottom)
+    any_pixel(job, kept, bottom, units.value() * unit_height)
+  }
+
+  prove every other: Region {
+    if other.height % unit_height == 0
+        and other.height / unit_height <= limit.value()
+        and has_pixel(job, kept, other.height) {
+      last is some(units) and units.value() >= other.height / unit_height
+    }
+  } by {
+    spec spot = Spot {
+      x: other.height / unit_height,
+      y: min(first.last_bottom(other.height), second.last_bottom(other.height)),
+    }
+
+    prove other.height == spot.x * unit_height
+    same_bottoms(first, a, unit_height, spot.x, spot.y)
+    same_bottoms(second, b, unit_height, spot.x, spot.y)
+    is_found(a, b, limit.value(), last, spot)
+  }
+
+  last
+}
+
 // Returns the bottom edges that put the level in its range, for each number of units in the height.
 fn Level.band(self, unit_height: Length) -> Band {
+  claim @has_band(result, unit_height)
+
   Band { low: @bottom_line(@range.low, unit_height), high: @bottom_line(@range.high, unit_height) }
 }
 
@@ -264,13 +345,18 @@ fn top_edge(job: Job, height: Length) -> Coordinate {
     tops.narrow(second.tops(height))
   }
 
+  proof levels_in_pixels(job, all_requirements, 0, height)
+  prove tops.first <= tops.last
+
   ideal = ideal_top(job, height)
   top = tops.nearest(ideal)
+  proof levels_in_pixels(job, all_requirements, top + height, height)
   prove every other: Coordinate {
     if is_good_top(job, other, height) {
       is_as_near(past_ideal(job, top, height), past_ideal(job, other, height))
     }
   } by {
+    levels_in_pixels(job, all_requirements, other + height, height)
     prove tops.first <= other <= tops.last
     proof between_is_nearer(job, height, ideal, top, other)
   }

@@ -52,14 +52,26 @@ spec fn Level.allows(self, bottom: Int, height: Int) -> Bool {
   is_in_range(bottom - @y, height, @range)
 }
 
-// If the level allows any bottom edge, this is the lowest.
-spec fn Level.last_bottom(self, height: Int) -> Int {
-  @y + @range.high.numerator * height / @range.high.denominator
+// The level allows the bottom edges from this one to the next.
+spec fn Level.first_bottom(self, height: Int) -> Int {
+  @y - (-@range.low.numerator * height).floor_div(@range.low.denominator)
 }
 
-spec fn share_pixel(first: Level, second: Level, height: Int) -> Bool {
-  bottom = min(first.last_bottom(height), second.last_bottom(height))
-  first.allows(bottom, height) and second.allows(bottom, height)
+spec fn Level.last_bottom(self, height: Int) -> Int {
+  @y + (@range.high.numerator * height).floor_div(@range.high.denominator)
+}
+
+spec fn levels_allow(job: Job, kept: RequirementSet, bottom: Int, height: Int) -> Bool {
+  if levels(job, kept) is some((first, second)) {
+    first.allows(bottom, height) and second.allows(bottom, height)
+  }
+}
+
+// If both levels allow any bottom edge, they allow this one.
+spec fn has_pixel(job: Job, kept: RequirementSet, height: Int) -> Bool {
+  if levels(job, kept) is some((first, second)) {
+    levels_allow(job, kept, min(first.last_bottom(height), second.last_bottom(height)), height)
+  }
 }
 
 // These are just the heights that a crop can have.
@@ -67,7 +79,7 @@ spec fn is_good_height(job: Job, kept: RequirementSet, height: Int) -> Bool {
   is_short_enough(job, kept, height)
     and is_tall_enough(job, kept, height)
     and (if kept.has(:ratio) { height * job.ratio.width % job.ratio.height == 0 })
-    and (if levels(job, kept) is some((first, second)) { share_pixel(first, second, height) })
+    and has_pixel(job, kept, height)
 }
 
 proof fn is_whole_units(ratio: Ratio, unit: Ratio, height: Int) {
@@ -81,6 +93,112 @@ proof fn is_whole_units(ratio: Ratio, unit: Ratio, height: Int) {
 proof fn crop_has_good_height(crop: Region, job: Job, kept: RequirementSet) {
   require meets_each(crop, job, kept)
   claim is_good_height(job, kept, crop.height)
+
+  levels_are_requirements(crop, job, kept)
+  levels_in_pixels(job, kept, crop.top + crop.height, crop.height)
+  any_pixel(job, kept, crop.top + crop.height, crop.height)
+}
+
+proof fn levels_are_requirements(crop: Region, job: Job, kept: RequirementSet) {
+  claim levels_allow(job, kept, crop.top + crop.height, crop.height)
+    == ((if kept.has(:eye_line) { meets(crop, job, :eye_line) })
+      and (if kept.has(:headroom) { meets(crop, job, :headroom) }))
+}
+
+// At any one height, each condition on a level is just a comparison of whole pixels.
+spec fn Level.is_in_pixels(self, job: Job, bottom: Int, height: Int) -> Bool {
+  first = @first_bottom(height)
+  last = @last_bottom(height)
+  @allows(bottom, height) == (first <= bottom <= last)
+    and @has_room_in(job.image, height) == (first <= job.image.height and height <= last)
+    and @has_room_for(job.head, height)
+      == (first - height <= job.head.top and job.head.top + job.head.height <= last)
+}
+
+proof fn in_pixels(level: Level, job: Job, bottom: Int, height: Int) {
+  claim level.is_in_pixels(job, bottom, height)
+}
+
+proof fn levels_in_pixels(job: Job, kept: RequirementSet, bottom: Int, height: Int) {
+  claim if levels(job, kept) is some((first, second)) {
+    first.is_in_pixels(job, bottom, height)
+      and second.is_in_pixels(job, bottom, height)
+      and has_pixel(job, kept, height)
+        == (max(first.first_bottom(height), second.first_bottom(height))
+          <= min(first.last_bottom(height), second.last_bottom(height)))
+  }
+
+  if levels(job, kept) is some((first, second)) {
+    spec lowest = min(first.last_bottom(height), second.last_bottom(height))
+    in_pixels(first, job, bottom, height)
+    in_pixels(second, job, bottom, height)
+    in_pixels(first, job, lowest, height)
+    in_pixels(second, job, lowest, height)
+  }
+}
+
+proof fn any_pixel(job: Job, kept: RequirementSet, bottom: Int, height: Int) {
+  require levels_allow(job, kept, bottom, height)
+  claim has_pixel(job, kept, height)
+
+  levels_in_pixels(job, kept, bottom, height)
+}
+
+spec fn Level.has_band(self, band: Band, unit_height: Int) -> Bool {
+  @has_line(band.low, @range.low, unit_height) and @has_line(band.high, @range.high, unit_height)
+}
+
+spec fn Level.has_line(self, line: Line, share: Fraction, unit_height: Int) -> Bool {
+  line.rise.value() == share.numerator * unit_height
+    and line.offset.value() == @y * share.denominator
+    and line.run.value() == share.denominator
+}
+
+proof fn same_bottoms(level: Level, band: Band, unit_height: Int, units: Int, bottom: Int) {
+  require level.has_band(band, unit_height)
+  claim band.has(units, bottom) == level.allows(bottom, units * unit_height)
+}
+
+// These three apply a search's claim to one value.
+proof fn is_found(a: Band, b: Band, limit: Int, last: Integer?, point: Spot) {
+  require 0 < point.x <= limit, a.has(point.x, point.y), b.has(point.x, point.y)
+  require every spot: Spot {
+    if 0 < spot.x <= limit and a.has(spot.x, spot.y) and b.has(spot.x, spot.y) {
+      last is some(x) and spot.x <= x.value()
+    }
+  }
+
+  claim last is some(x) and point.x <= x.value()
+}
+
+proof fn is_in_reach(job: Job, kept: RequirementSet, tallest: Integer?, crop: Region) {
+  require crop.height <= reach.value(), is_good_height(job, kept, crop.height)
+  require every other: Region {
+    if other.height <= reach.value() and is_good_height(job, kept, other.height) {
+      tallest is not none
+    }
+  }
+
+  claim tallest is not none
+}
+
+proof fn limit_is_exact(job: Job, kept: RequirementSet, limit: Int, height: Int) {
+  require 0 < height <= limit <= reach.value()
+  require every crop: Region {
+    if crop.height <= reach.value() {
+      (crop.height <= limit) == is_short_enough(job, kept, crop.height)
+    }
+  }
+
+  claim is_short_enough(job, kept, height)
+
+  spec crop = Region { left: 0, top: 0, width: 1, height }
+  prove is_short_enough(job, kept, crop.height)
+}
+
+proof fn taller_is_tall_enough(job: Job, kept: RequirementSet, height: Int, taller: Int) {
+  require is_tall_enough(job, kept, height), height <= taller
+  claim is_tall_enough(job, kept, taller)
 }
 
 proof fn height_has_crop(job: Job, kept: RequirementSet, height: Int) {
@@ -109,7 +227,11 @@ proof fn height_has_crop(job: Job, kept: RequirementSet, height: Int) {
     lowest
   }
 
-  prove meets_each(Region { left, top, width, height }, job, kept)
+  spec crop = Region { left, top, width, height }
+  levels_in_pixels(job, kept, top + height, height)
+  prove levels_allow(job, kept, top + height, height)
+  levels_are_requirements(crop, job, kept)
+  prove meets_each(crop, job, kept)
 }
 
 spec fn edge_within(kept: RequirementSet, for_image: Int, for_head: Int) -> Int {
@@ -131,7 +253,57 @@ spec fn height_in_reach(job: Job, kept: RequirementSet, height: Int) -> Int {
       1
     }
 
-  reach.value() / step * step
+  cube = max_number * max_number * max_number
+  prove reach.value() == 2 * cube
+  prove 0 < step <= cube
+  shorter = reach.value() / step * step
+  prove cube <= shorter <= reach.value()
+  prove is_short_enough(job, kept, shorter)
+  prove is_tall_enough(job, kept, height)
+  prove shorter >= max_number * max_number
+  proof enormous_is_tall_enough(job, kept, height, shorter)
+  prove shorter * job.ratio.width % job.ratio.height == 0
+  proof if levels(job, kept) is some((first, second)) {
+    spec bottom = min(first.last_bottom(height), second.last_bottom(height))
+    prove shorter % first.range.high.denominator == 0
+    prove shorter % second.range.high.denominator == 0
+    stay_in_order(first, first, bottom, height, shorter)
+    stay_in_order(first, second, bottom, height, shorter)
+    stay_in_order(second, first, bottom, height, shorter)
+    stay_in_order(second, second, bottom, height, shorter)
+    levels_in_pixels(job, kept, bottom, shorter)
+  }
+
+  shorter
+}
+
+proof fn enormous_is_tall_enough(job: Job, kept: RequirementSet, height: Int, enormous: Int) {
+  require is_tall_enough(job, kept, height), enormous >= max_extent
+  claim is_tall_enough(job, kept, enormous)
+}
+
+// If one level's first bottom edge is above another's last in a taller crop, it is in this one too.
+// The gap between them either grows with the height, and has opened by now, or was wider before.
+proof fn stay_in_order(a: Level, b: Level, bottom: Int, taller: Int, height: Int) {
+  require a.allows(bottom, taller), b.allows(bottom, taller), a.y - b.y <= max_number
+  require reach.value() / 2 <= height <= taller
+  require height % b.range.high.denominator == 0
+  claim a.first_bottom(height) <= b.last_bottom(height)
+
+  spec (low, high) = (a.range.low, b.range.high)
+  spec gain = high.numerator * low.denominator - low.numerator * high.denominator
+  spec gap = (a.y - b.y) * (low.denominator * high.denominator)
+  mul_monotonic(low.numerator * taller, (bottom - a.y) * low.denominator, high.denominator)
+  mul_monotonic((bottom - b.y) * high.denominator, high.numerator * taller, low.denominator)
+  prove gap <= gain * taller
+  prove gap <= max_number * max_number * max_number
+  if gain > 0 { mul_monotonic(1, gain, height) } else { mul_monotonic(height, taller, -gain) }
+  prove gap <= gain * height
+  spec last = b.last_bottom(height)
+  prove (last - b.y) * high.denominator == high.numerator * height
+  prove high.denominator * ((last - a.y) * low.denominator - low.numerator * height)
+    == gain * height - gap
+  prove low.numerator * height <= (last - a.y) * low.denominator
 }
 
 spec fn is_good_left(job: Job, left: Int, width: Int) -> Bool {
@@ -141,9 +313,7 @@ spec fn is_good_left(job: Job, left: Int, width: Int) -> Bool {
 spec fn is_good_top(job: Job, top: Int, height: Int) -> Bool {
   0 <= top <= job.head.top
     and job.head.top + job.head.height <= top + height <= job.image.height
-    and (if levels(job, all_requirements) is some((first, second)) {
-      first.allows(top + height, height) and second.allows(top + height, height)
-    })
+    and levels_allow(job, all_requirements, top + height, height)
 }
 
 // Says that moving the top edge by a pixel, either way, wouldn't place the crop better.

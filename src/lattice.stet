@@ -44,7 +44,6 @@ pub fn last_shared_column(a: Band, b: Band, limit: Integer) -> Integer? {
   // take over by crossing one of those, which it does just once, so there are at most four passes.
   var x = copy limit
   while x.sign() > 0 {
-    invariant x.value() <= limit.value()
     invariant every spot: Spot {
       if spot.x <= limit.value() and a.has(spot.x, spot.y) and b.has(spot.x, spot.y) {
         spot.x <= x.value()
@@ -75,7 +74,6 @@ fn tightest(a: Band, b: Band, x: Integer) -> Band {
   proof keeps_order(bottom, low, x.value(), high.row_at(x.value()))
   proof keeps_order(high, top, x.value(), high.row_at(x.value()))
   proof greatest_row(top, x.value(), high.row_at(x.value()))
-  prove row == high.row_at(x.value())
   Band { low, high }
 }
 
@@ -158,15 +156,12 @@ fn Band.last_column_before(self, limit: Integer) -> Integer? {
   } by {
     spec turned = Spot { x: spot.y, y: spot.x }
     prove swapped.has(turned.x, turned.y)
-    stays_under(high, spot.x, spot.y, limit.value())
     is_reached(swapped, row_limit.value(), last_row, turned)
     if last_row is some(row) { stays_under(swapped.high, turned.x, turned.y, row.value()) }
   }
 
   row = try last_row
   column = swapped.high.floor_at(row)
-  prove swapped.has(row.value(), column.value())
-  prove @has(column.value(), row.value())
   proof any_point(self, column.value(), row.value())
   proof ends_before(self, column.value(), row.value(), limit.value())
   column
@@ -185,10 +180,7 @@ fn Band.last_of_all(self) -> Integer {
   mirrored = Band { low: @high.mirrored(), high: @low.mirrored() }
   below = @last_under_crossing()
   above = mirrored.last_under_crossing()
-  proof if above is some(x) {
-    prove @has(x.value(), -mirrored.high.row_at(x.value()))
-    any_point(self, x.value(), -mirrored.high.row_at(x.value()))
-  }
+  proof if above is some(x) { any_point(self, x.value(), -mirrored.high.row_at(x.value())) }
 
   prove every spot: Spot {
     if @has(spot.x, spot.y) {
@@ -224,12 +216,10 @@ fn Band.last_under_crossing(self) -> Integer? {
   dividend = low.rise.mul(high.offset).sub(high.rise.mul(low.offset))
   divisor = low.rise.mul(high.run).sub(high.rise.mul(low.run))
   prove dividend.value() == @crossing_dividend() and divisor.value() == @crossing_divisor()
-  prove divisor.value() > 0
   row = floor_div(dividend, divisor)
   swapped = low.swapped()
   column = swapped.floor_at(row)
   proof under_crossing_is_inside(self, column.value(), row.value())
-  proof any_point(self, column.value(), row.value())
   prove every spot: Spot {
     if @has(spot.x, spot.y) and @is_under_crossing(spot.y) { spot.x <= column.value() }
   } by {

@@ -44,7 +44,6 @@ pub fn largest_crop(job: Job) -> Rect? {
 
   tallest = try tallest_height(job, all_requirements)
   height = tallest.to_int() else panic("it's no taller than the image")
-  prove height * job.ratio.width <= job.image.width * job.ratio.height
   width = Int(i128(height) * job.ratio.width / job.ratio.height)
   prove every other: Region {
     if meets_each(other, job, all_requirements) { height >= other.height and width >= other.width }
@@ -110,23 +109,16 @@ fn tallest_height(job: Job, kept: RequirementSet) -> Integer? {
 
     spec other_units = other.height / unit
     prove other.height == other_units * unit
-    prove other.height <= limit.value()
-    prove other_units <= limit.value().floor_div(unit)
-    prove has_pixel(job, kept, other_units * unit)
-    prove most_units is some(units) and units.value() >= other_units
   }
 
   units = try most_units
   height = units.mul_int(unit)
   if height.compare(Integer.from_i128(least)) < 0 { return none }
-  prove height.value() <= limit.value()
   prove is_short_enough(job, kept, height.value()) by {
     limit_is_exact(job, kept, limit.value(), height.value())
   }
 
   proof taller_is_tall_enough(job, kept, least, height.value())
-  prove has_pixel(job, kept, height.value())
-  prove if kept.has(:ratio) { height.value() * job.ratio.width % job.ratio.height == 0 }
   height
 }
 
@@ -273,7 +265,6 @@ fn last_with_pixel(
   proof if last is some(units) {
     spec bottom = lattice.shared_row(a, b, units.value())
     same_bottoms(first, a, unit_height, units.value(), bottom)
-    same_bottoms(second, b, unit_height, units.value(), bottom)
     any_pixel(job, kept, bottom, units.value() * unit_height)
   }
 
@@ -289,9 +280,6 @@ fn last_with_pixel(
       y: min(first.last_bottom(other.height), second.last_bottom(other.height)),
     }
 
-    prove other.height == spot.x * unit_height
-    same_bottoms(first, a, unit_height, spot.x, spot.y)
-    same_bottoms(second, b, unit_height, spot.x, spot.y)
     is_found(a, b, limit.value(), last, spot)
   }
 
@@ -346,7 +334,6 @@ fn top_edge(job: Job, height: Length) -> Coordinate {
   }
 
   proof levels_in_pixels(job, all_requirements, 0, height)
-  prove tops.first <= tops.last
 
   ideal = ideal_top(job, height)
   top = tops.nearest(ideal)
@@ -357,7 +344,6 @@ fn top_edge(job: Job, height: Length) -> Coordinate {
     }
   } by {
     levels_in_pixels(job, all_requirements, other + height, height)
-    prove tops.first <= other <= tops.last
     proof between_is_nearer(job, height, ideal, top, other)
   }
 

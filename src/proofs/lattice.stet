@@ -50,8 +50,6 @@ proof fn follow_slope(band: Band, slope: Int, x: Int, y: Int, to: Int) {
 proof fn stays_under(line: Line, x: Int, y: Int, later: Int) {
   require line.rise.value() > 0, y * line.run.value() <= line.times_run_at(x), x <= later
   claim y <= line.row_at(later)
-
-  mul_monotonic(x, later, line.rise.value())
 }
 
 // A row that's under an empty column's high line is under its low line too, so it ended earlier.
@@ -59,9 +57,6 @@ proof fn ends_before(band: Band, x: Int, y: Int, limit: Int) {
   require band.low.rise.value() > 0, band.has(x, y)
   require not band.has_column(limit), y <= band.high.row_at(limit)
   claim x <= limit
-
-  mul_monotonic(y, band.high.row_at(limit), band.low.run.value())
-  if x > limit { mul_monotonic(limit, x, band.low.rise.value()) }
 }
 
 proof fn under_crossing_is_inside(band: Band, x: Int, y: Int) {
@@ -70,7 +65,6 @@ proof fn under_crossing_is_inside(band: Band, x: Int, y: Int) {
   claim band.has(x, y)
 
   mul_monotonic(band.low.times_run_at(x), y * band.low.run.value(), -band.high.rise.value())
-  prove band.low.rise.value() * (band.high.times_run_at(x) - y * band.high.run.value()) >= 0
 }
 
 proof fn on_one_side(band: Band, mirrored: Band, x: Int, y: Int) {
@@ -80,11 +74,7 @@ proof fn on_one_side(band: Band, mirrored: Band, x: Int, y: Int) {
   claim band.low.rise.value() != 0 and band.is_under_crossing(y)
     or mirrored.low.rise.value() != 0 and mirrored.is_under_crossing(-y)
 
-  prove mirrored.crossing_dividend() == -band.crossing_dividend()
-  prove mirrored.crossing_divisor() == band.crossing_divisor()
-
   mul_monotonic(band.low.times_run_at(x), y * band.low.run.value(), -band.high.rise.value())
-  mul_monotonic(y * band.high.run.value(), band.high.times_run_at(x), band.low.rise.value())
 }
 
 spec fn is_mirror(mirrored: Line, line: Line) -> Bool {

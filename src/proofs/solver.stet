@@ -96,7 +96,6 @@ proof fn crop_has_good_height(crop: Region, job: Job, kept: RequirementSet) {
 
   levels_are_requirements(crop, job, kept)
   levels_in_pixels(job, kept, crop.top + crop.height, crop.height)
-  any_pixel(job, kept, crop.top + crop.height, crop.height)
 }
 
 proof fn levels_are_requirements(crop: Region, job: Job, kept: RequirementSet) {
@@ -130,8 +129,6 @@ proof fn levels_in_pixels(job: Job, kept: RequirementSet, bottom: Int, height: I
 
   if levels(job, kept) is some((first, second)) {
     spec lowest = min(first.last_bottom(height), second.last_bottom(height))
-    in_pixels(first, job, bottom, height)
-    in_pixels(second, job, bottom, height)
     in_pixels(first, job, lowest, height)
     in_pixels(second, job, lowest, height)
   }
@@ -229,9 +226,7 @@ proof fn height_has_crop(job: Job, kept: RequirementSet, height: Int) {
 
   spec crop = Region { left, top, width, height }
   levels_in_pixels(job, kept, top + height, height)
-  prove levels_allow(job, kept, top + height, height)
   levels_are_requirements(crop, job, kept)
-  prove meets_each(crop, job, kept)
 }
 
 spec fn edge_within(kept: RequirementSet, for_image: Int, for_head: Int) -> Int {

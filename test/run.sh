@@ -42,3 +42,20 @@ expect 1 'eye line:' --image "$((height - 1))x$most" "$@" --eye-line "$eye_line"
 # Only a crop of 10^36 pixels a side gives this head its height, so the image is in the way.
 expect 1 'inside the image:' --image "${most}x$most" --head "${most}x$most+0+0" \
   --eyes "$half,$half" --ratio 1:1 --head-height "1/$most" --eye-line 0-1
+
+# The eyes are on the crown, so these two ranges agree at that same height, and at no other.
+headroom=$((height - ${eye_line%/*}))/$height
+set -- "$@" --eye-line "$eye_line" --headroom "$headroom"
+expect 0 "${height}x$height+" --image "${most}x$most" "$@"
+expect 1 'headroom:' --image "$((height - 1))x$most" "$@"
+
+# With the eyes 1 px below the crown, these two only agree at a height of 10^17 px.
+height=100000000000000000
+set -- --head "2x2+$half+$half" --eyes "$half,$((half + 1))" --print 999999x999999in \
+  --head-height 0in-999999in --eye-line 0.5 --headroom 0.49999999999999999 --min-dpi 999999
+expect 0 "${height}x$height+" --image "${most}x$most" "$@"
+expect 1 'headroom:' --image "$((height - 1))x$most" "$@"
+
+# The largest crop on the smallest print.
+expect 0 'resolution:  25400000000000000000000000 dpi' --image "${most}x$most" \
+  --head "2x2+$half+$half" --eyes "$half,$half" --print .000001x.000001mm --head-height 0-.000001mm

@@ -30,10 +30,10 @@
   `32-36mm` are refused, and `0.5-36mm` starts at half of the print's height.
 - A length is a decimal and then `mm` or `in`, in lower case. It can be 0, or the print's whole
   height. A print has one unit, after its height.
-- Sizes and positions go up to 10^18, and a decimal can have 18 places, so that the arithmetic stays
-  exact. In a ratio or a quotient, both numbers have to be within 10^18 once they're scaled to whole
-  numbers. A percentage is a quotient of 100, so it can have 16 places. Zeros at the end count as
-  places. Anything longer is refused with its limit, and never rounded.
+- Sizes in pixels and positions go up to 10^18, and a decimal can have 18 places, so that the
+  arithmetic stays exact. In a ratio or a quotient, both numbers have to be within 10^18 once
+  they're scaled to whole numbers. A percentage is a quotient of 100, so it can have 16 places.
+  Zeros at the end count as places. Anything longer is refused with its limit, and never rounded.
 - That limit is only on what's typed. Requirements that need a crop larger than any image are said
   to conflict with the image, and not with each other.
 - An option that's given twice is refused.

@@ -1,7 +1,8 @@
 # portrait-crop
 
-Finds the largest whole-pixel crop of a portrait that has an exact print shape, head height and eye
-line, or says which requirements make that impossible. It works on measurements, and opens no image.
+Finds the largest whole-pixel crop of a portrait that meets a document's rules for its shape, head
+height, eye line, headroom and resolution, or says which of them make that impossible. It works on
+measurements, and opens no image.
 
 Build it with `stet release -o out/portrait-crop`, and run:
 
@@ -12,19 +13,38 @@ Build it with `stet release -o out/portrait-crop`, and run:
     head height: 1400 of 1998 px (70.07%)
     eye line:    1199 of 1998 px (60.01%)
 
+A passport office's rules can be given as they're written:
+
+    $ out/portrait-crop --image 3000x4000 --head 1000x1400+1000+900 --eyes 1500,1550 \
+        --print 35x45mm --head-height 32mm-36mm --headroom 3mm-5mm --min-dpi 600
+    crop:        1526x1962+737+726
+    edges:       left 737, top 726, right 2263, bottom 2688
+    head height: 1400 of 1962 px (71.36%, 32.11 mm)
+    eye line:    1138 of 1962 px (58%, 26.1 mm)
+    headroom:    174 of 1962 px (8.87%, 3.99 mm)
+    resolution:  1107 dpi
+
 | Option | What it gives |
 |-|-|
 | `--image WxH` | The image's size. |
 | `--head WxH+LEFT+TOP` | The box around the head, from crown to chin. The crop is printed in this form too, which is ImageMagick's. |
 | `--eyes X,Y` | The point midway between the eyes, which has to be in the head's box. |
-| `--ratio W:H` | The print's width to its height, such as `35:45` or `3.5:4.5`. |
+| `--print SIZE` | The print's width and height, such as `35x45mm` or `2x2in`. |
+| `--ratio W:H` | Just its width to its height, such as `35:45` or `3.5:4.5`. Give either this or `--print`. |
 | `--head-height LOW-HIGH` | Crown to chin, as a fraction of the crop's height. |
-| `--eye-line LOW-HIGH` | The crop's bottom edge up to the eyes, as a fraction of its height. |
+| `--eye-line LOW-HIGH` | Optional. The crop's bottom edge up to the eyes, as a fraction of its height. |
+| `--headroom LOW-HIGH` | Optional. The crop's top edge down to the crown, as a fraction of its height. |
+| `--min-dpi N` | Optional, with `--print`. The fewest pixels to an inch of the print, from 1 to 999999. |
 
 Positions are whole pixels from the image's top left corner. A range includes both ends, and can be
-written as `70%-80%`, `0.7-0.8` or `32/45-36/45` (32 to 36 mm on a 45 mm print), or as one exact
-value. Among the largest crops, it picks the one that's most nearly centered on the eyes, with the
-eye line nearest the middle of its range.
+written as `70%-80%`, `0.7-0.8` or `32/45-36/45`, or as one exact value. With `--print`, either end
+can be a length with its own unit, as in `32mm-36mm`, `1in-35mm` or `3mm-10%`, which means exactly
+that share of the print's height. A length or a print's side can have six digits, counting every
+zero. `--headroom` puts no further limit on a job's numbers.
+
+Among the largest crops, it picks the one that's most nearly centered on the eyes, with the eye line
+nearest the middle of its range. With no `--eye-line`, it goes by the middle of the headroom's
+range. With neither, it puts a third of the spare height above the crown, as nearly as it can.
 
 When there's no crop, it lists each smallest group of requirements that can't be met together. Here
 the photo has too little room above the head:
@@ -47,43 +67,56 @@ These are proved for every input.
 
 **Your numbers,** against the notation as src/notation.stet states it:
 
-- A size, a box, a point, a ratio or a range that's accepted has exactly the value that you typed.
-- Its text is refused just when it's malformed, is out of range (a size of 0, a fraction above 1, a
-  range that falls), or has a number that's beyond 10^18 once it's scaled to be whole.
+- A size, a box, a point, a print, a ratio or an end of a range that's accepted has exactly the
+  value that you typed. A length becomes exactly its share of the print's height, at 25.4 mm to the
+  inch.
+- Its text is refused just when it's malformed, is out of range (a size or a side of 0, a fraction
+  above 1), or is too long: more than six digits in a length or a side, or any other number that's
+  beyond 10^18 once it's scaled to be whole.
+- A range that's been read is refused just when it falls, or has a length with no print or of more
+  than the print's height.
 
 **The answer,** against the requirements as src/requirements.stet states them:
 
-- The crop that's found is inside the image, holds the whole head, has exactly the ratio, and has
-  its head height and eye line in range, with no rounding.
+- The crop that's found is inside the image, holds the whole head, has exactly the ratio, and meets
+  each rule that you gave for head height, eye line, headroom and resolution, with no rounding.
 - If any such crop exists, one is found, and none is wider or taller.
-- No such crop of the same size is more nearly centered on the eyes, or has its eye line nearer the
-  exact middle of its range. A tie goes right, or down.
+- No such crop of the same size is more nearly centered on the eyes, or is nearer the exact place up
+  or down that's described above. A tie goes right, or down.
 - Each conflict that's found is real: no rectangle meets all of its requirements, and one does as
-  soon as any of them is given up. That covers rectangles of any size.
+  soon as any of them is given up. That covers rectangles of any size. None names a requirement that
+  you left out.
 - No such conflict is missed, and giving up one requirement from each leaves a crop.
 - Both searches finish, and their arithmetic never overflows.
 
 **What's printed:**
 
-- Once the options are read, the command writes their job's answer to standard output, and nothing
-  else. It exits with 0 if a crop exists, with 1 if none does, and with 3 if the write fails.
-- A crop's four lines give that crop's size, place, edges, head height and eye line. Its percentages
-  are worked out to the nearest hundredth.
+- Once the options are read and their ranges accepted, the command writes their job's answer to
+  standard output, and nothing else. It exits with 0 if a crop exists, with 1 if none does, and with
+  3 if the write fails.
+- A crop's lines give that crop's size, place, edges, head height and eye line, with its headroom if
+  you gave `--headroom` and its resolution if you gave `--print`. Its percentages and millimeters
+  are worked out to the nearest hundredth, its inches to the nearest thousandth, and its resolution
+  is rounded down.
 - In the line that explains a requirement, the image's size, the room above and below the eyes and
   the ratio's smallest size are right. The heights that are worked out for the head are just those
-  that put it in its range.
+  that put it in its range, and the one for the resolution is the least that has it.
 
 The proofs stop short of these, which are only tested:
 
-- Splitting the command line, giving each option's text to the right reader, and refusing a mistake
-  with its message and exit code 2. That includes eyes outside the head's box, and the limits that
+- Splitting the command line, giving each option's text to the right reader, reading `--min-dpi`,
+  and refusing a mistake with its message and exit code 2. That includes eyes outside the head's
+  box, both or neither of `--print` and `--ratio`, `--min-dpi` with no print, and the limits that
   the messages give.
-- Spelling out a percentage, a range, the head's box, and the sentence that gives the head's
-  heights. Every percentage that can be printed is tried.
+- Spelling out a percentage, a length and its unit, a range, the head's box, and the sentence that
+  gives the head's heights. Every percentage that can be printed is tried.
 - Laying out the conflicts that were found, with a paragraph for each, and a line for each member
-  that gives its right name. Nothing is proved of the line that explains the eye line.
+  that gives its right name. Nothing is proved of the lines that explain the eye line and headroom.
+- That the answer comes at once, even when few heights have a whole pixel that suits both ranges.
 
-The tests run the whole command on 800 drawn jobs, typed in mixed notations, and compare its output
-and exit code with text that's written separately. Half are small, and get their answers from trying
-rectangles one by one. The rest are shaped like photos, of up to 10^18 pixels a side, and get theirs
-from the proved searches. test/run.sh runs the built program on the largest numbers.
+The tests run the whole command on 1,600 drawn jobs, typed in mixed notations, and compare its
+output and exit code with text that's written separately. 800 of them have any mix of the optional
+rules. Half are small, and get their answers from trying rectangles one by one. The rest are shaped
+like photos, of up to 10^18 pixels a side, and get theirs from the proved searches. Narrow ranges
+for both the eye line and the headroom are checked against trying each height. test/run.sh runs the
+built program on the largest numbers.

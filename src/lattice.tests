@@ -1,4 +1,3 @@
-import arrays
 import random
 import ./geometry { max_extent, max_number }
 
@@ -13,6 +12,8 @@ fn SmallLine.line(self) -> Line {
   }
 }
 
+fn SmallLine.floor_at(self, x: Int) -> Int { (x * @rise + @offset).floor_div(@run) }
+
 // Returns 0 if there's no such column.
 fn last_between(lows: [SmallLine; 2], highs: [SmallLine; 2], limit: i128) -> i128 {
   a = Band { low: lows[0].line(), high: highs[0].line() }
@@ -23,8 +24,8 @@ fn last_between(lows: [SmallLine; 2], highs: [SmallLine; 2], limit: i128) -> i12
 
 fn last_by_trying(lows: [SmallLine; 2], highs: [SmallLine; 2], limit: Int) -> Int {
   for x in reverse 1..=limit {
-    [a, b] = arrays.map(highs, high => (x * high.rise + high.offset).floor_div(high.run))
-    if lows.all(low => x * low.rise + low.offset <= min(a, b) * low.run) { return x }
+    y = min(highs[0].floor_at(x), highs[1].floor_at(x))
+    if lows.all(low => x * low.rise + low.offset <= y * low.run) { return x }
   }
 
   0

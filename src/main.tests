@@ -232,6 +232,15 @@ test "a number that's too long is refused with the limit that it broke" with sce
   })
 }
 
+test "drawn jobs with a mix of rules include lengths, headroom and resolutions" {
+  var rng = random.new(4)
+  jobs = List.filled_by(400, _ => model.small_job(:mixed, edit rng))
+  expect jobs.count(job => job.eye_line is none and job.headroom is none) > 20
+  expect jobs.count(job => job.eye_line is not none and job.headroom is not none) > 20
+  expect jobs.count(job => job.headroom?.high_length is not none) > 20
+  expect jobs.count(job => job.min_dpi is not none) > 20
+}
+
 test "drawn small jobs get the answer that trying every rectangle gives" with scenarios {
   rules = each(model.Rules.all)
   with_tool(() => {

@@ -1,10 +1,10 @@
 # Notes
 
 ## Open questions about the spec
-- **Does a zero before the point count toward a length's six digits?** Every digit that's typed is
-  counted, as zeros at the end are. So `0.123456in` is refused, and `.123456in` isn't.
-- **How does a conflict show a range whose ends are equal, but in different units?** It shows both,
-  as in `1in-25.4mm` or `4.5mm-10%`, so that each length is in the unit that it was given in.
+- **How should a conflict read when it's only there because of the margin?** The ticket has it read
+  as before, with each range as typed. But those ranges can be met together, so that would break
+  rules 4 and 5. Such a conflict gets one more line, which names the margin. A conflict that's there
+  with no margin too reads as before.
 
 ## Rules that must always hold
 1. The crop that I'm given is inside my image, has the whole head in it, and has exactly the print's
@@ -18,6 +18,7 @@
 5. When there's no crop, I'm told all that's in the way: if I give up one requirement from each
    conflict, there is a crop.
 6. My numbers are used exactly as I typed them, or else refused.
+7. Each measure that has a range is at least my margin inside both of its ends, with no rounding.
 
 ## Other rules that a user would notice
 - Positions name the lines between pixels: a head at top 900 and 1400 tall has its chin at 2300, and
@@ -30,6 +31,14 @@
   `32-36mm` are refused, and `0.5-36mm` starts at half of the print's height.
 - A length is a decimal and then `mm` or `in`, in lower case. It can be 0, or the print's whole
   height. A print has one unit, after its height.
+- Every typed digit counts toward a length's six, so `0.123456in` is refused, and `.123456in` isn't.
+- A conflict shows both ends of a range if they're equal but in different units, as in `1in-25.4mm`
+  or `4.5mm-10%`.
+- In a conflict, the margin is one requirement, which applies to just the ranges that are named with
+  it. Giving up a range gives up its margin too. The head height's line gives the heights for the
+  range as typed, and the margin's line gives those that are left.
+- A margin that's a fraction is a share of the crop's height, and not of the range's width. A range
+  that's one exact value can only have a margin of 0.
 - Sizes in pixels and positions go up to 10^18, and a decimal can have 18 places, so that the
   arithmetic stays exact. In a ratio or a quotient, both numbers have to be within 10^18 once
   they're scaled to whole numbers. A percentage is a quotient of 100, so it can have 16 places.

@@ -147,6 +147,60 @@ pub fn Ratio.in_lowest_terms(self) -> Ratio {
   lowest
 }
 
+pub spec fn Fraction.equals(self, other: Fraction) -> Bool {
+  @numerator * other.denominator == other.numerator * @denominator
+}
+
+// Says that this can be written exactly over another denominator.
+pub spec fn Fraction.goes_over(self, denominator: Int) -> Bool {
+  @numerator * denominator % @denominator == 0
+}
+
+pub spec fn have_common_denominator(a: Fraction, b: Fraction) -> Bool {
+  any common: Length { a.goes_over(common) and b.goes_over(common) }
+}
+
+fn Fraction.in_lowest_terms(self) -> Fraction {
+  claim result.equals(self)
+  claim every other: Length {
+    if @goes_over(other) { other % result.denominator == 0 }
+  }
+
+  if @numerator == 0 { return Fraction { numerator: 0, denominator: 1 } }
+  lowest = Ratio { width: @numerator, height: @denominator }.in_lowest_terms()
+  prove every other: Length {
+    if @goes_over(other) { other % lowest.height == 0 }
+  } by {
+    is_whole_units(Ratio { width: @numerator, height: @denominator }, lowest, other)
+  }
+
+  Fraction { numerator: lowest.width, denominator: lowest.height }
+}
+
+// Writes two fractions over their least common denominator, unless that's too large.
+pub fn over_one_denominator(a: Fraction, b: Fraction) -> (Fraction, Fraction)? {
+  claim (result is not none) == have_common_denominator(a, b)
+  claim if result is some((x, y)) {
+    x.equals(a) and y.equals(b) and x.denominator == y.denominator
+  }
+
+  (first, second) = (a.in_lowest_terms(), b.in_lowest_terms())
+  scale = Ratio { width: first.denominator, height: second.denominator }.in_lowest_terms()
+  prove every common: Length {
+    if a.goes_over(common) and b.goes_over(common) { first.denominator * scale.height <= common }
+  } by {
+    is_least_multiple(first.denominator, second.denominator, scale, common)
+  }
+
+  denominator = try Length.of(try first.denominator.checked_mul(scale.height))
+  proof goes_over_equal(a, first.numerator * scale.height, denominator)
+  proof goes_over_equal(b, second.numerator * scale.width, denominator)
+  (
+    Fraction { numerator: first.numerator * scale.height, denominator },
+    Fraction { numerator: second.numerator * scale.width, denominator },
+  )
+}
+
 // Returns a and b such that a * m + b * n divides both m and n.
 spec fn bezout(m: Int, n: Int) -> (Int, Int) {
   require m > 0, n >= 0

@@ -6,7 +6,7 @@
 part proofs/solver
 
 import big { Integer }
-import ./fractions { Fraction, Range, Ratio }
+import ./fractions { Fraction, Range, is_whole_units }
 import ./geometry { Coordinate, Dimensions, Extent, Length, Rect, Region, max_extent, max_number }
 import ./lattice { Band, Line, Spot, floor_div }
 import ./requirements {

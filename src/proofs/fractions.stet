@@ -1,4 +1,4 @@
-// The lemmas of the proof that numbers are read exactly.
+// The lemmas of the proof that numbers are read and combined exactly.
 part of fractions
 
 // Padding a numeral's decimals with zeros, and dropping its point, moves the point right.
@@ -44,4 +44,27 @@ proof fn shifting_keeps_worth(typed: Quotient, places: Int) {
 proof fn share_is_kept(typed: Quotient, numerator: Int, denominator: Int) {
   require denominator > 0, typed.is_worth(numerator, denominator)
   claim (typed.numerator() <= typed.denominator()) == (numerator <= denominator)
+}
+
+pub proof fn is_whole_units(ratio: Ratio, unit: Ratio, height: Int) {
+  require unit.is_unit_of(ratio), height > 0, height * ratio.width % ratio.height == 0
+  claim height % unit.height == 0
+
+  spec crop = Region { left: 0, top: 0, width: height * ratio.width / ratio.height, height }
+  prove crop.width * ratio.height == crop.height * ratio.width
+}
+
+proof fn is_least_multiple(a: Length, b: Length, scale: Ratio, common: Length) {
+  require scale.is_unit_of(Ratio { width: a, height: b }), common % a == 0, common % b == 0
+  claim a * scale.height <= common
+
+  prove common / a * a == common
+
+  is_whole_units(Ratio { width: a, height: b }, scale, common / a)
+  prove scale.height <= common / a
+}
+
+proof fn goes_over_equal(fraction: Fraction, numerator: Int, denominator: Int) {
+  require numerator * fraction.denominator == fraction.numerator * denominator
+  claim fraction.goes_over(denominator)
 }

@@ -82,14 +82,6 @@ spec fn is_good_height(job: Job, kept: RequirementSet, height: Int) -> Bool {
     and has_pixel(job, kept, height)
 }
 
-proof fn is_whole_units(ratio: Ratio, unit: Ratio, height: Int) {
-  require unit.is_unit_of(ratio), height > 0, height * ratio.width % ratio.height == 0
-  claim height % unit.height == 0
-
-  spec crop = Region { left: 0, top: 0, width: height * ratio.width / ratio.height, height }
-  prove crop.width * ratio.height == crop.height * ratio.width
-}
-
 proof fn crop_has_good_height(crop: Region, job: Job, kept: RequirementSet) {
   require meets_each(crop, job, kept)
   claim is_good_height(job, kept, crop.height)

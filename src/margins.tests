@@ -1,0 +1,32 @@
+import ./fractions { read_fraction }
+import ./model
+
+// Returns what a margin leaves of a range, or else why it doesn't suit it.
+fn narrowed(range: Str, margin: Str) -> Text {
+  share = read_fraction(margin) else panic("a bad margin")
+  inner = Margin { share }.narrow(model.read_range(range)) catch e { return e.name }
+  "{inner}"
+}
+
+test narrowed {
+  "70%-80%", "1%"       => "71%-79%"
+  "32/45-36/45", "1/90" => "65/90-71/90"
+  "0-1", "0.1"          => "10%-90%"
+  "70%-80%", "0"        => "70%-80%"
+  "75%", "0"            => "75%"
+  "70%-80%", "5%"       => "75%"
+  "0-1", "1/2"          => "50%"
+  "70%-80%", "5.0001%"  => "too_wide"
+  "75%", "0.000001"     => "too_wide"
+  "0-1%", "2%"          => "too_wide"
+  "99%-1", "2%"         => "too_wide"
+  "0-1", "1"            => "too_wide"
+}
+
+test "the longest numbers are combined exactly, if they have a denominator in common" {
+  expect narrowed("0.111111111111111111-0.999999999999999999", "0.000000000000000001")
+    == "111111111111111112/1000000000000000000-999999999999999998/1000000000000000000"
+  expect narrowed("1/999999999999999999-1", "0.000000000000000000") == "1/999999999999999999-100%"
+  expect narrowed("0.500000000000000000-1", "1/7") == "9/14-6/7"
+  expect narrowed(each("0.111111111111111111-1", "0-0.999999999999999999"), "1/7") == "too_fine"
+}

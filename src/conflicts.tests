@@ -40,6 +40,22 @@ test "separate causes are all named" {
   expect names(job) == ["inside_image whole_head", "whole_head ratio head_height"]
 }
 
+test "a margin is named just in the conflicts that wouldn't be there without it" {
+  // The head needs a crop of at least 1750 px, or 1773 with the margin.
+  names_by_height = [1749, 1772, 1773].map(height => {
+    job = model.job("3000x{height}", "1000x1400+1000+100", "1500,750", "1:1", "70%-80%", "0-1")
+    names(model.with_margin(job, "1%"))
+  })
+
+  expect names_by_height == [["inside_image head_height"], ["inside_image head_height margin"], []]
+}
+
+test "a conflict that giving up the margin would leave is named too" {
+  // The margin leaves just 75%, and no whole number of pixels gives that.
+  job = model.job("3000x1749", "1000x1400+1000+100", "1500,750", "1:1", "70%-80%", "0-1")
+  expect names(model.with_margin(job, "5%")) == ["inside_image head_height", "head_height margin"]
+}
+
 test "a crop that meets each set is found just when the set has no conflict in it" {
   rules = each(model.Rules.all)
   var rng = random.new(2)

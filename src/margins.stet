@@ -56,6 +56,13 @@ pub fn Margin.narrow(self, range: Range) -> Range {
   Range { low: inner_low, high: inner_high }
 }
 
+pub fn Margin.suits(self, range: Range?) -> Bool {
+  claim result == if range is some(it) { @has_room_in(it) and @combines_with(it) }
+
+  _ = @narrow(range else return true) catch _ { return false }
+  true
+}
+
 pub Margin is Shown {
   fn text(self) -> Text { @length?.text() else @share.text() }
 }

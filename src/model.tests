@@ -1,8 +1,9 @@
 // A slow, plain model of SPEC.md that tries every rectangle, and small jobs to try it on.
 import random
 import ./bounds { Bounds }
-import ./fractions { Fraction, Range, Ratio }
+import ./fractions { Fraction, Range, Ratio, read_fraction }
 import ./geometry { Dimensions, Point, Rect }
+import ./margins { Margin }
 import ./prints { Dpi, Measure, Print, Unit }
 import ./requirements { Job, Requirement }
 
@@ -20,7 +21,25 @@ pub fn breaks(crop: Rect, job: Job, requirement: Requirement) -> Bool {
       job.headroom is some(range) and is_outside(job.head.top - crop.top, crop.height, range)
     :resolution =>
       job.min_dpi is some(dpi) and job.print is some(print) and dpi_of(crop.height, print) < dpi
+    :margin => Requirement.all.any(measure => breaks_margin(crop, job, measure))
   }
+}
+
+// Says that a measure has a range, and is less than the margin inside it.
+fn breaks_margin(crop: Rect, job: Job, measure: Requirement) -> Bool {
+  margin = job.margin else return false
+  (part, range) = match measure {
+    :head_height => (job.head.height, job.head_height)
+    :eye_line => (crop.top + crop.height - job.eyes.y, job.eye_line else return false)
+    :headroom => (job.head.top - crop.top, job.headroom else return false)
+    else => return false
+  }
+
+  // The measure is tried a margin shorter and a margin longer, in steps that make that whole.
+  steps = i128(margin.share.denominator)
+  slip = i128(crop.height) * margin.share.numerator
+  is_outside(part * steps - slip, crop.height * steps, range)
+    or is_outside(part * steps + slip, crop.height * steps, range)
 }
 
 // It's rounded down.
@@ -291,6 +310,10 @@ pub fn job(image: Str, head: Str, eyes: Str, ratio: Str, head_height: Str, eye_l
     head_height: read_range(head_height),
     eye_line: read_range(eye_line),
   }
+}
+
+pub fn with_margin(plain: Job, margin: Str) -> Job {
+  Job { ..plain, margin: Margin { share: read_fraction(margin) else panic("a bad margin") } }
 }
 
 pub fn read_range(text: Str) -> Range {

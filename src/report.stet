@@ -141,6 +141,13 @@ fn explanation(job: Job, requirement: Requirement, conflict: RequirementSet) -> 
       dpi = given(job.min_dpi)
       "resolution: {dpi} dpi needs a crop at least {given(job.print).shortest_with(dpi)} px tall"
     }
+    :margin => {
+      rule =
+        "margin: each measure must be at least {given(job.margin)} inside both ends of its range"
+      if not conflict.has(:head_height) { return rule }
+      needed = heights.for_head(job.head.height, job.allowed(job.head_height, conflict))
+      "{rule}, so a {job.head.height} px head {heights_text(needed)}"
+    }
   }
 }
 

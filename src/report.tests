@@ -53,6 +53,19 @@ test "each conflict has its own paragraph" {
     """
 }
 
+test "a conflict that the margin causes quotes the range as typed, and says what's left of it" {
+  job = model.job("3000x1760", "1000x1400+1000+100", "1500,750", "1:1", "70%-80%", "0-1")
+  expect why_not(model.with_margin(job, "1%")) == """
+    No crop is possible.
+
+    These requirements can't be met together:
+      inside the image: it is 3000x1760 px
+      head height: 70%-80% for a 1400 px head needs a crop 1750 to 2000 px tall
+      margin: each measure must be at least 1% inside both ends of its range, so a 1400 px head needs a crop 1773 to 1971 px tall
+
+    """
+}
+
 test "the head height is turned into heights of crop" {
   texts = ["0", "0-80%", "70%", "2/3-3/4"].map(range => {
     job = passport("1000x1400+1000+900", "1500,1550", range)

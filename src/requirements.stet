@@ -1,6 +1,7 @@
 // What the photographer asks for. `meets` is the spec that the claims elsewhere are proved against.
 import ./fractions { Range, Ratio }
 import ./geometry { Dimensions, Point, Rect, Region }
+import ./margins { Margin }
 import ./prints { Dpi, Print }
 
 // The head's box runs from crown to chin, and may stick out of the image. A requirement that's left
@@ -15,7 +16,12 @@ pub data Job {
   headroom: Range? = none,
   print: Print? = none,
   min_dpi: Dpi? = none,
-} where head.has(eyes), min_dpi is none or print is not none
+  margin: Margin? = none,
+}
+  where head.has(eyes),
+    min_dpi is none or print is not none,
+    margin is not some(given)
+      or given.suits(head_height) and given.suits(eye_line) and given.suits(headroom)
 
 pub type Requirement =
   | inside_image
@@ -25,6 +31,7 @@ pub type Requirement =
   | eye_line
   | headroom
   | resolution
+  | margin
 
 // Says whether the photographer asked for a requirement.
 pub fn Job.gives(self, requirement: Requirement) -> Bool {
@@ -33,6 +40,7 @@ pub fn Job.gives(self, requirement: Requirement) -> Bool {
     :eye_line => @eye_line is not none
     :headroom => @headroom is not none
     :resolution => @min_dpi is not none
+    :margin => @margin is not none
   }
 }
 
@@ -40,6 +48,15 @@ pub spec fn Job.gives_each(self, set: RequirementSet) -> Bool {
   every requirement: Requirement {
     if set.has(requirement) { @gives(requirement) }
   }
+}
+
+// Returns what's left of one of the job's ranges, which is all of it unless the margin is kept.
+pub fn Job.allowed(self, range: Range, kept: RequirementSet) -> Range {
+  proved require if @margin is some(margin) { margin.suits(range) }
+
+  if not kept.has(:margin) { return range }
+  margin = @margin else return range
+  margin.narrow(range) catch _ { panic("a job's margin suits its ranges") }
 }
 
 pub spec fn meets(crop: Region, job: Job, requirement: Requirement) -> Bool {
@@ -63,7 +80,22 @@ pub spec fn meets(crop: Region, job: Job, requirement: Requirement) -> Bool {
     :resolution => if job.min_dpi is some(dpi) and job.print is some(print) {
       print.has_dpi(crop.height, dpi)
     }
+    :margin => keeps_margin(crop, job, all_requirements)
   }
+}
+
+// The margin is only asked of the ranges that are in the set.
+pub spec fn keeps_margin(crop: Region, job: Job, set: RequirementSet) -> Bool {
+  margin = job.margin else return true
+  (if set.has(:head_height) {
+    is_inside_by(margin, job.head.height, crop.height, job.head_height)
+  })
+    and (if set.has(:eye_line) and job.eye_line is some(range) {
+      is_inside_by(margin, crop.top + crop.height - job.eyes.y, crop.height, range)
+    })
+    and (if set.has(:headroom) and job.headroom is some(range) {
+      is_inside_by(margin, job.head.top - crop.top, crop.height, range)
+    })
 }
 
 // Says that low <= part / whole <= high.
@@ -72,9 +104,24 @@ pub spec fn is_in_range(part: Int, whole: Int, range: Range) -> Bool {
     and part * range.high.denominator <= range.high.numerator * whole
 }
 
+// Says that part / whole - low and high - part / whole are both at least the margin.
+pub spec fn is_inside_by(margin: Margin, part: Int, whole: Int, range: Range) -> Bool {
+  (low, high, least) = (range.low, range.high, margin.share)
+  above_low = part * low.denominator - low.numerator * whole
+  below_high = high.numerator * whole - part * high.denominator
+  above_low * least.denominator >= least.numerator * whole * low.denominator
+    and below_high * least.denominator >= least.numerator * whole * high.denominator
+}
+
 pub spec fn meets_each(crop: Region, job: Job, set: RequirementSet) -> Bool {
   every requirement: Requirement {
-    if set.has(requirement) { meets(crop, job, requirement) }
+    if set.has(requirement) {
+      if requirement is :margin {
+        keeps_margin(crop, job, set)
+      } else {
+        meets(crop, job, requirement)
+      }
+    }
   }
 }
 
@@ -113,7 +160,7 @@ pub data RequirementSet { bits: Bits }
 
 pub type Bits = Int where 0 <= it <= all_bits
 
-pub const all_bits = 127
+pub const all_bits = 255
 pub const all_requirements = RequirementSet { bits: all_bits }
 
 table bit(requirement: Requirement) -> Int {
@@ -124,6 +171,7 @@ table bit(requirement: Requirement) -> Int {
   :eye_line     => 16
   :headroom     => 32
   :resolution   => 64
+  :margin       => 128
 }
 
 pub fn RequirementSet.has(self, requirement: Requirement) -> Bool {
@@ -143,5 +191,5 @@ pub fn RequirementSet.list(self) -> List<Requirement> {
 test "a set lists what hasn't been taken out" {
   expect all_requirements.list() == Requirement.all
   fewer = all_requirements.without(:ratio).without(:inside_image).without(:ratio)
-  expect fewer.list() == [:whole_head, :head_height, :eye_line, :headroom, :resolution]
+  expect fewer.list() == [:whole_head, :head_height, :eye_line, :headroom, :resolution, :margin]
 }

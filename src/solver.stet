@@ -131,12 +131,13 @@ fn height_limit(job: Job, kept: RequirementSet) -> Integer {
     }
   }
 
-  has_least_head = kept.has(:head_height) and job.head_height.low.numerator > 0
+  head_height = job.allowed(job.head_height, kept)
+  has_least_head = kept.has(:head_height) and head_height.low.numerator > 0
   if not kept.has(:inside_image) and not has_least_head { return reach }
 
   var limit: Extent = if kept.has(:inside_image) { job.image.height } else { max_extent }
   if kept.has(:head_height) {
-    limit = min(limit, job.head_height.low.longest_within(job.head.height))
+    limit = min(limit, head_height.low.longest_within(job.head.height))
   }
 
   if kept.has(:inside_image) and kept.has(:ratio) {
@@ -157,7 +158,8 @@ fn least_height(job: Job, kept: RequirementSet) -> Extent? {
     (result is some(least) and least <= height) == is_tall_enough(job, kept, height)
   }
 
-  Job { image, head, ratio, head_height, .. } = job
+  Job { image, head, ratio, .. } = job
+  head_height = job.allowed(job.head_height, kept)
   var least: Extent = 1
   if kept.has(:head_height) {
     least = max(least, try head_height.high.shortest_holding(head.height))
@@ -186,13 +188,17 @@ fn least_height(job: Job, kept: RequirementSet) -> Extent? {
 data Level { y: Coordinate, range: Range }
 
 fn eye_level(job: Job, kept: RequirementSet) -> Level? {
-  if kept.has(:eye_line) { Level { y: job.eyes.y, range: try job.eye_line } } else { none }
+  if kept.has(:eye_line) {
+    Level { y: job.eyes.y, range: job.allowed(try job.eye_line, kept) }
+  } else {
+    none
+  }
 }
 
 // What isn't headroom is below the crown.
 fn crown_level(job: Job, kept: RequirementSet) -> Level? {
   if kept.has(:headroom) {
-    Level { y: job.head.top, range: try job.headroom?.complement() }
+    Level { y: job.head.top, range: job.allowed(try job.headroom, kept).complement() }
   } else {
     none
   }
@@ -356,7 +362,11 @@ fn ideal_top(job: Job, height: Length) -> Int {
   proved require job.head.height <= height
   claim is_ideal_top(job, result, height)
 
-  if levels(job, all_requirements) is some((first, _)) { return first.middle_top(height) }
+  // A margin doesn't move the middle of a range.
+  if levels(job, all_requirements.without(:margin)) is some((first, _)) {
+    return first.middle_top(height)
+  }
+
   job.head.top - (height - job.head.height + 1) / 3
 }
 

@@ -43,6 +43,24 @@ test "with no eye line, a tie in the headroom moves the crop down" {
     == "41x41+30+25"
 }
 
+test "a margin makes the crop smaller, and can be met exactly" {
+  job = model.job("3000x4000", "1000x1400+1000+900", "1500,1550", "35:45", "70%-80%", "50%-70%")
+  expect crop_text(model.with_margin(job, "1%")) == "1533x1971+734+762"
+  expect crop_text(model.with_margin(job, "0")) == crop_text(job)
+
+  square = model.job("200x200", "10x70+95+60", "100,90", "1:1", "60%-80%", "50%-70%")
+  expect crop_text(model.with_margin(square, "10%")) == "100x100+50+50"
+}
+
+test "a margin moves ends of 0 and 1 too, but not the image's edges" {
+  job = model.job("100x100", "10x10+45+0", "50,5", "1:1", "0-1", "0-1")
+  expect crop_text(model.with_margin(job, "5%")) == "100x100+0+0"
+  expect crop_text(model.with_margin(job, "10%")) == "50x50+25+0"
+  expect crop_text(model.with_margin(Job { ..job, eye_line: none }, "20%")) == "50x50+25+0"
+  expect crop_text(model.with_margin(Job { ..job, headroom: model.read_range("0-1") }, "1%"))
+    == "none"
+}
+
 // Draws a range that's a few pixels wide at most, and is near this share of this height.
 fn narrow_range(part: Int, height: Int, edit rng: random.Rng) -> Range {
   denominator = 20 + rng.below(2000)

@@ -3,6 +3,7 @@
 import random
 import ./fractions { Fraction, Range }
 import ./geometry { Rect }
+import ./margins { Margin }
 import ./prints { Measure, Unit }
 import ./requirements { Job, Requirement }
 
@@ -92,9 +93,7 @@ pub fn conflicts_answer(job: Job, conflicts: [List<Requirement>]) -> Text {
   for members in conflicts {
     if members.size == 1 { lines.push("This requirement can't be met:") }
     if members.size > 1 { lines.push("These requirements can't be met together:") }
-    for member in members {
-      lines.push("  {reason(job, member, members.has(:eye_line))}")
-    }
+    for member in members { lines.push("  {reason(job, member, members)}") }
 
     lines.push("")
   }
@@ -106,7 +105,8 @@ pub fn conflicts_answer(job: Job, conflicts: [List<Requirement>]) -> Text {
   lines.join("\n")
 }
 
-fn reason(job: Job, requirement: Requirement, has_eye_line: Bool) -> Text {
+fn reason(job: Job, requirement: Requirement, members: [Requirement]) -> Text {
+  has_eye_line = members.has(:eye_line)
   Job { image, head, eyes, ratio, head_height, .. } = job
   match requirement {
     :inside_image => "inside the image: it is {image.width}x{image.height} px"
@@ -131,6 +131,28 @@ fn reason(job: Job, requirement: Requirement, has_eye_line: Bool) -> Text {
         else panic("a drawn print isn't that large")
       "resolution: {dpi} dpi needs a crop at least {least} px tall"
     }
+    :margin => {
+      Margin { share, length } = given(job.margin)
+      "margin: each measure must be at least {length_text(length) else fraction_text(share)} "
+        + "inside both ends of its range"
+        + if members.has(:head_height) {
+          inner = Range {
+            low: moved(head_height.low, 1, share),
+            high: moved(head_height.high, -1, share),
+          }
+
+          ", so a {head.height} px head {needed_heights(head.height, inner)}"
+        } else {
+          ""
+        }
+    }
+  }
+}
+
+fn moved(end: Fraction, sign: Int, by: Fraction) -> Fraction {
+  Fraction {
+    numerator: end.numerator * by.denominator + sign * by.numerator * end.denominator,
+    denominator: end.denominator * by.denominator,
   }
 }
 

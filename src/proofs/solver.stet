@@ -3,7 +3,7 @@ part of solver
 
 // If a height meets these conditions, so does every smaller one.
 spec fn is_short_enough(job: Job, kept: RequirementSet, height: Int) -> Bool {
-  head_low = job.head_height.low
+  head_low = job.allowed(job.head_height, kept).low
   (if kept.has(:inside_image) { height <= job.image.height })
     and (if kept.has(:head_height) {
       head_low.numerator * height <= job.head.height * head_low.denominator
@@ -18,7 +18,7 @@ spec fn is_short_enough(job: Job, kept: RequirementSet, height: Int) -> Bool {
 
 // If a height meets these conditions, so does every larger one.
 spec fn is_tall_enough(job: Job, kept: RequirementSet, height: Int) -> Bool {
-  head_high = job.head_height.high
+  head_high = job.allowed(job.head_height, kept).high
   height > 0
     and (if kept.has(:resolution) and job.min_dpi is some(dpi) and job.print is some(print) {
       print.has_dpi(height, dpi)

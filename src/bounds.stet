@@ -1,8 +1,10 @@
 // A range as it's typed, whose ends may be lengths on the print, and the shares that it comes to.
 import ./fractions { Fraction, Range, is_at_most, read_fraction }
+import ./margins { Margin }
 import ./notation { TypedEnd, typed_end, typed_range }
 import ./prints { Measure, Print, cut_unit, in_tenths_of_mm, read_millionths }
 
+// A margin is typed like one end of a range.
 pub type End = share(Fraction) | length(Measure)
 
 pub data Bounds { low: End, high: End }
@@ -23,6 +25,13 @@ pub fn Bounds.on(self, print: Print?) -> Range {
   high = @high.share_of(print)
   if not is_at_most(low, high) { fail Problem.falls }
   Range { low, high, low_length: @low.measure(), high_length: @high.measure() }
+}
+
+pub fn End.margin_on(self, print: Print?) -> Margin {
+  claim succeeds == (@worth_on(print) is some(worth) and worth.part <= worth.whole)
+  claim if succeeds { @comes_to(result.share, result.length, print) }
+
+  Margin { share: @share_of(print), length: @measure() }
 }
 
 fn End.share_of(self, print: Print?) -> Fraction {
@@ -94,11 +103,14 @@ pub Bounds is Shown {
   fn text(self) -> Text { "{@low}-{@high}" }
 }
 
+const digit_limits = "There can be 6 digits in a length, 18 places in a decimal, "
+  + "16 places in a percentage, "
+  + "and in a quotient 18 digits a side once both sides have as many places"
+
 pub Bounds is FromText {
   misfit = "must be LOW-HIGH, with 0 <= LOW <= HIGH <= 1, such as 70%-80%, 0.7-0.8 or 32/45-36/45. "
     + "With --print, each end can be a length, as in 32mm-36mm or 1in-80%. "
-    + "There can be 6 digits in a length, 18 places in a decimal, 16 places in a percentage, "
-    + "and in a quotient 18 digits a side once both sides have as many places"
+    + digit_limits
 
   // A single end is a range that has only that value.
   fn read(text: Str) -> Bounds? {
@@ -110,7 +122,7 @@ pub Bounds is FromText {
       == (typed_range(text) is some((low, high)) and low.fits() and high.fits())
 
     (first, second) = text.cut('-')
-    Bounds { low: try read_end(first), high: try read_end(second else first) }
+    Bounds { low: try End.read(first), high: try End.read(second else first) }
   }
 }
 
@@ -124,13 +136,19 @@ pub spec fn End.is_as(self, typed: TypedEnd) -> Bool {
   }
 }
 
-fn read_end(text: Str) -> End? {
-  claim if result is some(end) { typed_end(text) is some(typed) and end.is_as(typed) }
-  claim (result is not none) == (typed_end(text) is some(typed) and typed.fits())
+pub End is FromText {
+  misfit = "must be one value from 0 to 1, such as 1%, 0.01 or 1/100, "
+    + "or with --print a length, such as 0.5mm. "
+    + digit_limits
 
-  if cut_unit(text) is some((decimal, unit)) {
-    return :length(Measure { millionths: try read_millionths(decimal), unit })
+  fn read(text: Str) -> End? {
+    claim if result is some(end) { typed_end(text) is some(typed) and end.is_as(typed) }
+    claim (result is not none) == (typed_end(text) is some(typed) and typed.fits())
+
+    if cut_unit(text) is some((decimal, unit)) {
+      return :length(Measure { millionths: try read_millionths(decimal), unit })
+    }
+
+    :share(try read_fraction(text))
   }
-
-  :share(try read_fraction(text))
 }

@@ -2,10 +2,11 @@ must only panic explicitly
 
 import cli
 import io
-import ./bounds { Bounds }
+import ./bounds { Bounds, End }
 import ./conflicts
 import ./fractions { Range, Ratio }
 import ./geometry { Dimensions, Point, Rect }
+import ./margins { Margin }
 import ./prints { Dpi, Print }
 import ./report
 import ./requirements { Job, all_requirements, can_be_met }
@@ -25,6 +26,7 @@ data Options {
   eye_line: Bounds?,    // bottom edge to eyes, over the crop's height, such as 0.5-0.7
   headroom: Bounds?,    // top edge to crown, over the crop's height, such as 5%-12% or 3mm-5mm
   min_dpi: Dpi?,        // the fewest pixels to an inch of the print, such as 600
+  margin: End?,         // how far to stay inside both ends of each range, such as 1% or 0.5mm
 }
   where head.has(eyes), "--eyes must be inside the --head box",
     (print is none) != (ratio is none), "exactly one of --print and --ratio is needed",
@@ -39,7 +41,8 @@ Options is cli.Cli {
   head_height as "--head-height LOW-HIGH",
   eye_line as "--eye-line LOW-HIGH",
   headroom as "--headroom LOW-HIGH",
-  min_dpi as "--min-dpi N"
+  min_dpi as "--min-dpi N",
+  margin as "--margin M"
 }
 
 spec fn is_job_of(job: Job, options: Options) -> Bool {
@@ -69,7 +72,7 @@ fn Options.job(self) -> Job {
   claim succeeds == ranges_make_sense(self)
   claim if succeeds { is_job_of(result, self) }
 
-  Job {
+  job = Job {
     image: @image,
     head: @head,
     eyes: @eyes,
@@ -80,11 +83,24 @@ fn Options.job(self) -> Job {
     print: @print,
     min_dpi: @min_dpi,
   }
+
+  typed = @margin else return job
+  margin = typed.margin_on(@print) catch e { fail mistake("--margin {e.message}") }
+  check_margin(margin, "--head-height", job.head_height)
+  check_margin(margin, "--eye-line", job.eye_line)
+  check_margin(margin, "--headroom", job.headroom)
+  Job { ..job, margin }
 }
 
 fn Options.range(self, name: LogLine, bounds: Bounds) -> Range {
-  bounds.on(@print) catch e { fail cli.invalid("portrait-crop", "{name} {e.message}") }
+  bounds.on(@print) catch e { fail mistake("{name} {e.message}") }
 }
+
+fn check_margin(margin: Margin, name: LogLine, range: Range?) {
+  _ = margin.narrow(range else return) catch e { fail mistake("--margin {e.message} {name}") }
+}
+
+fn mistake(message: LogLine) -> cli.Error { cli.invalid("portrait-crop", message) }
 
 fn main() -> u8 {
   // The options are always read, and the answer is for them.

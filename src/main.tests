@@ -11,6 +11,10 @@ const photo = "--image 3000x4000 --head 1000x1400+1000+900 --eyes 1500,1550"
 const passport = photo + " --ratio 35:45 --head-height 70%-80% --eye-line 50%-70%"
 
 const printed_passport = passport.replace("--ratio 35:45", "--print 35x45mm")
+const office_passport = photo + " --print 35x45mm --head-height 32mm-36mm --headroom 3mm-5mm"
+
+const small_photo = "--image 1200x1600 --head 500x700+350+300 --eyes 600,630 --print 35x45mm "
+  + "--head-height 32mm-36mm"
 
 fn refusal(message: Str) -> CommandResult {
   CommandResult { exit_code: 2, stderr: "portrait-crop: {message} (see --help)\n" }
@@ -229,6 +233,146 @@ test "a number that's too long is refused with the limit that it broke" with sce
 
     ratio = run_command(passport.replace("35:45", "123456789012:1.1234567"))
     expect ratio.exit_code == 2 and ratio.stderr.contains("once both sides have as many places")
+  })
+}
+
+test "a margin keeps a passport's head off its low limit" with scenarios {
+  arguments = "{office_passport} --min-dpi 600 --margin 0.5mm"
+  stdout = """
+    crop:        1505x1935+748+728
+    edges:       left 748, top 728, right 2253, bottom 2663
+    head height: 1400 of 1935 px (72.35%, 32.56 mm)
+    eye line:    1113 of 1935 px (57.52%, 25.88 mm)
+    headroom:    172 of 1935 px (8.89%, 4 mm)
+    resolution:  1092 dpi
+
+    """
+
+  with_tool(() => { expect run_command(arguments) == CommandResult { stdout } })
+}
+
+test "a margin can be a percentage" with scenarios {
+  arguments = "{passport} --margin 1%"
+  stdout = """
+    crop:        1533x1971+734+762
+    edges:       left 734, top 762, right 2267, bottom 2733
+    head height: 1400 of 1971 px (71.03%)
+    eye line:    1183 of 1971 px (60.02%)
+
+    """
+
+  with_tool(() => { expect run_command(arguments) == CommandResult { stdout } })
+}
+
+test "a margin can be in another unit than its ranges" with scenarios {
+  arguments = "--image 3000x4000 --head 1000x1400+1000+200 --eyes 1500,850 --print 2x2in "
+    + "--head-height 1in-1.375in --eye-line 1.125in-1.375in --margin 1mm"
+  stdout = """
+    crop:        2558x2558+221+0
+    edges:       left 221, top 0, right 2779, bottom 2558
+    head height: 1400 of 2558 px (54.73%, 1.095 in)
+    eye line:    1708 of 2558 px (66.77%, 1.335 in)
+    resolution:  1279 dpi
+
+    """
+
+  with_tool(() => { expect run_command(arguments) == CommandResult { stdout } })
+}
+
+test "a margin can be exactly half as wide as a range" with scenarios {
+  arguments = "{office_passport} --margin 1mm"
+  stdout = """
+    crop:        1470x1890+765+732
+    edges:       left 765, top 732, right 2235, bottom 2622
+    head height: 1400 of 1890 px (74.07%, 33.33 mm)
+    eye line:    1072 of 1890 px (56.72%, 25.52 mm)
+    headroom:    168 of 1890 px (8.89%, 4 mm)
+    resolution:  1066 dpi
+
+    """
+
+  with_tool(() => { expect run_command(arguments) == CommandResult { stdout } })
+}
+
+test "a margin applies to all three ranges" with scenarios {
+  arguments = "{photo} --ratio 1:1 --head-height 50%-69% --eye-line 56%-58% --headroom 5%-12% "
+    + "--margin 0.005"
+  stdout = """
+    crop:        2096x2096+452+659
+    edges:       left 452, top 659, right 2548, bottom 2755
+    head height: 1400 of 2096 px (66.79%)
+    eye line:    1205 of 2096 px (57.49%)
+    headroom:    241 of 2096 px (11.5%)
+
+    """
+
+  with_tool(() => { expect run_command(arguments) == CommandResult { stdout } })
+}
+
+test "a conflict that's there without the margin reads as it would without it" with scenarios {
+  arguments = "{small_photo} --min-dpi 600 --margin 0.5mm"
+  stdout = """
+    No crop is possible.
+
+    These requirements can't be met together:
+      head height: 32mm-36mm for a 700 px head needs a crop 875 to 984 px tall
+      resolution: 600 dpi needs a crop at least 1063 px tall
+
+    """
+
+  with_tool(() => {
+    expect run_command(arguments) == CommandResult { exit_code: 1, stdout }
+  })
+}
+
+test "a conflict that's only there with the margin names it" with scenarios {
+  arguments = "{small_photo} --min-dpi 550 --margin 0.5mm"
+  stdout = """
+    No crop is possible.
+
+    These requirements can't be met together:
+      head height: 32mm-36mm for a 700 px head needs a crop 875 to 984 px tall
+      resolution: 550 dpi needs a crop at least 975 px tall
+      margin: each measure must be at least 0.5mm inside both ends of its range, so a 700 px head needs a crop 888 to 969 px tall
+
+    """
+
+  with_tool(() => {
+    expect run_command(arguments) == CommandResult { exit_code: 1, stdout }
+  })
+}
+
+test "a margin that's more than half as wide as any range is refused" with scenarios {
+  too_wide = "--margin is more than half as wide as"
+  with_tool(() => {
+    expect run_command("{office_passport} --margin 1.01mm") == refusal("{too_wide} --headroom")
+    expect run_command("{passport} --margin 5.01%") == refusal("{too_wide} --head-height")
+    expect run_command("{passport.replace("50%-70%", "60%")} --margin 0.0001")
+      == refusal("{too_wide} --eye-line")
+  })
+}
+
+test "a margin that's malformed, or makes no sense on the print, is refused" with scenarios {
+  with_tool(() => {
+    for margin in ["-1%", "1%-2%", "2", "1cm", "1/0", "%", "0.123456in"] {
+      expect run_command("{office_passport} --margin {margin}") == refusal("--margin {End.misfit}")
+    }
+
+    expect run_command(
+      "{photo} --ratio 35:45 --head-height 70%-80% --margin {each("0.5mm", "0in")}"
+    ) == refusal("--margin has a length, so it needs --print")
+    expect run_command("{office_passport} --margin 2in")
+      == refusal("--margin has a length that's more than the print's height")
+    expect run_command("{passport} --margin 1% --margin 1%") == refusal("--margin was given twice")
+  })
+}
+
+test "a margin that's too long to combine with a range is refused, and 0 never is" with scenarios {
+  arguments = passport.replace("50%", "0.499999999999999999")
+  with_tool(() => {
+    expect run_command("{arguments} --margin 1/300")
+      == refusal("--margin needs a denominator above 10^18 to be combined exactly with --eye-line")
+    expect run_command("{arguments} --margin 0/300") == run_command(arguments)
   })
 }
 

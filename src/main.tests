@@ -385,6 +385,16 @@ test "drawn jobs with a mix of rules include lengths, headroom and resolutions" 
   expect jobs.count(job => job.min_dpi is not none) > 20
 }
 
+test "drawn margins include lengths, and ones that move the crop or leave none" {
+  var rng = random.new(4)
+  jobs = List.filled_by(1000, _ => model.small_job(:with_margin, edit rng))
+  expect jobs.count(job => job.margin?.length is not none) > 20
+  expect jobs.count(job => conflicts.find(job).any(set => set.has(:margin))) > 20
+  expect jobs.count(job => {
+    model.best_crop(job) is some(crop) and crop != model.best_crop(Job { ..job, margin: none })
+  }) > 20
+}
+
 test "drawn small jobs get the answer that trying every rectangle gives" with scenarios {
   rules = each(model.Rules.all)
   with_tool(() => {

@@ -1,5 +1,8 @@
+import random
+import ./bounds { End }
 import ./fractions { read_fraction }
 import ./model
+import ./prints { Print }
 
 // Returns what a margin leaves of a range, or else why it doesn't suit it.
 fn narrowed(range: Str, margin: Str) -> Text {
@@ -29,4 +32,27 @@ test "the longest numbers are combined exactly, if they have a denominator in co
   expect narrowed("1/999999999999999999-1", "0.000000000000000000") == "1/999999999999999999-100%"
   expect narrowed("0.500000000000000000-1", "1/7") == "9/14-6/7"
   expect narrowed(each("0.111111111111111111-1", "0-0.999999999999999999"), "1/7") == "too_fine"
+}
+
+// Draws a length, a decimal, a percentage or a quotient that's as long as README.md calls safe.
+fn long_end(edit rng: random.Rng) -> End {
+  digits = rng.below(90_000_000).zero_pad(8)
+  text = match rng.below(5) {
+    0 => ".{digits[..6]}mm"
+    1 => ".{digits[..6]}in"
+    2 => "0.{digits}"
+    3 => "{digits[..2]}.{digits[2..]}%"
+    else => "{digits}/{99_999_999 - rng.below(1000)}"
+  }
+
+  End.read(text) else panic("a bad end")
+}
+
+test "numbers of up to 8 digits always combine, on a print of up to a meter" (seed: u64) {
+  var rng = random.new(seed)
+  for print in ["1x999.997mm", "1x39.3699in", "35x45mm", "2x2in"] {
+    end = long_end(edit rng).margin_on(Print.read(print))
+    margin = long_end(edit rng).margin_on(Print.read(print))
+    expect over_one_denominator(end.share, margin.share) is not none
+  }
 }

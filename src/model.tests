@@ -25,6 +25,15 @@ pub fn breaks(crop: Rect, job: Job, requirement: Requirement) -> Bool {
   }
 }
 
+// Giving up a range gives up its margin too.
+fn breaks_among(crop: Rect, job: Job, requirement: Requirement, kept: [Requirement]) -> Bool {
+  if requirement is :margin {
+    return kept.any(measure => breaks_margin(crop, job, measure))
+  }
+
+  breaks(crop, job, requirement)
+}
+
 // Says that a measure has a range, and is less than the margin inside it.
 fn breaks_margin(crop: Rect, job: Job, measure: Requirement) -> Bool {
   margin = job.margin else return false
@@ -67,7 +76,9 @@ pub fn crops_in_image(job: Job, requirements: [Requirement]) -> List<Rect> {
       for top in 0..=job.image.height - height {
         for left in 0..=job.image.width - width {
           crop = Rect { left, top, width, height }
-          if not requirements.any(requirement => breaks(crop, job, requirement)) {
+          if not requirements.any(
+            requirement => breaks_among(crop, job, requirement, requirements)
+          ) {
             crops.push(crop)
           }
         }
@@ -134,21 +145,35 @@ pub fn conflicts(job: Job) -> List<List<Requirement>> {
   found
 }
 
-// Finds the group that each rectangle meets, as a number with a bit for each requirement.
+// Finds the largest groups that each rectangle meets, as a number with a bit for each requirement.
 pub fn groups_met(job: Job) -> Set<Int> {
   var met = Set<Int>()
   for crop in telling_rectangles(job) {
-    met.add(Requirement.all.sum(it => if breaks(crop, job, it) { 0 } else { 1 << Int(it) }))
+    group = group_where(it => not breaks(crop, job, it))
+    met.add(group)
+
+    // It meets the margin as well, once the ranges that it's too near an end of are given up.
+    if breaks(crop, job, :margin) {
+      met.add(
+        group_where(
+          it => it is :margin or not (breaks(crop, job, it) or breaks_margin(crop, job, it))
+        )
+      )
+    }
   }
 
   met
 }
 
+fn group_where(is_member: fn(Requirement) -> Bool) -> Int {
+  Requirement.all.sum(it => if is_member(it) { 1 << Int(it) } else { 0 })
+}
+
 pub fn is_met(met: Set<Int>, group: Int) -> Bool { met.any(larger => (larger & group) == group) }
 
 // Lists enough rectangles, in and out of the image, to meet any group that can be met. No small job
-// asks for more than 36 px of height and a multiple of 36, or with headroom, for more than 48 and a
-// multiple of 12.
+// asks for more than 36 px of height and a multiple of 36, or with headroom or a margin, for more
+// than 48 and a multiple of 12.
 fn telling_rectangles(job: Job) -> List<Rect> {
   var rectangles = List<Rect>()
   for height in 1..=72 {
@@ -164,8 +189,9 @@ fn telling_rectangles(job: Job) -> List<Rect> {
   rectangles
 }
 
-// A drawn job has just a ratio, a head height and an eye line, or else any mix of rules.
-pub type Rules = basic | mixed
+// A drawn job has just a ratio, a head height and an eye line, or else any mix of rules, or
+// such a mix and a margin.
+pub type Rules = basic | mixed | with_margin
 
 // Makes a job on an image of up to 12 by 12. Most have no crop, and some heads stick out.
 pub fn small_job(rules: Rules, edit rng: random.Rng) -> Job {
@@ -194,10 +220,13 @@ pub fn small_job(rules: Rules, edit rng: random.Rng) -> Job {
     // These are in twelfths, so that `telling_rectangles` needn't go far to see if they agree.
     drawn.eye_line = range_of(twelfths(rng.below(13)), twelfths(rng.below(13)))
     drawn.headroom = range_of(twelfths(rng.below(5)), twelfths(rng.below(13)))
+  } else if rules is :with_margin {
+    drawn.eye_line = range_of(twelfths(rng.below(13)), twelfths(rng.below(13)))
   }
 
   vary(edit drawn, edit rng)
-  drawn
+  if rules is :mixed { return drawn }
+  add_margin(drawn, twelfths(rng.below(3) + rng.below(2)), edit rng) else small_job(rules, edit rng)
 }
 
 fn small_range(edit rng: random.Rng) -> Range {
@@ -249,7 +278,9 @@ pub fn photo_job(rules: Rules, edit rng: random.Rng) -> Job {
   }
 
   vary(edit drawn, edit rng)
-  drawn
+  if rules is :mixed { return drawn }
+  share = Fraction { numerator: rng.below(40), denominator: 900 + 100 * rng.below(2) }
+  add_margin(drawn, share, edit rng) else photo_job(rules, edit rng)
 }
 
 // Its ends are from 40% to 80%, in millimeters of a print or in percent. Some are one exact value.
@@ -276,6 +307,21 @@ fn vary(edit job: Job, edit rng: random.Rng) {
   if rng.below(3) > 0 {
     job.min_dpi = Dpi.of(dpi_of(rng.below(job.image.height + 3), print))
   }
+}
+
+// Returns none if the margin is more than half as wide as a range, which the program refuses.
+fn add_margin(plain: Job, share: Fraction, edit rng: random.Rng) -> Job? {
+  ranges: List<Range?> = [plain.head_height, plain.eye_line, plain.headroom]
+  for range in ranges {
+    Range { low, high, .. } = range else continue
+    width = high.numerator * low.denominator - low.numerator * high.denominator
+    if 2 * share.numerator * low.denominator * high.denominator > width * share.denominator {
+      return none
+    }
+  }
+
+  length = if plain.print is some(print) { as_length(share, print, edit rng) } else { none }
+  Job { ..plain, margin: Margin { share, length } }
 }
 
 fn with_lengths(shares: Range, print: Print, edit rng: random.Rng) -> Range {

@@ -25,6 +25,12 @@ pub fn command_line(job: Job, edit rng: random.Rng) -> Text {
   if job.eye_line is some(range) { options.push("--eye-line {typed_range(range, edit rng)}") }
   if job.headroom is some(range) { options.push("--headroom {typed_range(range, edit rng)}") }
   if job.min_dpi is some(dpi) { options.push("--min-dpi {dpi}") }
+  if job.margin is some(margin) {
+    options.push(
+      "--margin {length_text(margin.length) else typed_fraction(margin.share, edit rng)}"
+    )
+  }
+
   rng.shuffle(edit options)
   options.join(" ")
 }

@@ -53,6 +53,15 @@ fn is_conflict(job: Job, set: RequirementSet) -> Bool {
   claim result == is_minimal_conflict(job, set)
 
   members = set.list()
+
+  // These two steps just make the proof quick.
+  prove every requirement: Requirement { members.has(requirement) == set.has(requirement) }
+  prove every requirement: Requirement {
+    if not job.gives(requirement) and can_be_met(job, set.without(requirement)) {
+      can_be_met(job, set)
+    }
+  }
+
   members.all(member => job.gives(member))
     and not has_crop(job, set)
     and members.all(member => has_crop(job, set.without(member)))

@@ -55,6 +55,12 @@ spec fn is_job_of(job: Job, options: Options) -> Bool {
     and is_range_of(job.head_height, options.head_height, options.print)
     and is_range_of(job.eye_line, options.eye_line, options.print)
     and is_range_of(job.headroom, options.headroom, options.print)
+    and is_margin_of(job.margin, options.margin, options.print)
+}
+
+spec fn is_margin_of(margin: Margin?, given: End?, print: Print?) -> Bool {
+  typed = given else return margin is none
+  margin is some(it) and typed.comes_to(it.share, it.length, print)
 }
 
 spec fn is_range_of(range: Range?, given: Bounds?, print: Print?) -> Bool {
@@ -68,8 +74,21 @@ spec fn ranges_make_sense(options: Options) -> Bool {
     and (if options.headroom is some(bounds) { bounds.makes_sense_on(options.print) })
 }
 
+spec fn margin_makes_sense(options: Options) -> Bool {
+  typed = options.margin else return true
+  typed.margin_on(options.print) returns margin
+    and can_take(options.head_height, margin, options.print)
+    and can_take(options.eye_line, margin, options.print)
+    and can_take(options.headroom, margin, options.print)
+}
+
+spec fn can_take(given: Bounds?, margin: Margin, print: Print?) -> Bool {
+  bounds = given else return true
+  bounds.on(print) returns range and margin.has_room_in(range) and margin.combines_with(range)
+}
+
 fn Options.job(self) -> Job {
-  claim succeeds == ranges_make_sense(self)
+  claim succeeds == (ranges_make_sense(self) and margin_makes_sense(self))
   claim if succeeds { is_job_of(result, self) }
 
   job = Job {
@@ -89,6 +108,8 @@ fn Options.job(self) -> Job {
   check_margin(margin, "--head-height", job.head_height)
   check_margin(margin, "--eye-line", job.eye_line)
   check_margin(margin, "--headroom", job.headroom)
+
+  // allow(slow-guard): it runs once, and its only loop finds a greatest common divisor.
   Job { ..job, margin }
 }
 
@@ -109,9 +130,10 @@ fn main() -> u8 {
     any cli.read<Options>(_, _, _, _, _) returned options { is_job_of(job, options) }
   }
 
-  // Once they're read, that answer is written unless a range makes no sense, and nothing else is.
+  // Once they're read, that answer is written unless a range or the margin makes no sense, and
+  // nothing else is.
   claim after cli.read<Options>(_, _, _, _, _) returned options {
-    if ranges_make_sense(options) { io.write_stdout called }
+    if ranges_make_sense(options) and margin_makes_sense(options) { io.write_stdout called }
   }
 
   claim before io.write_stdout(bytes) {

@@ -115,6 +115,13 @@ fn explanation(job: Job, requirement: Requirement, conflict: RequirementSet) -> 
     }
   }
 
+  claim if requirement is :margin and conflict.has(:head_height) {
+    any needed: Heights {
+      is_true_of(needed, job.head.height, job.allowed(job.head_height, conflict))
+        and result.ends_with(" a {job.head.height} px head {heights_text(needed)}")
+    }
+  }
+
   match requirement {
     :inside_image => {
       "inside the image: it is {job.image} px{around_eyes(job, conflict, 0, job.image.height)}"

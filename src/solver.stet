@@ -9,9 +9,10 @@ import big { Integer }
 import ./fractions { Fraction, Range, is_whole_units }
 import ./geometry { Coordinate, Dimensions, Extent, Length, Rect, Region, max_extent, max_number }
 import ./lattice { Band, Line, Spot, floor_div }
+import ./margins { Margin, same_sign }
 import ./requirements {
   Job, Requirement, RequirementSet, all_requirements, can_be_met, is_as_near, is_in_range,
-  is_placed_as_well, meets, meets_each, past_center, past_ideal,
+  is_inside_by, is_placed_as_well, keeps_margin, meets, meets_each, past_center, past_ideal,
 }
 
 // If any crop meets a set of requirements, one that's no taller than this does. The eye line and
@@ -52,11 +53,11 @@ pub fn largest_crop(job: Job) -> Rect? {
   }
 
   crop = Rect { left: left_edge(job, width), top: top_edge(job, height), width, height }
-  proof levels_are_requirements(crop.region(), job, all_requirements)
+  proof ranges_are_requirements(crop.region(), job, all_requirements)
   prove every other: Region {
     if meets_each(other, job, all_requirements) { is_good_top(job, other.top, other.height) }
   } by {
-    levels_are_requirements(other, job, all_requirements)
+    ranges_are_requirements(other, job, all_requirements)
   }
 
   crop

@@ -21,7 +21,7 @@ proof fn ends_cross_without_room(
   same_sign(gap, a.denominator * b.denominator * m.denominator, spare, low_whole * high_whole)
 }
 
-proof fn same_sign(x: Int, x_scale: Int, y: Int, y_scale: Int) {
+pub proof fn same_sign(x: Int, x_scale: Int, y: Int, y_scale: Int) {
   require x_scale > 0, y_scale > 0, x * x_scale == y * y_scale
   claim (x >= 0) == (y >= 0)
 }

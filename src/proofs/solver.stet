@@ -86,14 +86,66 @@ proof fn crop_has_good_height(crop: Region, job: Job, kept: RequirementSet) {
   require meets_each(crop, job, kept)
   claim is_good_height(job, kept, crop.height)
 
-  levels_are_requirements(crop, job, kept)
+  ranges_are_requirements(crop, job, kept)
   levels_in_pixels(job, kept, crop.top + crop.height, crop.height)
 }
 
-proof fn levels_are_requirements(crop: Region, job: Job, kept: RequirementSet) {
-  claim levels_allow(job, kept, crop.top + crop.height, crop.height)
-    == ((if kept.has(:eye_line) { meets(crop, job, :eye_line) })
-      and (if kept.has(:headroom) { meets(crop, job, :headroom) }))
+// The search goes by what the margin leaves of each range, which comes to the same thing.
+proof fn ranges_are_requirements(crop: Region, job: Job, kept: RequirementSet) {
+  claim (levels_allow(job, kept, crop.top + crop.height, crop.height)
+      and (if kept.has(:head_height) {
+        is_in_range(job.head.height, crop.height, job.allowed(job.head_height, kept))
+      }))
+    == ((if kept.has(:head_height) { meets(crop, job, :head_height) })
+      and (if kept.has(:eye_line) { meets(crop, job, :eye_line) })
+      and (if kept.has(:headroom) { meets(crop, job, :headroom) })
+      and (if kept.has(:margin) { keeps_margin(crop, job, kept) }))
+
+  allowed_is_exact(job, kept, job.head_height, job.head.height, crop.height)
+  if job.eye_line is some(range) {
+    allowed_is_exact(job, kept, range, crop.top + crop.height - job.eyes.y, crop.height)
+  }
+
+  if job.headroom is some(range) {
+    allowed_is_exact(job, kept, range, job.head.top - crop.top, crop.height)
+  }
+}
+
+proof fn allowed_is_exact(job: Job, kept: RequirementSet, range: Range, part: Int, whole: Int) {
+  require whole > 0, if job.margin is some(margin) { margin.suits(range) }
+  claim is_in_range(part, whole, job.allowed(range, kept))
+    == (is_in_range(part, whole, range)
+      and (if kept.has(:margin) and job.margin is some(margin) {
+        is_inside_by(margin, part, whole, range)
+      }))
+
+  if kept.has(:margin) and job.margin is some(margin) {
+    narrowing_is_exact(margin, range, job.allowed(range, kept), part, whole)
+  }
+}
+
+proof fn narrowing_is_exact(margin: Margin, range: Range, inner: Range, part: Int, whole: Int) {
+  require whole > 0
+  require margin.moves(range.low, 1, inner.low.numerator, inner.low.denominator)
+  require margin.moves(range.high, -1, inner.high.numerator, inner.high.denominator)
+  claim is_in_range(part, whole, inner) == is_inside_by(margin, part, whole, range)
+  claim if is_inside_by(margin, part, whole, range) { is_in_range(part, whole, range) }
+
+  spec (low, high, least) = (range.low, range.high, margin.share)
+  same_sign(
+    part * inner.low.denominator - inner.low.numerator * whole,
+    low.denominator * least.denominator,
+    (part * low.denominator - low.numerator * whole) * least.denominator
+      - least.numerator * whole * low.denominator,
+    inner.low.denominator,
+  )
+  same_sign(
+    inner.high.numerator * whole - part * inner.high.denominator,
+    high.denominator * least.denominator,
+    (high.numerator * whole - part * high.denominator) * least.denominator
+      - least.numerator * whole * high.denominator,
+    inner.high.denominator,
+  )
 }
 
 // At any one height, each condition on a level is just a comparison of whole pixels.
@@ -218,7 +270,7 @@ proof fn height_has_crop(job: Job, kept: RequirementSet, height: Int) {
 
   spec crop = Region { left, top, width, height }
   levels_in_pixels(job, kept, top + height, height)
-  levels_are_requirements(crop, job, kept)
+  ranges_are_requirements(crop, job, kept)
 }
 
 spec fn edge_within(kept: RequirementSet, for_image: Int, for_head: Int) -> Int {

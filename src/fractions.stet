@@ -193,8 +193,13 @@ pub fn over_one_denominator(a: Fraction, b: Fraction) -> (Fraction, Fraction)? {
   }
 
   denominator = try Length.of(try first.denominator.checked_mul(scale.height))
-  proof goes_over_equal(a, first.numerator * scale.height, denominator)
-  proof goes_over_equal(b, second.numerator * scale.width, denominator)
+
+  // Both go over it, so it's the common denominator that the claim asks for.
+  proof {
+    goes_over_equal(a, first.numerator * scale.height, denominator)
+    goes_over_equal(b, second.numerator * scale.width, denominator)
+  }
+
   (
     Fraction { numerator: first.numerator * scale.height, denominator },
     Fraction { numerator: second.numerator * scale.width, denominator },

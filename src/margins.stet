@@ -45,8 +45,6 @@ pub fn Margin.narrow(self, range: Range) -> Range {
   (high, drop) = over_one_denominator(range.high, @share) else fail Misfit.too_fine
   raised = low.numerator + rise.numerator
   lowered = high.numerator - drop.numerator
-  prove @moves(range.low, 1, raised, low.denominator)
-  prove @moves(range.high, -1, lowered, high.denominator)
   proof ends_cross_without_room(self, range, raised, low.denominator, lowered, high.denominator)
   if raised > low.denominator or lowered < 0 { fail Misfit.too_wide }
 

@@ -107,9 +107,6 @@ fn tallest_height(job: Job, kept: RequirementSet) -> Integer? {
     proof if kept.has(:ratio) {
       is_whole_units(job.ratio, job.ratio.in_lowest_terms(), other.height)
     }
-
-    spec other_units = other.height / unit
-    prove other.height == other_units * unit
   }
 
   units = try most_units

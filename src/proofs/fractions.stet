@@ -58,10 +58,7 @@ proof fn is_least_multiple(a: Length, b: Length, scale: Ratio, common: Length) {
   require scale.is_unit_of(Ratio { width: a, height: b }), common % a == 0, common % b == 0
   claim a * scale.height <= common
 
-  prove common / a * a == common
-
   is_whole_units(Ratio { width: a, height: b }, scale, common / a)
-  prove scale.height <= common / a
 }
 
 proof fn goes_over_equal(fraction: Fraction, numerator: Int, denominator: Int) {

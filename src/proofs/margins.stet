@@ -17,7 +17,6 @@ proof fn ends_cross_without_room(
   spec spare = (b.numerator * a.denominator - a.numerator * b.denominator) * m.denominator
     - 2 * m.numerator * a.denominator * b.denominator
   spec gap = high * low_whole - low * high_whole
-  prove gap * (a.denominator * b.denominator * m.denominator) == spare * (low_whole * high_whole)
   same_sign(gap, a.denominator * b.denominator * m.denominator, spare, low_whole * high_whole)
 }
 

@@ -3,7 +3,7 @@ part proofs/fractions
 
 import ./geometry { Extent, Length, Region, max_extent, max_number }
 import ./notation {
-  Quotient, are_digits, typed_fraction, typed_numeral, typed_quotient, typed_ratio,
+  Quotient, are_digits, is_length, typed_fraction, typed_numeral, typed_quotient, typed_ratio,
 }
 import ./prints { Measure }
 
@@ -157,7 +157,9 @@ pub spec fn Fraction.goes_over(self, denominator: Int) -> Bool {
 }
 
 pub spec fn have_common_denominator(a: Fraction, b: Fraction) -> Bool {
-  any common: Length { a.goes_over(common) and b.goes_over(common) }
+  any common: Int {
+    is_length(common) and a.goes_over(common) and b.goes_over(common)
+  }
 }
 
 fn Fraction.in_lowest_terms(self) -> Fraction {

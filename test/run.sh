@@ -56,6 +56,14 @@ set -- --head "2x2+$half+$half" --eyes "$half,$((half + 1))" --print 999999x9999
 expect 0 "${height}x$height+" --image "${most}x$most" "$@"
 expect 1 'headroom:' --image "$((height - 1))x$most" "$@"
 
+# The finest margin narrows these two ranges to those same two values.
+set -- --head "2x2+$half+$half" --eyes "$half,$((half + 1))" --print 999999x999999in \
+  --head-height 0in-999999in --eye-line 0.499999999999999999-0.500000000000000001 \
+  --headroom 0.499999999999999989-0.499999999999999991 --min-dpi 999999
+expect 0 "${height}x$height+" --image "${most}x$most" "$@" --margin "1/$most"
+expect 1 'margin:' --image "$((height - 1))x$most" "$@" --margin "1/$most"
+expect 2 '--margin needs a denominator' --image "${most}x$most" "$@" --margin "1/$((most - 1))"
+
 # The largest crop on the smallest print.
 expect 0 'resolution:  25400000000000000000000000 dpi' --image "${most}x$most" \
   --head "2x2+$half+$half" --eyes "$half,$half" --print .000001x.000001mm --head-height 0-.000001mm

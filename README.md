@@ -24,6 +24,18 @@ A passport office's rules can be given as they're written:
     headroom:    174 of 1962 px (8.87%, 3.99 mm)
     resolution:  1107 dpi
 
+That puts the head almost on its low limit. A margin keeps each measure clear of both ends of its
+range, so here the head has to be from 32.5 to 35.5 mm, and the headroom from 3.5 to 4.5 mm:
+
+    $ out/portrait-crop --image 3000x4000 --head 1000x1400+1000+900 --eyes 1500,1550 \
+        --print 35x45mm --head-height 32mm-36mm --headroom 3mm-5mm --min-dpi 600 --margin 0.5mm
+    crop:        1505x1935+748+728
+    edges:       left 748, top 728, right 2253, bottom 2663
+    head height: 1400 of 1935 px (72.35%, 32.56 mm)
+    eye line:    1113 of 1935 px (57.52%, 25.88 mm)
+    headroom:    172 of 1935 px (8.89%, 4 mm)
+    resolution:  1092 dpi
+
 | Option | What it gives |
 |-|-|
 | `--image WxH` | The image's size. |
@@ -35,12 +47,22 @@ A passport office's rules can be given as they're written:
 | `--eye-line LOW-HIGH` | Optional. The crop's bottom edge up to the eyes, as a fraction of its height. |
 | `--headroom LOW-HIGH` | Optional. The crop's top edge down to the crown, as a fraction of its height. |
 | `--min-dpi N` | Optional, with `--print`. The fewest pixels to an inch of the print, from 1 to 999999. |
+| `--margin M` | Optional. How far the head height, eye line and headroom must be inside both ends of their ranges. |
 
 Positions are whole pixels from the image's top left corner. A range includes both ends, and can be
 written as `70%-80%`, `0.7-0.8` or `32/45-36/45`, or as one exact value. With `--print`, either end
 can be a length with its own unit, as in `32mm-36mm`, `1in-35mm` or `3mm-10%`, which means exactly
 that share of the print's height. A length or a print's side can have six digits, counting every
 zero. `--headroom` puts no further limit on a job's numbers.
+
+A margin is written like one end of a range, as in `1%`, `0.01`, `1/100` or, with `--print`, `0.5mm`.
+It can be from 0 to half the width of your narrowest range. It moves ends of 0 and 1 too, and doesn't
+apply to the resolution or to the image's edges.
+
+To be combined exactly, the margin and each end of a range, as fractions of the crop's height, need
+a common denominator of at most 10^18. If they have none, the job is refused. On a print up to a
+meter tall, that never happens with any mix of lengths, decimals of up to 8 places, percentages of
+up to 6 places and quotients of whole numbers of up to 8 digits.
 
 Among the largest crops, it picks the one that's most nearly centered on the eyes, with the eye line
 nearest the middle of its range. With no `--eye-line`, it goes by the middle of the headroom's
@@ -58,6 +80,18 @@ the photo has too little room above the head:
       head height: 70%-80% for a 1400 px head needs a crop 1750 to 2000 px tall
       eye line: 50%-70% of the crop's height must be below the eyes, in whole pixels
 
+A conflict quotes your ranges without the margin. If its requirements could be met together but for
+the margin, it names that too:
+
+    $ out/portrait-crop --image 1200x1600 --head 500x700+350+300 --eyes 600,630 \
+        --print 35x45mm --head-height 32mm-36mm --min-dpi 550 --margin 0.5mm
+    No crop is possible.
+
+    These requirements can't be met together:
+      head height: 32mm-36mm for a 700 px head needs a crop 875 to 984 px tall
+      resolution: 550 dpi needs a crop at least 975 px tall
+      margin: each measure must be at least 0.5mm inside both ends of its range, so a 700 px head needs a crop 888 to 969 px tall
+
 It exits with 0 for a crop, 1 if there's none, 2 for a mistake in the options, and 3 if the answer
 can't be written.
 
@@ -67,40 +101,44 @@ These are proved for every input.
 
 **Your numbers,** against the notation as src/notation.stet states it:
 
-- A size, a box, a point, a print, a ratio or an end of a range that's accepted has exactly the
-  value that you typed. A length becomes exactly its share of the print's height, at 25.4 mm to the
-  inch.
+- A size, a box, a point, a print, a ratio, a margin or an end of a range that's accepted has exactly
+  the value that you typed. A length becomes exactly its share of the print's height, at 25.4 mm to
+  the inch.
 - Its text is refused just when it's malformed, is out of range (a size or a side of 0, a fraction
   above 1), or is too long: more than six digits in a length or a side, or any other number that's
   beyond 10^18 once it's scaled to be whole.
 - A range that's been read is refused just when it falls, or has a length with no print or of more
   than the print's height.
+- A margin that's been read is refused just when it's such a length, is more than half as wide as
+  one of your ranges, or has no common denominator within 10^18 with one of their ends.
 
 **The answer,** against the requirements as src/requirements.stet states them:
 
 - The crop that's found is inside the image, holds the whole head, has exactly the ratio, and meets
   each rule that you gave for head height, eye line, headroom and resolution, with no rounding.
+  Each measure that has a range is at least the margin inside both of its ends.
 - If any such crop exists, one is found, and none is wider or taller.
 - No such crop of the same size is more nearly centered on the eyes, or is nearer the exact place up
   or down that's described above. A tie goes right, or down.
 - Each conflict that's found is real: no rectangle meets all of its requirements, and one does as
   soon as any of them is given up. That covers rectangles of any size. None names a requirement that
-  you left out.
+  you left out. The margin counts as a requirement, on the ranges that are named with it.
 - No such conflict is missed, and giving up one requirement from each leaves a crop.
 - Both searches finish, and their arithmetic never overflows.
 
 **What's printed:**
 
-- Once the options are read and their ranges accepted, the command writes their job's answer to
-  standard output, and nothing else. It exits with 0 if a crop exists, with 1 if none does, and with
-  3 if the write fails.
+- Once the options are read, and their ranges and margin accepted, the command writes their job's
+  answer to standard output, and nothing else. It exits with 0 if a crop exists, with 1 if none does,
+  and with 3 if the write fails.
 - A crop's lines give that crop's size, place, edges, head height and eye line, with its headroom if
   you gave `--headroom` and its resolution if you gave `--print`. Its percentages and millimeters
   are worked out to the nearest hundredth, its inches to the nearest thousandth, and its resolution
   is rounded down.
 - In the line that explains a requirement, the image's size, the room above and below the eyes and
   the ratio's smallest size are right. The heights that are worked out for the head are just those
-  that put it in its range, and the one for the resolution is the least that has it.
+  that put it in its range, or on the margin's line, in what the margin leaves of it. The one for
+  the resolution is the least that has it.
 
 The proofs stop short of these, which are only tested:
 
@@ -108,15 +146,16 @@ The proofs stop short of these, which are only tested:
   and refusing a mistake with its message and exit code 2. That includes eyes outside the head's
   box, both or neither of `--print` and `--ratio`, `--min-dpi` with no print, and the limits that
   the messages give.
-- Spelling out a percentage, a length and its unit, a range, the head's box, and the sentence that
-  gives the head's heights. Every percentage that can be printed is tried.
+- That numbers as short as those listed above always combine with a margin.
+- Spelling out a percentage, a length and its unit, a range, a margin, the head's box, and the
+  sentence that gives the head's heights. Every percentage that can be printed is tried.
 - Laying out the conflicts that were found, with a paragraph for each, and a line for each member
   that gives its right name. Nothing is proved of the lines that explain the eye line and headroom.
 - That the answer comes at once, even when few heights have a whole pixel that suits both ranges.
 
-The tests run the whole command on 1,600 drawn jobs, typed in mixed notations, and compare its
-output and exit code with text that's written separately. 800 of them have any mix of the optional
-rules. Half are small, and get their answers from trying rectangles one by one. The rest are shaped
-like photos, of up to 10^18 pixels a side, and get theirs from the proved searches. Narrow ranges
-for both the eye line and the headroom are checked against trying each height. test/run.sh runs the
-built program on the largest numbers.
+The tests run the whole command on 2,400 drawn jobs, typed in mixed notations, and compare its
+output and exit code with text that's written separately. 1,600 of them have any mix of the optional
+rules, and 800 of those have a margin. Half are small, and get their answers from trying rectangles
+one by one. The rest are shaped like photos, of up to 10^18 pixels a side, and get theirs from the
+proved searches. Narrow ranges for both the eye line and the headroom are checked against trying
+each height. test/run.sh runs the built program on the largest numbers.

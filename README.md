@@ -55,9 +55,9 @@ can be a length with its own unit, as in `32mm-36mm`, `1in-35mm` or `3mm-10%`, w
 that share of the print's height. A length or a print's side can have six digits, counting every
 zero. `--headroom` puts no further limit on a job's numbers.
 
-A margin is written like one end of a range, as in `1%`, `0.01`, `1/100` or, with `--print`, `0.5mm`.
-It can be from 0 to half the width of your narrowest range. It moves ends of 0 and 1 too, and doesn't
-apply to the resolution or to the image's edges.
+A margin is written like one end of a range, as in `1%`, `0.01`, `1/100` or, with `--print`,
+`0.5mm`. It can be from 0 to half the width of your narrowest range. It moves ends of 0 and 1 too,
+and doesn't apply to the resolution or to the image's edges.
 
 To be combined exactly, the margin and each end of a range, as fractions of the crop's height, need
 a common denominator of at most 10^18. If they have none, the job is refused. On a print up to a
@@ -101,9 +101,9 @@ These are proved for every input.
 
 **Your numbers,** against the notation as src/notation.stet states it:
 
-- A size, a box, a point, a print, a ratio, a margin or an end of a range that's accepted has exactly
-  the value that you typed. A length becomes exactly its share of the print's height, at 25.4 mm to
-  the inch.
+- A size, a box, a point, a print, a ratio, a margin or an end of a range that's accepted has
+  exactly the value that you typed. A length becomes exactly its share of the print's height, at
+  25.4 mm to the inch.
 - Its text is refused just when it's malformed, is out of range (a size or a side of 0, a fraction
   above 1), or is too long: more than six digits in a length or a side, or any other number that's
   beyond 10^18 once it's scaled to be whole.
@@ -129,8 +129,8 @@ These are proved for every input.
 **What's printed:**
 
 - Once the options are read, and their ranges and margin accepted, the command writes their job's
-  answer to standard output, and nothing else. It exits with 0 if a crop exists, with 1 if none does,
-  and with 3 if the write fails.
+  answer to standard output, and nothing else. It exits with 0 if a crop exists, with 1 if none
+  does, and with 3 if the write fails.
 - A crop's lines give that crop's size, place, edges, head height and eye line, with its headroom if
   you gave `--headroom` and its resolution if you gave `--print`. Its percentages and millimeters
   are worked out to the nearest hundredth, its inches to the nearest thousandth, and its resolution

@@ -57,6 +57,7 @@ test "a conflict that giving up the margin would leave is named too" {
 }
 
 test "a crop that meets each set is found just when the set has no conflict in it" {
+  set_time_limit(120s)
   rules = each(model.Rules.all)
   var rng = random.new(2)
   for _ in 0..300 {

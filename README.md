@@ -105,12 +105,14 @@ These are proved for every input.
   exactly the value that you typed. A length becomes exactly its share of the print's height, at
   25.4 mm to the inch.
 - Its text is refused just when it's malformed, is out of range (a size or a side of 0, a fraction
-  above 1), or is too long: more than six digits in a length or a side, or any other number that's
-  beyond 10^18 once it's scaled to be whole.
-- A range that's been read is refused just when it falls, or has a length with no print or of more
-  than the print's height.
-- A margin that's been read is refused just when it's such a length, is more than half as wide as
-  one of your ranges, or has no common denominator within 10^18 with one of their ends.
+  above 1), or is too long. The limits are six digits in a length or a print's side, 18 places in a
+  decimal, 16 in a percentage, and 10^18 for pixels. In a ratio or a quotient, both numbers must be
+  within 10^18 once they're scaled to be whole.
+- Beyond that, a range or a margin is refused just when:
+  - it has a length, and there's no print or the length is more than the print's height
+  - the range's low end is above its high end
+  - the margin is more than half as wide as one of your ranges
+  - the margin and an end of a range have no common denominator within 10^18.
 
 **The answer,** against the requirements as src/requirements.stet states them:
 
@@ -118,13 +120,14 @@ These are proved for every input.
   each rule that you gave for head height, eye line, headroom and resolution, with no rounding.
   Each measure that has a range is at least the margin inside both of its ends.
 - If any such crop exists, one is found, and none is wider or taller.
-- No such crop of the same size is more nearly centered on the eyes, or is nearer the exact place up
-  or down that's described above. A tie goes right, or down.
+- No such crop of the same size is more nearly centered on the eyes, or is better placed up or down
+  by the rule above. A tie goes right, or down.
 - Each conflict that's found is real: no rectangle meets all of its requirements, and one does as
   soon as any of them is given up. That covers rectangles of any size. None names a requirement that
   you left out. The margin counts as a requirement, on the ranges that are named with it.
-- No such conflict is missed, and giving up one requirement from each leaves a crop.
-- Both searches finish, and their arithmetic never overflows.
+- No such conflict is missed: give up one requirement from each, and some rectangle meets the rest.
+  Giving up a range gives up its margin too, so widening it to `0-1` may not be enough.
+- The searches for the crop and for the conflicts finish, and their arithmetic never overflows.
 
 **What's printed:**
 
@@ -135,10 +138,10 @@ These are proved for every input.
   you gave `--headroom` and its resolution if you gave `--print`. Its percentages and millimeters
   are worked out to the nearest hundredth, its inches to the nearest thousandth, and its resolution
   is rounded down.
-- In the line that explains a requirement, the image's size, the room above and below the eyes and
-  the ratio's smallest size are right. The heights that are worked out for the head are just those
-  that put it in its range, or on the margin's line, in what the margin leaves of it. The one for
-  the resolution is the least that has it.
+- In a conflict, the image's size, the room above and below the eyes, the ratio's smallest size and
+  the least height for your resolution are right.
+- The crop heights that are worked out for the head are just those that put it in its range. For
+  the margin's line, they're just those that keep the margin too.
 
 The proofs stop short of these, which are only tested:
 
@@ -146,7 +149,7 @@ The proofs stop short of these, which are only tested:
   and refusing a mistake with its message and exit code 2. That includes eyes outside the head's
   box, both or neither of `--print` and `--ratio`, `--min-dpi` with no print, and the limits that
   the messages give.
-- That numbers as short as those listed above always combine with a margin.
+- That a margin always combines with lengths and numbers of up to 8 digits, as listed above.
 - Spelling out a percentage, a length and its unit, a range, a margin, the head's box, and the
   sentence that gives the head's heights. Every percentage that can be printed is tried.
 - Laying out the conflicts that were found, with a paragraph for each, and a line for each member

@@ -134,6 +134,38 @@ test "a range that makes no sense on the print is refused by name" with scenario
   })
 }
 
+const square_passport = photo + " --print 2x2in --head-height 1in-1.375in"
+const own_unit = "each end needs its own unit, as in 32mm-36mm or 3mm-10%"
+const no_unit = "has a length at one end and a bare number at the other: " + own_unit
+
+test "a range with a forgotten unit is refused by name" with scenarios {
+  with_tool(() => {
+    for range in ["0.1in-0.4", "0.1-0.4in", "1/8-0.4in", "3mm-1"] {
+      expect run_command("{square_passport} --headroom {range}") == refusal("--headroom {no_unit}")
+    }
+
+    for range in ["32-36mm", "1-1.375in"] {
+      expect run_command("{photo} --print 2x2in --head-height {range}")
+        == refusal("--head-height {no_unit}")
+    }
+  })
+}
+
+test "0 needs no unit" with scenarios {
+  arguments = "{square_passport} --headroom 0-0.4in"
+  stdout = """
+    crop:        2800x2800+100+620
+    edges:       left 100, top 620, right 2900, bottom 3420
+    head height: 1400 of 2800 px (50%, 1 in)
+    eye line:    1870 of 2800 px (66.79%, 1.336 in)
+    headroom:    280 of 2800 px (10%, 0.2 in)
+    resolution:  1400 dpi
+
+    """
+
+  with_tool(() => { expect run_command(arguments) == CommandResult { stdout } })
+}
+
 test "a passport's rules are taken as they're written" with scenarios {
   arguments = "{photo} --print 35x45mm --head-height 32mm-36mm --headroom 3mm-5mm --min-dpi 600"
   stdout = """

@@ -1,7 +1,7 @@
 // A range as it's typed, whose ends may be lengths on the print, and the shares that it comes to.
 import ./fractions { Fraction, Range, is_at_most, read_fraction }
 import ./margins { Margin }
-import ./notation { TypedEnd, typed_end, typed_range }
+import ./notation { TypedEnd, lacks_unit, typed_end, typed_range }
 import ./prints { Measure, Print, cut_unit, in_tenths_of_mm, read_millionths }
 
 // A margin is typed like one end of a range.
@@ -124,6 +124,12 @@ pub Bounds is FromText {
     (first, second) = text.cut('-')
     Bounds { low: try End.read(first), high: try End.read(second else first) }
   }
+}
+
+// A number whose unit was forgotten is never taken for a share of the print.
+pub proof fn forgotten_unit_is_refused(text: Str, print: Print?) {
+  require lacks_unit(text)
+  claim if Bounds.read(text) is some(bounds) { not bounds.makes_sense_on(print) }
 }
 
 pub spec fn End.is_as(self, typed: TypedEnd) -> Bool {

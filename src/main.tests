@@ -151,6 +151,52 @@ test "a range with a forgotten unit is refused by name" with scenarios {
   })
 }
 
+type EndKind = length | percentage | zero | bare
+
+// Draws a number above 0, which may be above 1 too, or have more digits than can be read.
+fn draw_decimal(edit rng: random.Rng) -> Text {
+  digits = "{1 + rng.below(99)}" + "0".repeat(if rng.below(8) == 0 { 20 } else { 0 })
+  rng.choice(["1", digits, "0{digits}.", ".{digits}", "0.0{digits}", "1.{digits}"])
+    else panic("there are choices")
+}
+
+fn draw_end(kind: EndKind, edit rng: random.Rng) -> Text {
+  number = draw_decimal(edit rng)
+  spellings: List<Text> = match kind {
+    :length => ["{number}mm", "{number}in", "0mm"]
+    :percentage => ["{number}%", "0%", "100%"]
+    :zero => ["0", "00", "0.", ".0", "0.000", "0/{number}", "0.0/{number}"]
+    :bare => [number, "{number}/{draw_decimal(edit rng)}"]
+  }
+
+  rng.choice(spellings) else panic("there are choices")
+}
+
+test "a drawn range lacks a unit just when a length is beside a bare number" with scenarios {
+  name = each("--head-height", "--eye-line", "--headroom")
+  start = if name == "--head-height" { "{photo}" } else { "{photo} --head-height 0-1" }
+  with_tool(() => {
+    var rng = random.new(6)
+    for _ in 0..40 {
+      for low in EndKind.all {
+        for high in EndKind.all {
+          shape = rng.choice(["--print 2x2in", "--print 35x45mm", "--ratio 1:1"])
+            else panic("there are choices")
+          range = "{draw_end(low, edit rng)}-{draw_end(high, edit rng)}"
+          run = run_command("{start} {shape} {name} {range}")
+          if (low, high) is not (:length, :bare) | (:bare, :length) {
+            expect not run.stderr.contains(own_unit)
+          } else if shape.starts_with("--print") {
+            expect run == refusal("{name} {no_unit}")
+          } else {
+            expect run == refusal("{name} has a length, so it needs --print, and {own_unit}")
+          }
+        }
+      }
+    }
+  })
+}
+
 test "0 needs no unit" with scenarios {
   arguments = "{square_passport} --headroom 0-0.4in"
   stdout = """

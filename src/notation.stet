@@ -58,6 +58,21 @@ pub spec fn typed_range(text: [u8]) -> (TypedEnd, TypedEnd)? {
   (try typed_end(low), try typed_end(high else low))
 }
 
+// Says that a range has a length at one end, and a bare number other than 0 at the other. That
+// doesn't depend on how large they are, or on how many digits they have.
+pub spec fn lacks_unit(text: [u8]) -> Bool {
+  (low, some(high)) = text.cut('-') else return false
+  is_typed_length(low) and is_typed_bare(high) or is_typed_bare(low) and is_typed_length(high)
+}
+
+pub spec fn is_typed_length(end: [u8]) -> Bool {
+  has_unit(end) and typed_numeral(end[..end.size - 2]) is not none
+}
+
+pub spec fn is_typed_bare(end: [u8]) -> Bool {
+  not end.ends_with("%") and typed_fraction(end) is some(quotient) and quotient.top.digits != 0
+}
+
 pub spec fn typed_ratio(text: [u8]) -> Quotient? {
   (width, some(height)) = text.cut(':') else return none
   typed_quotient(width, height)

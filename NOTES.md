@@ -19,6 +19,7 @@
    conflict, there is a crop.
 6. My numbers are used exactly as I typed them, or else refused.
 7. Each measure that has a range is at least my margin inside both of its ends, with no rounding.
+8. A bare number other than 0 beside a length is always refused.
 
 ## Other rules that a user would notice
 - Positions name the lines between pixels: a head at top 900 and 1400 tall has its chin at 2300, and
@@ -27,8 +28,10 @@
   are refused as a mistake.
 - Square and wide prints are accepted.
 - When two places are equally good, the crop goes half a pixel right, or down.
-- Each end of a range has its own `%` or unit, and a bare number is a fraction. So `70-80%` and
-  `32-36mm` are refused, and `0.5-36mm` starts at half of the print's height.
+- Each end of a range has its own `%` or unit, and in a range with no length, a bare number is a
+  fraction. So `70-80%` is refused, and `0.5-80%` starts at half of the crop's height.
+- A forgotten unit is named before anything else that's wrong with its range's numbers. With no
+  `--print`, the message asks for that too.
 - A length is a decimal and then `mm` or `in`, in lower case. It can be 0, or the print's whole
   height. A print has one unit, after its height.
 - Every typed digit counts toward a length's six, so `0.123456in` is refused, and `.123456in` isn't.

@@ -52,8 +52,10 @@ range, so here the head has to be from 32.5 to 35.5 mm, and the headroom from 3.
 Positions are whole pixels from the image's top left corner. A range includes both ends, and can be
 written as `70%-80%`, `0.7-0.8` or `32/45-36/45`, or as one exact value. With `--print`, either end
 can be a length with its own unit, as in `32mm-36mm`, `1in-35mm` or `3mm-10%`, which means exactly
-that share of the print's height. A length or a print's side can have six digits, counting every
-zero. `--headroom` puts no further limit on a job's numbers.
+that share of the print's height. Beside a length, a bare number other than 0 is refused, since its
+unit may have been forgotten: `0-0.4in` is a range, but `0.1in-0.4` and `32-36mm` aren't. A length
+or a print's side can have six digits, counting every zero. `--headroom` puts no further limit on a
+job's numbers.
 
 A margin is written like one end of a range, as in `1%`, `0.01`, `1/100` or, with `--print`,
 `0.5mm`. It can be from 0 to half the width of your narrowest range. It moves ends of 0 and 1 too,
@@ -109,6 +111,7 @@ These are proved for every input.
   decimal, 16 in a percentage, and 10^18 for pixels. In a ratio or a quotient, both numbers must be
   within 10^18 once they're scaled to be whole.
 - Beyond that, a range or a margin is refused just when:
+  - the range has a length at one end, and a bare number other than 0 at the other
   - it has a length, and there's no print or the length is more than the print's height
   - the range's low end is above its high end
   - the margin is more than half as wide as one of your ranges

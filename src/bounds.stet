@@ -1,19 +1,25 @@
 // A range as it's typed, whose ends may be lengths on the print, and the shares that it comes to.
-import ./fractions { Fraction, Range, is_at_most, read_fraction }
+import ./fractions { Fraction, Range, is_at_most, is_bare_number, is_decimal, read_fraction }
 import ./margins { Margin }
-import ./notation { TypedEnd, lacks_unit, typed_end, typed_range }
+import ./notation { TypedEnd, is_typed_length, lacks_unit, typed_end, typed_range }
 import ./prints { Measure, Print, cut_unit, in_tenths_of_mm, read_millionths }
 
 // A margin is typed like one end of a range.
 pub type End = share(Fraction) | length(Measure)
 
-pub data Bounds { low: End, high: End }
+// `ends` has the low one and then the high one. It's none if a unit was forgotten, since nobody can
+// tell what that number is worth.
+pub data Bounds { text: Text, ends: (End, End)? }
+
+const own_unit: LogLine = "each end needs its own unit, as in 32mm-36mm or 3mm-10%"
 
 // Each message follows the option's name.
-pub table Problem | message: LogLine {
-  no_print        | "has a length, so it needs --print"
-  too_long        | "has a length that's more than the print's height"
-  falls           | "falls: its LOW is above its HIGH"
+pub table Problem  | message: LogLine {
+  no_print         | "has a length, so it needs --print"
+  no_unit          | "has a length at one end and a bare number at the other: {own_unit}"
+  no_unit_or_print | "has a length, so it needs --print, and {own_unit}"
+  too_long         | "has a length that's more than the print's height"
+  falls            | "falls: its LOW is above its HIGH"
 }
 
 // Turns each length into its share of the print's height.
@@ -21,10 +27,12 @@ pub fn Bounds.on(self, print: Print?) -> Range {
   claim succeeds == @makes_sense_on(print)
   claim if succeeds { @comes_to(result, print) }
 
-  low = @low.share_of(print)
-  high = @high.share_of(print)
+  (first, second) = @ends
+    else fail if print is none { Problem.no_unit_or_print } else { Problem.no_unit }
+  low = first.share_of(print)
+  high = second.share_of(print)
   if not is_at_most(low, high) { fail Problem.falls }
-  Range { low, high, low_length: @low.measure(), high_length: @high.measure() }
+  Range { low, high, low_length: first.measure(), high_length: second.measure() }
 }
 
 pub fn End.margin_on(self, print: Print?) -> Margin {
@@ -67,18 +75,21 @@ pub spec fn End.worth_on(self, print: Print?) -> Worth? {
   }
 }
 
-// Says that each length has a print and is within its height, and that the range doesn't fall.
+// Says that no unit was forgotten, that each length has a print and is within its height, and that
+// the range doesn't fall.
 pub spec fn Bounds.makes_sense_on(self, print: Print?) -> Bool {
-  @low.worth_on(print) is some(low)
-    and @high.worth_on(print) is some(high)
+  (first, second) = @ends else return false
+  first.worth_on(print) is some(low)
+    and second.worth_on(print) is some(high)
     and low.part <= low.whole
     and high.part <= high.whole
     and low.part * high.whole <= high.part * low.whole
 }
 
 pub spec fn Bounds.comes_to(self, range: Range, print: Print?) -> Bool {
-  @low.comes_to(range.low, range.low_length, print)
-    and @high.comes_to(range.high, range.high_length, print)
+  (first, second) = @ends else return false
+  first.comes_to(range.low, range.low_length, print)
+    and second.comes_to(range.high, range.high_length, print)
 }
 
 pub spec fn End.comes_to(self, share: Fraction, shown: Measure?, print: Print?) -> Bool {
@@ -100,7 +111,7 @@ pub End is Shown {
 }
 
 pub Bounds is Shown {
-  fn text(self) -> Text { "{@low}-{@high}" }
+  fn text(self) -> Text { @text }
 }
 
 const digit_limits = "There can be 6 digits in a length, 18 places in a decimal, "
@@ -114,16 +125,28 @@ pub Bounds is FromText {
 
   // A single end is a range that has only that value.
   fn read(text: Str) -> Bounds? {
-    claim if result is some(bounds) {
-      typed_range(text) is some((low, high)) and bounds.low.is_as(low) and bounds.high.is_as(high)
+    claim if result is some(bounds) { (bounds.ends is none) == lacks_unit(text) }
+    claim if result is some(bounds) and bounds.ends is some((first, second)) {
+      typed_range(text) is some((low, high)) and first.is_as(low) and second.is_as(high)
     }
 
     claim (result is not none)
-      == (typed_range(text) is some((low, high)) and low.fits() and high.fits())
+      == (lacks_unit(text) or typed_range(text) is some((low, high)) and low.fits() and high.fits())
 
-    (first, second) = text.cut('-')
-    Bounds { low: try End.read(first), high: try End.read(second else first) }
+    (first, rest) = text.cut('-')
+    second = rest else first
+    if is_length(first) and is_bare_number(second) or is_bare_number(first) and is_length(second) {
+      return Bounds { text, ends: none }
+    }
+
+    Bounds { text, ends: (try End.read(first), try End.read(second)) }
   }
+}
+
+fn is_length(end: Str) -> Bool {
+  claim result == is_typed_length(end)
+
+  cut_unit(end) is some((decimal, _)) and is_decimal(decimal)
 }
 
 // A number whose unit was forgotten is never taken for a share of the print.

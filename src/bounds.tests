@@ -12,10 +12,19 @@ test converted {
   "1in-38.1mm", "2x2in"      => "50% to 75%"
   ".5in-2in", "50.8x50.8mm"  => "25% to 100%"
   "4.5mm-10%", "35x45mm"     => "10% to 10%"
-  "0.5-36mm", "35x45mm"      => "50% to 80%"
+  "50%-36mm", "35x45mm"      => "50% to 80%"
+  "0-36mm", "35x45mm"        => "0% to 80%"
+  "0.0/3-36mm", "35x45mm"    => "0% to 80%"
+  "9mm-100%", "35x45mm"      => "20% to 100%"
+  "0.5-80%", "35x45mm"       => "50% to 80%"
+  "0.5-36mm", "35x45mm"      => "no_unit"
+  "32-36mm", "35x45mm"       => "no_unit"
+  "50mm-0.4", "35x45mm"      => "no_unit"
+  "1mm-0", "35x45mm"         => "falls"
   "70%-80%", ""              => "70% to 80%"
   "70%-36mm", ""             => "no_print"
-  "0mm-1", ""                => "no_print"
+  "0mm-100%", ""             => "no_print"
+  "0mm-1", ""                => "no_unit_or_print"
   "1mm-45.0001mm", "35x45mm" => "too_long"
   "1.772in", "35x45mm"       => "too_long"
   "4.50001mm-10%", "35x45mm" => "falls"
@@ -24,7 +33,7 @@ test converted {
 }
 
 test "a length that's malformed, or has more than six digits, is refused" {
-  expect Bounds.read(each("mm", ".mm", "32-36mm", "32mm-", "1/2in", "3cm", "3MM", "3 mm", "3%mm"))
+  expect Bounds.read(each("mm", ".mm", "1-1/8in", "32mm-", "1/2in", "3cm", "3MM", "3 mm", "3%mm"))
     is none
   expect Bounds.read(each("1234567mm", "32.00000mm", "0.123456in", "1mm-1.234567in")) is none
 }
@@ -36,11 +45,11 @@ fn shown(text: Str) -> Text {
 }
 
 test shown {
-  "3mm-5.50mm"    => "3mm-5.5mm"
-  "1.0in-040mm"   => "1in-40mm"
-  ".000001in-0.1" => "0.000001in-10%"
-  "34mm-34.0mm"   => "34mm"
-  "1in-25.4mm"    => "1in-25.4mm"
-  "50%-1in"       => "50%-1in"
-  "1/3-2/6"       => "1/3"
+  "3mm-5.50mm"      => "3mm-5.5mm"
+  "1.0in-040mm"     => "1in-40mm"
+  ".000001in-10.0%" => "0.000001in-10%"
+  "34mm-34.0mm"     => "34mm"
+  "1in-25.4mm"      => "1in-25.4mm"
+  "50%-1in"         => "50%-1in"
+  "1/3-2/6"         => "1/3"
 }

@@ -3,7 +3,8 @@ part proofs/fractions
 
 import ./geometry { Extent, Length, Region, max_extent, max_number }
 import ./notation {
-  Quotient, are_digits, is_length, typed_fraction, typed_numeral, typed_quotient, typed_ratio,
+  Quotient, are_digits, is_length, is_typed_bare, typed_fraction, typed_numeral, typed_quotient,
+  typed_ratio,
 }
 import ./prints { Measure }
 
@@ -330,6 +331,29 @@ fn read_quotient(top: Str, bottom: Str) -> (Numerator, Length)? {
   denominator = try Length.of(try read_shifted(bottom, places))
   proof if typed_quotient(top, bottom) is some(typed) { shifting_keeps_worth(typed, places) }
   (numerator, denominator)
+}
+
+// Says that this is a decimal or a quotient other than 0, even if it's too large or long to read.
+pub fn is_bare_number(text: Str) -> Bool {
+  claim result == is_typed_bare(text)
+
+  (top, bottom) = text.cut('/')
+  if not is_decimal(top) or not is_decimal(bottom else "1") { return false }
+  proof {
+    numeral_is_zero(top)
+    numeral_is_no_percentage(bottom else top)
+  }
+
+  prove not text.ends_with("%")
+  top.bytes.any(byte => byte is '1'..='9')
+}
+
+pub fn is_decimal(text: Str) -> Bool {
+  claim result == (typed_numeral(text) is not none)
+
+  (whole, after_point) = text.cut('.')
+  digits = whole + (after_point else "")
+  not digits.is_empty() and digits.bytes.all(byte => byte.is_digit())
 }
 
 pub fn decimal_places(decimal: Str) -> Size { (decimal.cut('.').1 else "").size }

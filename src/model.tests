@@ -325,12 +325,16 @@ fn add_margin(plain: Job, share: Fraction, edit rng: random.Rng) -> Job? {
 }
 
 fn with_lengths(shares: Range, print: Print, edit rng: random.Rng) -> Range {
-  Range {
-    ..shares,
-    low_length: as_length(shares.low, print, edit rng),
-    high_length: as_length(shares.high, print, edit rng),
-  }
+  low_length = as_length(shares.low, print, edit rng)
+  high_length = as_length(shares.high, print, edit rng)
+
+  // An end that's beside a length has to be typed as a length or a percentage, unless it's 0.
+  if low_length is none and not is_percentage(shares.low) { return shares }
+  if high_length is none and not is_percentage(shares.high) { return shares }
+  Range { ..shares, low_length, high_length }
 }
+
+fn is_percentage(share: Fraction) -> Bool { share.numerator * 10_000 % share.denominator == 0 }
 
 // Returns a share of the print's height in a drawn unit, if six digits give it exactly.
 fn as_length(share: Fraction, print: Print, edit rng: random.Rng) -> Measure? {

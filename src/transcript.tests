@@ -36,12 +36,18 @@ pub fn command_line(job: Job, edit rng: random.Rng) -> Text {
 }
 
 fn typed_range(range: Range, edit rng: random.Rng) -> Text {
-  low = length_text(range.low_length) else typed_fraction(range.low, edit rng)
+  has_length = range.low_length is not none or range.high_length is not none
+  low = length_text(range.low_length) else typed_share(range.low, has_length, edit rng)
   if range.low == range.high and range.low_length == range.high_length and rng.below(2) == 0 {
     return low
   }
 
-  "{low}-{length_text(range.high_length) else typed_fraction(range.high, edit rng)}"
+  "{low}-{length_text(range.high_length) else typed_share(range.high, has_length, edit rng)}"
+}
+
+fn typed_share(share: Fraction, is_beside_length: Bool, edit rng: random.Rng) -> Text {
+  if not is_beside_length or share.numerator == 0 { return typed_fraction(share, edit rng) }
+  "{with_point(basis_points(share) else panic("only a percentage is drawn there"), 2)}%"
 }
 
 fn typed_fraction(fraction: Fraction, edit rng: random.Rng) -> Text {

@@ -32,6 +32,27 @@ proof fn digits_are_characters(digits: [u8]) {
   claim digits.char_count() == digits.size
 }
 
+proof fn numeral_is_zero(text: [u8]) {
+  claim if typed_numeral(text) is some(numeral) {
+    (numeral.digits == 0) == every byte in text { not '1' <= byte <= '9' }
+  }
+
+  spec (whole, after_point) = text.cut('.')
+  if typed_numeral(text) is not none { digits_are_zero(whole + (after_point else [])) }
+}
+
+proof fn digits_are_zero(digits: [u8]) {
+  require are_digits(digits)
+  claim (value_of_digits(digits, 10) == 0) == every byte in digits { byte == '0' }
+  decreases digits.size
+
+  if digits.size > 0 { digits_are_zero(digits[..digits.size - 1]) }
+}
+
+proof fn numeral_is_no_percentage(text: [u8]) {
+  claim if typed_numeral(text) is not none { text.size > 0 and text[text.size - 1] != '%' }
+}
+
 proof fn shifting_keeps_worth(typed: Quotient, places: Int) {
   require 0 <= typed.top.places <= places, 0 <= typed.bottom.places <= places
   require typed.bottom.shifted(places) > 0

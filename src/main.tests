@@ -387,6 +387,38 @@ test "a margin applies to all three ranges" with scenarios {
   with_tool(() => { expect run_command(arguments) == CommandResult { stdout } })
 }
 
+const high_eyes = " --print 35x45mm --head-height 32mm-36mm --eye-line 60%-75% --margin 0.5mm"
+
+test "with no headroom given, the margin is left above the crown" with scenarios {
+  stdout = """
+    crop:        1505x1935+748+878
+    edges:       left 748, top 878, right 2253, bottom 2813
+    head height: 1400 of 1935 px (72.35%, 32.56 mm)
+    eye line:    1263 of 1935 px (65.27%, 29.37 mm)
+    resolution:  1092 dpi
+
+    """
+
+  with_tool(() => {
+    expect run_command(photo + high_eyes) == CommandResult { stdout }
+  })
+}
+
+test "if the margin doesn't fit above the crown, the most room is left and shown" with scenarios {
+  arguments = "--image 3000x4000 --head 1000x1400+1000+10 --eyes 1500,660" + high_eyes
+  stdout = """
+    crop:        1505x1935+748+0
+    edges:       left 748, top 0, right 2253, bottom 1935
+    head height: 1400 of 1935 px (72.35%, 32.56 mm)
+    eye line:    1275 of 1935 px (65.89%, 29.65 mm)
+    headroom:    10 of 1935 px (0.52%, 0.23 mm)
+    resolution:  1092 dpi
+
+    """
+
+  with_tool(() => { expect run_command(arguments) == CommandResult { stdout } })
+}
+
 test "a conflict that's there without the margin reads as it would without it" with scenarios {
   arguments = "{small_photo} --min-dpi 600 --margin 0.5mm"
   stdout = """

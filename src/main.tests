@@ -505,6 +505,19 @@ test "drawn margins include lengths, and ones that move the crop or leave none" 
   }) > 20
 }
 
+test "drawn margins include ones that fit above the crown in some places, or in none" {
+  var rng = random.new(4), in_some = 0, in_none = 0
+  for _ in 0..3000 {
+    job = model.small_job(:with_margin, edit rng)
+    best = model.best_crop(job) else continue
+    largest = model.crops_in_image(job, Requirement.all).filter(crop => crop.height == best.height)
+    tight = largest.count(crop => model.is_tight_at_crown(crop, job))
+    if tight == largest.size { in_none += 1 } else if tight > 0 { in_some += 1 }
+  }
+
+  expect in_some > 20 and in_none > 20
+}
+
 test "drawn small jobs get the answer that trying every rectangle gives" with scenarios {
   rules = each(model.Rules.all)
   with_tool(() => {

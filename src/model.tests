@@ -89,17 +89,26 @@ pub fn crops_in_image(job: Job, requirements: [Requirement]) -> List<Rect> {
   crops
 }
 
-// Picks the largest crop, then the best placed, and then the one furthest right and down.
+// Picks the largest crop, then the best placed, and then the one furthest right and down. A place
+// that's tight at the crown is the last resort, and then the one with the most room is taken.
 pub fn best_crop(job: Job) -> Rect? {
   crops_in_image(job, Requirement.all).min_by(
     crop => (
       -crop.width * crop.height,
       off_center(crop, job),
+      if is_tight_at_crown(crop, job) { (1, crop.top) } else { (0, 0) },
       off_ideal(crop, job),
       -crop.left,
       -crop.top,
     )
   )
+}
+
+// Says that there's a margin and no headroom, and that less than the margin is above the crown.
+pub fn is_tight_at_crown(crop: Rect, job: Job) -> Bool {
+  margin = job.margin else return false
+  enough = Range { low: margin.share, high: Fraction { numerator: 1, denominator: 1 } }
+  job.headroom is none and is_outside(job.head.top - crop.top, crop.height, enough)
 }
 
 // How much more of the crop is on one side of the eyes than on the other.

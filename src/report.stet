@@ -2,7 +2,7 @@
 import ./fractions { percent }
 import ./geometry { Coordinate, Length, Rect }
 import ./heights { Heights, is_true_of }
-import ./requirements { Job, Requirement, RequirementSet, meets }
+import ./requirements { Job, Requirement, RequirementSet, has_margin_above, meets }
 
 pub fn crop_text(job: Job, crop: Rect) -> Text {
   proved require meets(crop.region(), job, :inside_image) and meets(crop.region(), job, :whole_head)
@@ -14,7 +14,7 @@ pub fn crop_text(job: Job, crop: Rect) -> Text {
       + "edges:       left {crop.left}, top {crop.top}, right {right}, bottom {bottom}\n"
       + "head height: {share_text(job, job.head.height, crop.height)}\n"
       + "eye line:    {share_text(job, bottom - job.eyes.y, crop.height)}\n"
-      + (if job.headroom is not none {
+      + (if job.headroom is not none or not has_margin_above(job, crop.top, crop.height) {
         "headroom:    {share_text(job, job.head.top - crop.top, crop.height)}\n"
       } else {
         ""

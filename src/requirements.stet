@@ -129,11 +129,33 @@ pub spec fn can_be_met(job: Job, set: RequirementSet) -> Bool {
   any crop: Region { meets_each(crop, job, set) }
 }
 
+// Says that a crop with this top edge has at least the margin above the crown, if there's a margin.
+pub spec fn has_margin_above(job: Job, top: Int, height: Int) -> Bool {
+  margin = job.margin else return true
+  (job.head.top - top) * margin.share.denominator >= margin.share.numerator * height
+}
+
 // Says that a crop is centered on the eyes at least as nearly as another of its size, and that its
-// top edge is at least as near the ideal one. A tie goes to the right, or down.
+// top edge is at least as good. A tie goes to the right, or down.
 pub spec fn is_placed_as_well(crop: Region, other: Region, job: Job) -> Bool {
   is_as_near(past_center(job, crop.left, crop.width), past_center(job, other.left, other.width))
-    and is_as_near(past_ideal(job, crop.top, crop.height), past_ideal(job, other.top, other.height))
+    and is_top_as_good(job, crop.top, other.top, crop.height)
+}
+
+// Of two top edges that have the margin above the crown, the one that's nearer the ideal is better.
+// Otherwise it's the one that leaves more room there.
+pub spec fn is_top_as_good(job: Job, top: Int, other: Int, height: Int) -> Bool {
+  if has_margin_above(job, top, height) and has_margin_above(job, other, height) {
+    is_as_near(past_ideal(job, top, height), past_ideal(job, other, height))
+  } else {
+    top <= other
+  }
+}
+
+// So the room above the crown only moves a crop that has no range for its headroom.
+pub proof fn headroom_has_margin_above(crop: Region, job: Job) {
+  require job.headroom is not none, meets(crop, job, :margin)
+  claim has_margin_above(job, crop.top, crop.height)
 }
 
 // How much more of a crop is to the right of the eyes than to their left.

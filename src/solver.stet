@@ -11,8 +11,9 @@ import ./geometry { Coordinate, Dimensions, Extent, Length, Rect, Region, max_ex
 import ./lattice { Band, Line, Spot, floor_div }
 import ./margins { Margin, same_sign }
 import ./requirements {
-  Job, Requirement, RequirementSet, all_requirements, can_be_met, is_as_near, is_in_range,
-  is_inside_by, is_placed_as_well, keeps_margin, meets, meets_each, past_center, past_ideal,
+  Job, Requirement, RequirementSet, all_requirements, can_be_met, has_margin_above, is_as_near,
+  is_in_range, is_inside_by, is_placed_as_well, keeps_margin, meets, meets_each, past_center,
+  past_ideal,
 }
 
 // If any crop meets a set of requirements, one that's no taller than this does. The eye line and
@@ -40,6 +41,16 @@ pub fn largest_crop(job: Job) -> Rect? {
         and other.height == crop.height
         and every requirement: Requirement { meets(other, job, requirement) } {
       other.width == crop.width and is_placed_as_well(crop.region(), other, job)
+    }
+  }
+
+  // No hair is put at risk if another crop of that size would have the margin above the crown.
+  claim every other: Region {
+    if result is some(crop)
+        and other.height == crop.height
+        and has_margin_above(job, other.top, other.height)
+        and every requirement: Requirement { meets(other, job, requirement) } {
+      has_margin_above(job, crop.top, crop.height)
     }
   }
 

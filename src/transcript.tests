@@ -4,6 +4,7 @@ import random
 import ./fractions { Fraction, Range }
 import ./geometry { Rect }
 import ./margins { Margin }
+import ./model
 import ./prints { Measure, Unit }
 import ./requirements { Job, Requirement }
 
@@ -69,7 +70,7 @@ pub fn crop_answer(job: Job, crop: Rect) -> Text {
 
     """
 
-  if job.headroom is not none {
+  if job.headroom is not none or model.is_tight_at_crown(crop, job) {
     text.add("headroom:    {share_text(job, job.head.top - crop.top, crop.height)}\n")
   }
 

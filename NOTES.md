@@ -20,6 +20,8 @@
 6. My numbers are used exactly as I typed them, or else refused.
 7. Each measure that has a range is at least my margin inside both of its ends, with no rounding.
 8. A bare number other than 0 beside a length is always refused.
+9. If one of the largest crops has my margin above the crown, I get such a one. If none has, I'm
+   shown the headroom. That never costs me a crop, or makes or changes a conflict.
 
 ## Other rules that a user would notice
 - Positions name the lines between pixels: a head at top 900 and 1400 tall has its chin at 2300, and

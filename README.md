@@ -70,6 +70,12 @@ Among the largest crops, it picks the one that's most nearly centered on the eye
 nearest the middle of its range. With no `--eye-line`, it goes by the middle of the headroom's
 range. With neither, it puts a third of the spare height above the crown, as nearly as it can.
 
+With a margin and no `--headroom`, it chooses in that way among the places that have at least the
+margin above the crown, with no rounding. If there's no such place, it takes the one with the most
+room there, and prints the headroom line to warn you. This is only placing: it never costs you a
+crop, or makes or changes a conflict. To make the room a requirement, give `--headroom`, such as
+`--headroom 0-1`.
+
 When there's no crop, it lists each smallest group of requirements that can't be met together. Here
 the photo has too little room above the head:
 
@@ -124,7 +130,9 @@ These are proved for every input.
   Each measure that has a range is at least the margin inside both of its ends.
 - If any such crop exists, one is found, and none is wider or taller.
 - No such crop of the same size is more nearly centered on the eyes, or is better placed up or down
-  by the rule above. A tie goes right, or down.
+  by the rules above. A tie goes right, or down.
+- If any such crop of that size has the margin above the crown, so does the one that's found.
+  Otherwise none has more room there.
 - Each conflict that's found is real: no rectangle meets all of its requirements, and one does as
   soon as any of them is given up. That covers rectangles of any size. None names a requirement that
   you left out. The margin counts as a requirement, on the ranges that are named with it.
@@ -138,9 +146,9 @@ These are proved for every input.
   answer to standard output, and nothing else. It exits with 0 if a crop exists, with 1 if none
   does, and with 3 if the write fails.
 - A crop's lines give that crop's size, place, edges, head height and eye line, with its headroom if
-  you gave `--headroom` and its resolution if you gave `--print`. Its percentages and millimeters
-  are worked out to the nearest hundredth, its inches to the nearest thousandth, and its resolution
-  is rounded down.
+  you gave `--headroom` or it's less than your margin, and its resolution if you gave `--print`. Its
+  percentages and millimeters are worked out to the nearest hundredth, its inches to the nearest
+  thousandth, and its resolution is rounded down.
 - In a conflict, the image's size, the room above and below the eyes, the ratio's smallest size and
   the least height for your resolution are right.
 - The crop heights that are worked out for the head are just those that put it in its range. For

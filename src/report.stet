@@ -29,7 +29,8 @@ pub fn crop_text(job: Job, crop: Rect) -> Text {
 
     """
 
-  if job.headroom is not none {
+  // With no range, the headroom is only shown to warn that it's less than the margin.
+  if job.headroom is not none or crop.top > job.lowest_safe_top(crop.height) {
     text.add("headroom:    {share_text(job, job.head.top - crop.top, crop.height)}\n")
   }
 

@@ -1,6 +1,6 @@
 // What the photographer asks for. `meets` is the spec that the claims elsewhere are proved against.
 import ./fractions { Range, Ratio }
-import ./geometry { Dimensions, Point, Rect, Region }
+import ./geometry { Coordinate, Dimensions, Length, Point, Rect, Region }
 import ./margins { Margin }
 import ./prints { Dpi, Print }
 
@@ -57,6 +57,16 @@ pub fn Job.allowed(self, range: Range, kept: RequirementSet) -> Range {
   if not kept.has(:margin) { return range }
   margin = @margin else return range
   margin.narrow(range) catch _ { panic("a job's margin suits its ranges") }
+}
+
+// Returns the lowest top edge that leaves the margin above the crown, in a crop of this height.
+pub fn Job.lowest_safe_top(self, height: Length) -> Int {
+  claim every top: Coordinate {
+    if top <= @head.top { (top <= result) == has_margin_above(self, top, height) }
+  }
+
+  margin = @margin else return @head.top
+  @head.top - margin.share.ceil_of(height)
 }
 
 pub spec fn meets(crop: Region, job: Job, requirement: Requirement) -> Bool {

@@ -12,8 +12,8 @@ import ./lattice { Band, Line, Spot, floor_div }
 import ./margins { Margin, same_sign }
 import ./requirements {
   Job, Requirement, RequirementSet, all_requirements, can_be_met, has_margin_above, is_as_near,
-  is_in_range, is_inside_by, is_placed_as_well, keeps_margin, meets, meets_each, past_center,
-  past_ideal,
+  is_in_range, is_inside_by, is_placed_as_well, is_top_as_good, keeps_margin, meets, meets_each,
+  past_center, past_ideal,
 }
 
 // If any crop meets a set of requirements, one that's no taller than this does. The eye line and
@@ -331,14 +331,13 @@ fn left_edge(job: Job, width: Length) -> Coordinate {
   lefts.nearest(job.eyes.x - width / 2)
 }
 
-// Puts the top edge as near the ideal one as it can.
+// Puts the top edge as near the ideal one as it can with the margin above the crown. If no place
+// has that much room, it takes the highest.
 fn top_edge(job: Job, height: Length) -> Coordinate {
   proved require is_good_height(job, all_requirements, height)
   claim is_good_top(job, result, height)
   claim every other: Coordinate {
-    if is_good_top(job, other, height) {
-      is_as_near(past_ideal(job, result, height), past_ideal(job, other, height))
-    }
+    if is_good_top(job, other, height) { is_top_as_good(job, result, other, height) }
   }
 
   var tops = Span { first: 0, last: job.image.height - height }
@@ -351,15 +350,15 @@ fn top_edge(job: Job, height: Length) -> Coordinate {
   proof levels_in_pixels(job, all_requirements, 0, height)
 
   ideal = ideal_top(job, height)
-  top = tops.nearest(ideal)
+  top = tops.nearest(min(ideal, job.lowest_safe_top(height)))
   proof levels_in_pixels(job, all_requirements, top + height, height)
   prove every other: Coordinate {
-    if is_good_top(job, other, height) {
-      is_as_near(past_ideal(job, top, height), past_ideal(job, other, height))
-    }
+    if is_good_top(job, other, height) { is_top_as_good(job, top, other, height) }
   } by {
     levels_in_pixels(job, all_requirements, other + height, height)
-    proof between_is_nearer(job, height, ideal, top, other)
+    proof if has_margin_above(job, top, height) and has_margin_above(job, other, height) {
+      between_is_nearer(job, height, ideal, top, other)
+    }
   }
 
   top

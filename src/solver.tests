@@ -61,6 +61,21 @@ test "a margin moves ends of 0 and 1 too, but not the image's edges" {
     == "none"
 }
 
+test "the room above the crown is the margin rounded up, or else the most that's allowed" {
+  // The crop is 100 px tall. These eye lines are best met with the top edge on the crown, at 60.
+  job = model.job("200x200", "10x70+95+60", "100,90", "1:1", "0-1", "60%-90%")
+  texts = [("0", "70%"), ("4%", "66%-74%"), ("4.001%", "65.999%-75%"), ("7%", "63%-77%")].map(
+    ((margin, head_height)) => {
+      crop_text(
+        model.with_margin(Job { ..job, head_height: model.read_range(head_height) }, margin)
+      )
+    }
+  )
+
+  // A margin of 7% keeps the eye line at 67% or more, which leaves 3 px.
+  expect texts == ["100x100+50+60", "100x100+50+56", "100x100+50+55", "100x100+50+57"]
+}
+
 // Draws a range that's a few pixels wide at most, and is near this share of this height.
 fn narrow_range(part: Int, height: Int, edit rng: random.Rng) -> Range {
   denominator = 20 + rng.below(2000)

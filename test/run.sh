@@ -64,6 +64,10 @@ expect 0 "${height}x$height+" --image "${most}x$most" "$@" --margin "1/$most"
 expect 1 'margin:' --image "$((height - 1))x$most" "$@" --margin "1/$most"
 expect 2 '--margin needs a denominator' --image "${most}x$most" "$@" --margin "1/$((most - 1))"
 
+# The finest margin is one pixel of the largest crop, so a head on the top edge gets a warning.
+set -- --image "${most}x$most" --eyes "$half,1" --ratio 1:1 --head-height 0-1 --margin "1/$most"
+expect 0 "headroom:    0 of $most px" "$@" --head "2x2+$half+0"
+
 # The largest crop on the smallest print.
 expect 0 'resolution:  25400000000000000000000000 dpi' --image "${most}x$most" \
   --head "2x2+$half+$half" --eyes "$half,$half" --print .000001x.000001mm --head-height 0-.000001mm

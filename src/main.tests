@@ -266,7 +266,7 @@ test "a photo with too little headroom is explained" with scenarios {
     These requirements can't be met together:
       inside the image: it is 3000x4000 px
       head height: 32mm-36mm for a 1400 px head needs a crop 1750 to 1968 px tall
-      headroom: 3mm-5.5mm of the crop's height must be above the crown (y = 110), in whole pixels
+      headroom: 3mm-5.50mm of the crop's height must be above the crown (y = 110), in whole pixels
 
     """
 
@@ -444,6 +444,63 @@ test "a conflict that's only there with the margin names it" with scenarios {
       head height: 32mm-36mm for a 700 px head needs a crop 875 to 984 px tall
       resolution: 550 dpi needs a crop at least 975 px tall
       margin: each measure must be at least 0.5mm inside both ends of its range, so a 700 px head needs a crop 888 to 969 px tall
+
+    """
+
+  with_tool(() => {
+    expect run_command(arguments) == CommandResult { exit_code: 1, stdout }
+  })
+}
+
+const low_photo = "--image 3000x2000 --head 1000x1400+1000+300 --eyes 1500,950 --ratio 1:1"
+
+test "a conflict repeats the head height as it was typed" with scenarios {
+  stdout = """
+    No crop is possible.
+
+    These requirements can't be met together:
+      inside the image: it is 3000x2000 px
+      head height: 50.125%-42/70 for a 1400 px head needs a crop 2334 to 2793 px tall
+
+    """
+
+  with_tool(() => {
+    expect run_command("{low_photo} --head-height 50.125%-42/70")
+      == CommandResult { exit_code: 1, stdout }
+    for range in ["50.125%-60%", "31/70-35/70", "50%-50%", "50%", ".5-00.600"] {
+      expect run_command("{low_photo} --head-height {range}").stdout
+        .contains("head height: {range} for a")
+    }
+  })
+}
+
+test "a conflict keeps decimals and their trailing zeros" with scenarios {
+  arguments = "--image 3000x4000 --head 1000x1400+1000+10 --eyes 1500,500 --ratio 35:45 "
+    + "--head-height 0.7-80.0% --eye-line 0.50-0.7"
+  stdout = """
+    No crop is possible.
+
+    These requirements can't be met together:
+      inside the image: it is 3000x4000 px, with 500 px above the eyes and 3500 below
+      head height: 0.7-80.0% for a 1400 px head needs a crop 1750 to 2000 px tall
+      eye line: 0.50-0.7 of the crop's height must be below the eyes, in whole pixels
+
+    """
+
+  with_tool(() => {
+    expect run_command(arguments) == CommandResult { exit_code: 1, stdout }
+  })
+}
+
+test "a conflict repeats the margin as it was typed" with scenarios {
+  arguments = "{small_photo} --min-dpi 550 --margin 1.125%"
+  stdout = """
+    No crop is possible.
+
+    These requirements can't be met together:
+      head height: 32mm-36mm for a 700 px head needs a crop 875 to 984 px tall
+      resolution: 550 dpi needs a crop at least 975 px tall
+      margin: each measure must be at least 1.125% inside both ends of its range, so a 700 px head needs a crop 888 to 969 px tall
 
     """
 

@@ -4,12 +4,14 @@ import ./margins { Margin }
 import ./notation { TypedEnd, is_typed_length, lacks_unit, typed_end, typed_range }
 import ./prints { Measure, Print, cut_unit, in_tenths_of_mm, read_millionths }
 
-// A margin is typed like one end of a range.
 pub type End = share(Fraction) | length(Measure)
 
 // `ends` has the low one and then the high one. It's none if a unit was forgotten, since nobody can
 // tell what that number is worth.
 pub data Bounds { text: Text, ends: (End, End)? }
+
+// A margin is typed like one end of a range.
+pub data GivenMargin { text: Text, end: End }
 
 const own_unit: LogLine = "each end needs its own unit, as in 32mm-36mm or 3mm-10%"
 
@@ -101,15 +103,6 @@ pub spec fn End.comes_to(self, share: Fraction, shown: Measure?, print: Print?) 
     }
 }
 
-pub End is Shown {
-  fn text(self) -> Text {
-    match self {
-      :share(fraction) => "{fraction}"
-      :length(length) => "{length}"
-    }
-  }
-}
-
 pub Bounds is Shown {
   fn text(self) -> Text { @text }
 }
@@ -125,6 +118,7 @@ pub Bounds is FromText {
 
   // A single end is a range that has only that value.
   fn read(text: Str) -> Bounds? {
+    claim if result is some(bounds) { bounds.text == text }
     claim if result is some(bounds) { (bounds.ends is none) == lacks_unit(text) }
     claim if result is some(bounds) and bounds.ends is some((first, second)) {
       typed_range(text) is some((low, high)) and first.is_as(low) and second.is_as(high)
@@ -165,19 +159,30 @@ pub spec fn End.is_as(self, typed: TypedEnd) -> Bool {
   }
 }
 
-pub End is FromText {
+pub fn End.read(text: Str) -> End? {
+  claim if result is some(end) { typed_end(text) is some(typed) and end.is_as(typed) }
+  claim (result is not none) == (typed_end(text) is some(typed) and typed.fits())
+
+  if cut_unit(text) is some((decimal, unit)) {
+    return :length(Measure { millionths: try read_millionths(decimal), unit })
+  }
+
+  :share(try read_fraction(text))
+}
+
+pub GivenMargin is Shown {
+  fn text(self) -> Text { @text }
+}
+
+pub GivenMargin is FromText {
   misfit = "must be one value from 0 to 1, such as 1%, 0.01 or 1/100, "
     + "or with --print a length, such as 0.5mm. "
     + digit_limits
 
-  fn read(text: Str) -> End? {
-    claim if result is some(end) { typed_end(text) is some(typed) and end.is_as(typed) }
-    claim (result is not none) == (typed_end(text) is some(typed) and typed.fits())
+  fn read(text: Str) -> GivenMargin? {
+    claim if result is some(margin) { margin.text == text and End.read(text) == margin.end }
+    claim (result is not none) == (End.read(text) is not none)
 
-    if cut_unit(text) is some((decimal, unit)) {
-      return :length(Measure { millionths: try read_millionths(decimal), unit })
-    }
-
-    :share(try read_fraction(text))
+    GivenMargin { text, end: try End.read(text) }
   }
 }

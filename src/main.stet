@@ -2,14 +2,14 @@ must only panic explicitly
 
 import cli
 import io
-import ./bounds { Bounds, End }
+import ./bounds { Bounds, GivenMargin }
 import ./conflicts
 import ./fractions { Range, Ratio }
 import ./geometry { Dimensions, Point, Rect }
 import ./margins { Margin }
 import ./prints { Dpi, Print }
 import ./report
-import ./requirements { Job, all_requirements, can_be_met }
+import ./requirements { Job, Quotes, all_requirements, can_be_met }
 import ./solver
 
 // Finds the largest whole-pixel crop of a portrait that meets a print's requirements, or says which
@@ -17,16 +17,16 @@ import ./solver
 // are never rounded, so a very long one is refused. Exits with 0 for a crop, 1 if there's none, 2
 // for a mistake in the options, and 3 if the answer can't be written.
 data Options {
-  image: Dimensions,    // the image's size, such as 3000x4000
-  head: Rect,           // the box around the head, crown to chin, such as 1000x1400+1000+900
-  eyes: Point,          // the point midway between the eyes, such as 1500,1550
-  print: Print?,        // the print's size, such as 35x45mm or 2x2in
-  ratio: Ratio?,        // or else just its width to its height, such as 35:45
-  head_height: Bounds,  // crown to chin, over the crop's height, such as 70%-80% or 32mm-36mm
-  eye_line: Bounds?,    // bottom edge to eyes, over the crop's height, such as 0.5-0.7
-  headroom: Bounds?,    // top edge to crown, over the crop's height, such as 5%-12% or 3mm-5mm
-  min_dpi: Dpi?,        // the fewest pixels to an inch of the print, such as 600
-  margin: End?,         // how far to stay inside both ends of each range, such as 1% or 0.5mm
+  image: Dimensions,     // the image's size, such as 3000x4000
+  head: Rect,            // the box around the head, crown to chin, such as 1000x1400+1000+900
+  eyes: Point,           // the point midway between the eyes, such as 1500,1550
+  print: Print?,         // the print's size, such as 35x45mm or 2x2in
+  ratio: Ratio?,         // or else just its width to its height, such as 35:45
+  head_height: Bounds,   // crown to chin, over the crop's height, such as 70%-80% or 32mm-36mm
+  eye_line: Bounds?,     // bottom edge to eyes, over the crop's height, such as 0.5-0.7
+  headroom: Bounds?,     // top edge to crown, over the crop's height, such as 5%-12% or 3mm-5mm
+  min_dpi: Dpi?,         // the fewest pixels to an inch of the print, such as 600
+  margin: GivenMargin?,  // how far to stay inside both ends of each range, such as 1% or 0.5mm
 }
   where head.has(eyes), "--eyes must be inside the --head box",
     (print is none) != (ratio is none), "exactly one of --print and --ratio is needed",
@@ -56,11 +56,15 @@ spec fn is_job_of(job: Job, options: Options) -> Bool {
     and is_range_of(job.eye_line, options.eye_line, options.print)
     and is_range_of(job.headroom, options.headroom, options.print)
     and is_margin_of(job.margin, options.margin, options.print)
+    and job.quotes.head_height == options.head_height.text
+    and (if options.eye_line is some(typed) { job.quotes.eye_line == typed.text })
+    and (if options.headroom is some(typed) { job.quotes.headroom == typed.text })
+    and (if options.margin is some(typed) { job.quotes.margin == typed.text })
 }
 
-spec fn is_margin_of(margin: Margin?, given: End?, print: Print?) -> Bool {
+spec fn is_margin_of(margin: Margin?, given: GivenMargin?, print: Print?) -> Bool {
   typed = given else return margin is none
-  margin is some(it) and typed.comes_to(it.share, it.length, print)
+  margin is some(it) and typed.end.comes_to(it.share, it.length, print)
 }
 
 spec fn is_range_of(range: Range?, given: Bounds?, print: Print?) -> Bool {
@@ -76,7 +80,7 @@ spec fn ranges_make_sense(options: Options) -> Bool {
 
 spec fn margin_makes_sense(options: Options) -> Bool {
   typed = options.margin else return true
-  typed.margin_on(options.print) returns margin
+  typed.end.margin_on(options.print) returns margin
     and can_take(options.head_height, margin, options.print)
     and can_take(options.eye_line, margin, options.print)
     and can_take(options.headroom, margin, options.print)
@@ -101,10 +105,16 @@ fn Options.job(self) -> Job {
     headroom: if @headroom is some(bounds) { @range("--headroom", bounds) } else { none },
     print: @print,
     min_dpi: @min_dpi,
+    quotes: Quotes {
+      head_height: @head_height.text,
+      eye_line: @eye_line?.text else "",
+      headroom: @headroom?.text else "",
+      margin: @margin?.text else "",
+    },
   }
 
   typed = @margin else return job
-  margin = typed.margin_on(@print) catch e { fail mistake("--margin {e.message}") }
+  margin = typed.end.margin_on(@print) catch e { fail mistake("--margin {e.message}") }
   check_margin(margin, "--head-height", job.head_height)
   check_margin(margin, "--eye-line", job.eye_line)
   check_margin(margin, "--headroom", job.headroom)

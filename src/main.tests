@@ -522,7 +522,8 @@ test "a margin that's more than half as wide as any range is refused" with scena
 test "a margin that's malformed, or makes no sense on the print, is refused" with scenarios {
   with_tool(() => {
     for margin in ["-1%", "1%-2%", "2", "1cm", "1/0", "%", "0.123456in"] {
-      expect run_command("{office_passport} --margin {margin}") == refusal("--margin {End.misfit}")
+      expect run_command("{office_passport} --margin {margin}")
+        == refusal("--margin {GivenMargin.misfit}")
     }
 
     expect run_command(
@@ -543,19 +544,25 @@ test "a margin that's too long to combine with a range is refused, and 0 never i
   })
 }
 
+fn ends_with_unit(text: Str) -> Bool { text.ends_with("mm") or text.ends_with("in") }
+
 test "drawn jobs with a mix of rules include lengths, headroom and resolutions" {
   var rng = random.new(4)
-  jobs = List.filled_by(400, _ => model.small_job(:mixed, edit rng))
+  jobs =
+    List.filled_by(400, _ => transcript.with_quotes(model.small_job(:mixed, edit rng), edit rng))
   expect jobs.count(job => job.eye_line is none and job.headroom is none) > 20
   expect jobs.count(job => job.eye_line is not none and job.headroom is not none) > 20
-  expect jobs.count(job => job.headroom?.high_length is not none) > 20
+  expect jobs.count(job => ends_with_unit(job.quotes.headroom)) > 20
   expect jobs.count(job => job.min_dpi is not none) > 20
 }
 
 test "drawn margins include lengths, and ones that move the crop or leave none" {
   var rng = random.new(4)
-  jobs = List.filled_by(1000, _ => model.small_job(:with_margin, edit rng))
-  expect jobs.count(job => job.margin?.length is not none) > 20
+  jobs = List.filled_by(
+    1000,
+    _ => transcript.with_quotes(model.small_job(:with_margin, edit rng), edit rng),
+  )
+  expect jobs.count(job => ends_with_unit(job.quotes.margin)) > 20
   expect jobs.count(job => conflicts.find(job).any(set => set.has(:margin))) > 20
   expect jobs.count(job => {
     model.best_crop(job) is some(crop) and crop != model.best_crop(Job { ..job, margin: none })
@@ -580,7 +587,7 @@ test "drawn small jobs get the answer that trying every rectangle gives" with sc
   with_tool(() => {
     var rng = random.new(4), solved = 0
     for _ in 0..400 {
-      job = model.small_job(rules, edit rng)
+      job = transcript.with_quotes(model.small_job(rules, edit rng), edit rng)
       run = run_command(transcript.command_line(job, edit rng))
       if model.best_crop(job) is some(crop) {
         solved += 1
@@ -601,7 +608,7 @@ test "drawn photos, up to the largest size, have their answers printed exactly" 
   with_tool(() => {
     var rng = random.new(5), solved = 0
     for _ in 0..400 {
-      job = model.photo_job(rules, edit rng)
+      job = transcript.with_quotes(model.photo_job(rules, edit rng), edit rng)
       run = run_command(transcript.command_line(job, edit rng))
       if solver.largest_crop(job) is some(crop) {
         solved += 1

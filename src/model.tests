@@ -4,8 +4,8 @@ import ./bounds { Bounds }
 import ./fractions { Fraction, Range, Ratio, read_fraction }
 import ./geometry { Dimensions, Point, Rect }
 import ./margins { Margin }
-import ./prints { Dpi, Measure, Print, Unit }
-import ./requirements { Job, Requirement }
+import ./prints { Dpi, Print, Unit }
+import ./requirements { Job, Quotes, Requirement }
 
 pub fn breaks(crop: Rect, job: Job, requirement: Requirement) -> Bool {
   match requirement {
@@ -235,7 +235,7 @@ pub fn small_job(rules: Rules, edit rng: random.Rng) -> Job {
 
   vary(edit drawn, edit rng)
   if rules is :mixed { return drawn }
-  add_margin(drawn, twelfths(rng.below(3) + rng.below(2)), edit rng) else small_job(rules, edit rng)
+  add_margin(drawn, twelfths(rng.below(3) + rng.below(2))) else small_job(rules, edit rng)
 }
 
 fn small_range(edit rng: random.Rng) -> Range {
@@ -289,7 +289,7 @@ pub fn photo_job(rules: Rules, edit rng: random.Rng) -> Job {
   vary(edit drawn, edit rng)
   if rules is :mixed { return drawn }
   share = Fraction { numerator: rng.below(40), denominator: 900 + 100 * rng.below(2) }
-  add_margin(drawn, share, edit rng) else photo_job(rules, edit rng)
+  add_margin(drawn, share) else photo_job(rules, edit rng)
 }
 
 // Its ends are from 40% to 80%, in millimeters of a print or in percent. Some are one exact value.
@@ -310,16 +310,13 @@ fn vary(edit job: Job, edit rng: random.Rng) {
   unit = rng.choice(Unit.all) else panic("there are choices")
   print = Print { width: job.ratio.width * scale, height: job.ratio.height * scale, unit }
   job.print = print
-  job.head_height = with_lengths(job.head_height, print, edit rng)
-  if job.eye_line is some(it) { job.eye_line = with_lengths(it, print, edit rng) }
-  if job.headroom is some(it) { job.headroom = with_lengths(it, print, edit rng) }
   if rng.below(3) > 0 {
     job.min_dpi = Dpi.of(dpi_of(rng.below(job.image.height + 3), print))
   }
 }
 
 // Returns none if the margin is more than half as wide as a range, which the program refuses.
-fn add_margin(plain: Job, share: Fraction, edit rng: random.Rng) -> Job? {
+fn add_margin(plain: Job, share: Fraction) -> Job? {
   ranges: List<Range?> = [plain.head_height, plain.eye_line, plain.headroom]
   for range in ranges {
     Range { low, high, .. } = range else continue
@@ -329,34 +326,7 @@ fn add_margin(plain: Job, share: Fraction, edit rng: random.Rng) -> Job? {
     }
   }
 
-  length = if plain.print is some(print) { as_length(share, print, edit rng) } else { none }
-  Job { ..plain, margin: Margin { share, length } }
-}
-
-fn with_lengths(shares: Range, print: Print, edit rng: random.Rng) -> Range {
-  low_length = as_length(shares.low, print, edit rng)
-  high_length = as_length(shares.high, print, edit rng)
-
-  // An end that's beside a length has to be typed as a length or a percentage, unless it's 0.
-  if low_length is none and not is_percentage(shares.low) { return shares }
-  if high_length is none and not is_percentage(shares.high) { return shares }
-  Range { ..shares, low_length, high_length }
-}
-
-fn is_percentage(share: Fraction) -> Bool { share.numerator * 10_000 % share.denominator == 0 }
-
-// Returns a share of the print's height in a drawn unit, if six digits give it exactly.
-fn as_length(share: Fraction, print: Print, edit rng: random.Rng) -> Measure? {
-  unit = rng.choice(Unit.all) else panic("there are choices")
-  dividend = print.height * share.numerator * (if print.unit is :inch { 127 } else { 5 })
-  divisor = share.denominator * (if unit is :inch { 127 } else { 5 })
-  millionths = dividend / divisor
-  last_place = Int(10).pow("{millionths / 1_000_000}".size)
-  if dividend % divisor != 0 or millionths % last_place != 0 or last_place > 1_000_000 {
-    return none
-  }
-
-  Measure { millionths, unit }
+  Job { ..plain, margin: Margin { share } }
 }
 
 // Makes a job from its numbers as they're typed.
@@ -368,11 +338,13 @@ pub fn job(image: Str, head: Str, eyes: Str, ratio: Str, head_height: Str, eye_l
     ratio: Ratio.read(ratio) else panic("a bad ratio"),
     head_height: read_range(head_height),
     eye_line: read_range(eye_line),
+    quotes: Quotes { head_height, eye_line },
   }
 }
 
 pub fn with_margin(plain: Job, margin: Str) -> Job {
-  Job { ..plain, margin: Margin { share: read_fraction(margin) else panic("a bad margin") } }
+  share = read_fraction(margin) else panic("a bad margin")
+  Job { ..plain, margin: Margin { share }, quotes: Quotes { ..plain.quotes, margin } }
 }
 
 pub fn read_range(text: Str) -> Range {

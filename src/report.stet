@@ -123,6 +123,16 @@ fn explanation(job: Job, requirement: Requirement, conflict: RequirementSet) -> 
     }
   }
 
+  // Each range, and the margin, is repeated as it was typed.
+  claim match requirement {
+    :head_height => result.starts_with("head height: {job.quotes.head_height} for a ")
+    :eye_line => result.starts_with("eye line: {job.quotes.eye_line} of the ")
+    :headroom => result.starts_with("headroom: {job.quotes.headroom} of the ")
+    :margin =>
+      result.starts_with("margin: each measure must be at least {job.quotes.margin} inside ")
+    :inside_image | :whole_head | :ratio | :resolution => true
+  }
+
   match requirement {
     :inside_image => {
       "inside the image: it is {job.image} px{around_eyes(job, conflict, 0, job.image.height)}"

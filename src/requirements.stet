@@ -17,11 +17,21 @@ pub data Job {
   print: Print? = none,
   min_dpi: Dpi? = none,
   margin: Margin? = none,
+  quotes: Quotes = Quotes {},
 }
   where head.has(eyes),
     min_dpi is none or print is not none,
     margin is not some(given)
       or given.suits(head_height) and given.suits(eye_line) and given.suits(headroom)
+
+// The ranges and the margin as they were typed, for a conflict to repeat. One that was left out is
+// empty.
+pub data Quotes {
+  head_height: Text = "",
+  eye_line: Text = "",
+  headroom: Text = "",
+  margin: Text = "",
+}
 
 pub type Requirement =
   | inside_image

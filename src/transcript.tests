@@ -3,12 +3,24 @@
 import random
 import ./fractions { Fraction, Range }
 import ./geometry { Rect }
-import ./margins { Margin }
 import ./model
-import ./prints { Measure, Unit }
-import ./requirements { Job, Requirement }
+import ./prints { Print, Unit }
+import ./requirements { Job, Quotes, Requirement }
 
-// Writes the options in a drawn order, and each number in a drawn notation.
+// Draws how a job's ranges and margin are typed.
+pub fn with_quotes(job: Job, edit rng: random.Rng) -> Job {
+  var quotes = Quotes { head_height: typed_range(job.head_height, job.print, edit rng) }
+  if job.eye_line is some(range) { quotes.eye_line = typed_range(range, job.print, edit rng) }
+  if job.headroom is some(range) { quotes.headroom = typed_range(range, job.print, edit rng) }
+  if job.margin is some(margin) {
+    quotes.margin =
+      typed_length(margin.share, job.print, edit rng) else typed_fraction(margin.share, edit rng)
+  }
+
+  Job { ..job, quotes }
+}
+
+// Writes the options of a job that has its quotes, in a drawn order.
 pub fn command_line(job: Job, edit rng: random.Rng) -> Text {
   places = rng.below(3)
   var options: List<Text> = [
@@ -20,35 +32,53 @@ pub fn command_line(job: Job, edit rng: random.Rng) -> Text {
     } else {
       "--ratio {with_point(job.ratio.width, places)}:{with_point(job.ratio.height, places)}"
     },
-    "--head-height {typed_range(job.head_height, edit rng)}",
+    "--head-height {job.quotes.head_height}",
   ]
 
-  if job.eye_line is some(range) { options.push("--eye-line {typed_range(range, edit rng)}") }
-  if job.headroom is some(range) { options.push("--headroom {typed_range(range, edit rng)}") }
+  if job.eye_line is not none { options.push("--eye-line {job.quotes.eye_line}") }
+  if job.headroom is not none { options.push("--headroom {job.quotes.headroom}") }
   if job.min_dpi is some(dpi) { options.push("--min-dpi {dpi}") }
-  if job.margin is some(margin) {
-    options.push(
-      "--margin {length_text(margin.length) else typed_fraction(margin.share, edit rng)}"
-    )
-  }
-
+  if job.margin is not none { options.push("--margin {job.quotes.margin}") }
   rng.shuffle(edit options)
   options.join(" ")
 }
 
-fn typed_range(range: Range, edit rng: random.Rng) -> Text {
-  has_length = range.low_length is not none or range.high_length is not none
-  low = length_text(range.low_length) else typed_share(range.low, has_length, edit rng)
-  if range.low == range.high and range.low_length == range.high_length and rng.below(2) == 0 {
-    return low
-  }
-
-  "{low}-{length_text(range.high_length) else typed_share(range.high, has_length, edit rng)}"
+fn typed_range(range: Range, print: Print?, edit rng: random.Rng) -> Text {
+  (low, high) = typed_ends(range, print, edit rng)
+  if range.low == range.high and rng.below(2) == 0 { low } else { "{low}-{high}" }
 }
 
-fn typed_share(share: Fraction, is_beside_length: Bool, edit rng: random.Rng) -> Text {
-  if not is_beside_length or share.numerator == 0 { return typed_fraction(share, edit rng) }
-  "{with_point(basis_points(share) else panic("only a percentage is drawn there"), 2)}%"
+fn typed_ends(range: Range, print: Print?, edit rng: random.Rng) -> (Text, Text) {
+  low_length = typed_length(range.low, print, edit rng)
+  high_length = typed_length(range.high, print, edit rng)
+  if (low_length is not none or high_length is not none)
+      and (low_length else typed_beside_length(range.low, edit rng)) is some(low)
+      and (high_length else typed_beside_length(range.high, edit rng)) is some(high) {
+    return (low, high)
+  }
+
+  (typed_fraction(range.low, edit rng), typed_fraction(range.high, edit rng))
+}
+
+// Writes a share of the print's height in a drawn unit, if six digits give it exactly. Some are
+// padded with zeros to all six.
+fn typed_length(share: Fraction, given_print: Print?, edit rng: random.Rng) -> Text? {
+  print = try given_print
+  unit = rng.choice(Unit.all) else panic("there are choices")
+  dividend = print.height * share.numerator * (if print.unit is :inch { 127 } else { 5 })
+  divisor = share.denominator * (if unit is :inch { 127 } else { 5 })
+  millionths = dividend / divisor
+  whole_digits = "{millionths / 1_000_000}".size
+  last_place = Int(10).pow(whole_digits)
+  if dividend % divisor != 0 or millionths % last_place != 0 or whole_digits > 6 { return none }
+  padded = with_point(millionths / last_place, 6 - whole_digits)
+  "{if rng.below(3) == 0 { padded } else { decimal(millionths, 6) }}{symbol(unit)}"
+}
+
+// Only 0 can be a bare number there.
+fn typed_beside_length(share: Fraction, edit rng: random.Rng) -> Text? {
+  if share.numerator == 0 { return typed_fraction(share, edit rng) }
+  "{with_point(try basis_points(share), 2)}%"
 }
 
 fn typed_fraction(fraction: Fraction, edit rng: random.Rng) -> Text {
@@ -120,7 +150,7 @@ pub fn conflicts_answer(job: Job, conflicts: [List<Requirement>]) -> Text {
 
 fn reason(job: Job, requirement: Requirement, members: [Requirement]) -> Text {
   has_eye_line = members.has(:eye_line)
-  Job { image, head, eyes, ratio, head_height, .. } = job
+  Job { image, head, eyes, ratio, head_height, quotes, .. } = job
   match requirement {
     :inside_image => "inside the image: it is {image.width}x{image.height} px"
       + if has_eye_line { room(eyes.y, image.height - eyes.y) } else { "" }
@@ -131,12 +161,11 @@ fn reason(job: Job, requirement: Requirement, members: [Requirement]) -> Text {
       height = width * ratio.height / ratio.width
       "ratio: the crop must be a whole multiple of {width}x{height} px"
     }
-    :head_height => "head height: {range_text(head_height)} for a {head.height} px head "
+    :head_height => "head height: {quotes.head_height} for a {head.height} px head "
       + needed_heights(head.height, head_height)
-    :eye_line =>
-      "eye line: {range_text(given(job.eye_line))} of the crop's height must be below the eyes, "
-        + "in whole pixels"
-    :headroom => "headroom: {range_text(given(job.headroom))} of the crop's height must be above "
+    :eye_line => "eye line: {quotes.eye_line} of the crop's height must be below the eyes, "
+      + "in whole pixels"
+    :headroom => "headroom: {quotes.headroom} of the crop's height must be above "
       + "the crown (y = {head.top}), in whole pixels"
     :resolution => {
       (dpi, print) = (given(job.min_dpi), given(job.print))
@@ -145,9 +174,8 @@ fn reason(job: Job, requirement: Requirement, members: [Requirement]) -> Text {
       "resolution: {dpi} dpi needs a crop at least {least} px tall"
     }
     :margin => {
-      Margin { share, length } = given(job.margin)
-      "margin: each measure must be at least {length_text(length) else fraction_text(share)} "
-        + "inside both ends of its range"
+      share = given(job.margin).share
+      "margin: each measure must be at least {quotes.margin} inside both ends of its range"
         + if members.has(:head_height) {
           inner = Range {
             low: moved(head_height.low, 1, share),
@@ -210,29 +238,6 @@ fn bisect(passes: fn(i128) -> Bool) -> i128? {
 
 fn box_text(box: Rect) -> Text {
   "{box.width}x{box.height}+{box.left}+{box.top}".replace("+-", "-")
-}
-
-fn range_text(range: Range) -> Text {
-  Range { low, high, low_length, high_length } = range
-  first = length_text(low_length) else fraction_text(low)
-  second = length_text(high_length) else fraction_text(high)
-  is_one_value = if low_length is none and high_length is none {
-    low.numerator * high.denominator == high.numerator * low.denominator
-  } else {
-    first == second
-  }
-
-  if is_one_value { first } else { "{first}-{second}" }
-}
-
-fn length_text(length: Measure?) -> Text? {
-  Measure { millionths, unit } = try length
-  "{decimal(millionths, 6)}{symbol(unit)}"
-}
-
-fn fraction_text(fraction: Fraction) -> Text {
-  points = basis_points(fraction) else return "{fraction.numerator}/{fraction.denominator}"
-  percentage(points)
 }
 
 // Returns how many hundredths of a percent it is, if that's a whole number.

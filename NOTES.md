@@ -37,8 +37,6 @@
 - A length is a decimal and then `mm` or `in`, in lower case. It can be 0, or the print's whole
   height. A print has one unit, after its height.
 - Every typed digit counts toward a length's six, so `0.123456in` is refused, and `.123456in` isn't.
-- A conflict shows both ends of a range if they're equal but in different units, as in `1in-25.4mm`
-  or `4.5mm-10%`.
 - In a conflict, the margin is one requirement, which applies to just the ranges that are named with
   it. Giving up a range gives up its margin too. The head height's line gives the heights for the
   range as typed, and the margin's line gives those that are left.

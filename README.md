@@ -88,8 +88,8 @@ the photo has too little room above the head:
       head height: 70%-80% for a 1400 px head needs a crop 1750 to 2000 px tall
       eye line: 50%-70% of the crop's height must be below the eyes, in whole pixels
 
-A conflict quotes your ranges without the margin. If its requirements could be met together but for
-the margin, it names that too:
+A conflict repeats each range and the margin character for character as you typed them. If its
+requirements could be met together but for the margin, it names that too:
 
     $ out/portrait-crop --image 1200x1600 --head 500x700+350+300 --eyes 600,630 \
         --print 35x45mm --head-height 32mm-36mm --min-dpi 550 --margin 0.5mm
@@ -151,6 +151,7 @@ These are proved for every input.
   thousandth, and its resolution is rounded down.
 - In a conflict, the image's size, the room above and below the eyes, the ratio's smallest size and
   the least height for your resolution are right.
+- The line for a range or the margin repeats it just as you typed it.
 - The crop heights that are worked out for the head are just those that put it in its range. For
   the margin's line, they're just those that keep the margin too.
 
@@ -161,10 +162,11 @@ The proofs stop short of these, which are only tested:
   box, both or neither of `--print` and `--ratio`, `--min-dpi` with no print, and the limits that
   the messages give.
 - That a margin always combines with lengths and numbers of up to 8 digits, as listed above.
-- Spelling out a percentage, a length and its unit, a range, a margin, the head's box, and the
-  sentence that gives the head's heights. Every percentage that can be printed is tried.
+- Spelling out a percentage, a length and its unit, the head's box, and the sentence that gives the
+  head's heights. Every percentage that can be printed is tried.
 - Laying out the conflicts that were found, with a paragraph for each, and a line for each member
-  that gives its right name. Nothing is proved of the lines that explain the eye line and headroom.
+  that gives its right name. Of the lines for the eye line and headroom, only the name and the range
+  are proved.
 - That the answer comes at once, even when few heights have a whole pixel that suits both ranges.
 
 The tests run the whole command on 2,400 drawn jobs, typed in mixed notations, and compare its

@@ -146,13 +146,13 @@ fn explanation(job: Job, requirement: Requirement, conflict: RequirementSet) -> 
     }
     :head_height => {
       needed = heights.for_head(job.head.height, job.head_height)
-      "head height: {job.head_height} for a {job.head.height} px head {heights_text(needed)}"
+      "head height: {job.quotes.head_height} for a {job.head.height} px head {heights_text(needed)}"
     }
     :eye_line => {
-      "eye line: {given(job.eye_line)} of the crop's height must be below the eyes, in whole pixels"
+      "eye line: {job.quotes.eye_line} of the crop's height must be below the eyes, in whole pixels"
     }
     :headroom => {
-      "headroom: {given(job.headroom)} of the crop's height must be above the crown "
+      "headroom: {job.quotes.headroom} of the crop's height must be above the crown "
         + "(y = {job.head.top}), in whole pixels"
     }
     :resolution => {
@@ -161,7 +161,7 @@ fn explanation(job: Job, requirement: Requirement, conflict: RequirementSet) -> 
     }
     :margin => {
       rule =
-        "margin: each measure must be at least {given(job.margin)} inside both ends of its range"
+        "margin: each measure must be at least {job.quotes.margin} inside both ends of its range"
       if not conflict.has(:head_height) { return rule }
       needed = heights.for_head(job.head.height, job.allowed(job.head_height, conflict))
       "{rule}, so a {job.head.height} px head {heights_text(needed)}"

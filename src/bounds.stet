@@ -34,14 +34,14 @@ pub fn Bounds.on(self, print: Print?) -> Range {
   low = first.share_of(print)
   high = second.share_of(print)
   if not is_at_most(low, high) { fail Problem.falls }
-  Range { low, high, low_length: first.measure(), high_length: second.measure() }
+  Range { low, high }
 }
 
 pub fn End.margin_on(self, print: Print?) -> Margin {
   claim succeeds == (@worth_on(print) is some(worth) and worth.part <= worth.whole)
-  claim if succeeds { @comes_to(result.share, result.length, print) }
+  claim if succeeds { @comes_to(result.share, print) }
 
-  Margin { share: @share_of(print), length: @measure() }
+  Margin { share: @share_of(print) }
 }
 
 fn End.share_of(self, print: Print?) -> Fraction {
@@ -55,10 +55,6 @@ fn End.share_of(self, print: Print?) -> Fraction {
       Fraction { numerator, denominator }
     }
   }
-}
-
-fn End.measure(self) -> Measure? {
-  if self is :length(length) { length } else { none }
 }
 
 // An end is worth `part` of `whole`. A length is worth nothing without a print.
@@ -90,17 +86,12 @@ pub spec fn Bounds.makes_sense_on(self, print: Print?) -> Bool {
 
 pub spec fn Bounds.comes_to(self, range: Range, print: Print?) -> Bool {
   (first, second) = @ends else return false
-  first.comes_to(range.low, range.low_length, print)
-    and second.comes_to(range.high, range.high_length, print)
+  first.comes_to(range.low, print) and second.comes_to(range.high, print)
 }
 
-pub spec fn End.comes_to(self, share: Fraction, shown: Measure?, print: Print?) -> Bool {
+pub spec fn End.comes_to(self, share: Fraction, print: Print?) -> Bool {
   @worth_on(print) is some(worth)
     and share.numerator * worth.whole == worth.part * share.denominator
-    and match self {
-      :share(_) => shown is none
-      :length(length) => shown == length
-    }
 }
 
 pub Bounds is Shown {

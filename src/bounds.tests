@@ -1,8 +1,10 @@
+import ./model
+
 // Returns the two shares that a range comes to on a print, or else what's wrong with it.
 fn converted(text: Str, print: Str) -> Text {
   bounds = Bounds.read(text) else return "refused"
   range = bounds.on(Print.read(print)) catch e { return e.name }
-  "{range.low} to {range.high}"
+  "{model.share_text(range.low)} to {model.share_text(range.high)}"
 }
 
 test converted {
@@ -38,18 +40,15 @@ test "a length that's malformed, or has more than six digits, is refused" {
   expect Bounds.read(each("1234567mm", "32.00000mm", "0.123456in", "1mm-1.234567in")) is none
 }
 
-fn shown(text: Str) -> Text {
-  bounds = Bounds.read(text) else panic("a bad range")
-  range = bounds.on(Print.read("2x2in")) catch e { panic("{e.message}") }
-  "{range}"
-}
-
-test shown {
-  "3mm-5.50mm"      => "3mm-5.5mm"
-  "1.0in-040mm"     => "1in-40mm"
-  ".000001in-10.0%" => "0.000001in-10%"
-  "34mm-34.0mm"     => "34mm"
-  "1in-25.4mm"      => "1in-25.4mm"
-  "50%-1in"         => "50%-1in"
-  "1/3-2/6"         => "1/3"
+test "a range is shown as it was typed" {
+  text = each(
+    "3mm-5.50mm",
+    "1.0in-040mm",
+    ".000001in-10.0%",
+    "34mm-34.0mm",
+    "1in-25.4mm",
+    "50%-1in",
+    "1/3-2/6",
+  )
+  expect Bounds.read(text)?.text == text
 }

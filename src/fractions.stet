@@ -6,21 +6,14 @@ import ./notation {
   Quotient, are_digits, is_length, is_typed_bare, typed_fraction, typed_numeral, typed_quotient,
   typed_ratio,
 }
-import ./prints { Measure }
 
 pub type Numerator = Int where 0 <= it <= max_number
 
 // A share of the crop's height, from 0 to 1.
 pub data Fraction { numerator: Numerator, denominator: Length } where numerator <= denominator
 
-// The fractions from `low` to `high`, including both. An end that was given as a length on the
-// print keeps that length too, just to be shown.
-pub data Range {
-  low: Fraction,
-  high: Fraction,
-  low_length: Measure? = none,
-  high_length: Measure? = none,
-} where is_at_most(low, high)
+// The fractions from `low` to `high`, including both.
+pub data Range { low: Fraction, high: Fraction } where is_at_most(low, high)
 
 // The print's shape. It doesn't have to be in lowest terms.
 pub data Ratio { width: Length, height: Length }
@@ -244,14 +237,6 @@ proof fn is_multiple(
   prove width * lowest.height == height * lowest.width
 }
 
-// This is always exact: a percentage if two places are enough, and otherwise a quotient.
-pub Fraction is Shown {
-  fn text(self) -> Text {
-    if i128(@numerator) * 10_000 % @denominator == 0 { return percent(@numerator, @denominator) }
-    "{@numerator}/{@denominator}"
-  }
-}
-
 // Writes `part` as a percentage of `whole`, to the nearest hundredth.
 pub fn percent(part: Int, whole: Length) -> Text {
   require 0 <= part <= whole
@@ -268,14 +253,6 @@ type BasisPoints = Int where 0 <= it <= 10_000
 fn percent_text(points: BasisPoints) -> Text {
   digits = "{points / 100}.{(points % 100).zero_pad(2)}"
   "{digits.without_trailing_zeros()}%"
-}
-
-pub Range is Shown {
-  fn text(self) -> Text {
-    low = @low_length?.text() else @low.text()
-    high = @high_length?.text() else @high.text()
-    if is_at_most(@high, @low) and @low_length == @high_length { low } else { "{low}-{high}" }
-  }
 }
 
 pub Ratio is Shown {

@@ -1,5 +1,6 @@
 import random
 import ./bounds { Bounds }
+import ./model
 
 // Reads a range as a job with no print does.
 fn Range.read(text: Str) -> Range? {
@@ -159,22 +160,26 @@ test "a percentage can have 16 places, since it's a quotient of 100" {
   expect read_fraction("1.11111111111111111%") is none
 }
 
-test "a fraction is printed exactly" (fraction: Fraction) {
-  expect is_worth(read_fraction("{fraction}"), fraction.numerator, fraction.denominator)
+test "any fraction can be typed" (fraction: Fraction) {
+  expect is_worth(
+    read_fraction(model.share_text(fraction)),
+    fraction.numerator,
+    fraction.denominator,
+  )
 }
 
-test "a range and a ratio are printed exactly" (range: Range, ratio: Ratio) {
-  again = Range.read("{Range { low: range.low, high: range.high }}")
+test "any range can be typed, and a ratio is printed exactly" (range: Range, ratio: Ratio) {
+  again = Range.read(model.range_text(range))
   expect is_worth(again?.low, range.low.numerator, range.low.denominator)
   expect is_worth(again?.high, range.high.numerator, range.high.denominator)
   expect Ratio.read("{ratio}") == ratio
 }
 
 test "a range has two ends, or one for an exact value" {
-  expect Range.read("0.5-11/16")?.text() == "50%-68.75%"
-  expect Range.read("32/45-36/45")?.text() == "32/45-80%"
-  expect Range.read("0-1")?.text() == "0%-100%"
-  expect Range.read("2/3")?.text() == "2/3"
+  expect model.range_text(model.read_range("0.5-11/16")) == "50%-68.75%"
+  expect model.range_text(model.read_range("32/45-36/45")) == "32/45-80%"
+  expect model.range_text(model.read_range("0-1")) == "0%-100%"
+  expect model.range_text(model.read_range("2/3")) == "2/3"
 }
 
 test "a range that falls or lacks an end is refused" {

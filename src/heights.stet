@@ -32,7 +32,7 @@ pub spec fn is_true_of(heights: Heights, head: Length, range: Range) -> Bool {
 pub fn for_head(head: Length, range: Range) -> Heights {
   claim is_true_of(result, head, range)
 
-  Range { low, high, .. } = range
+  Range { low, high } = range
   if high.numerator == 0 { return :impossible }
   shortest = (i128(head) * high.denominator + high.numerator - 1) / high.numerator
   if low.numerator == 0 { return :at_least(shortest) }

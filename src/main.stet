@@ -64,7 +64,7 @@ spec fn is_job_of(job: Job, options: Options) -> Bool {
 
 spec fn is_margin_of(margin: Margin?, given: GivenMargin?, print: Print?) -> Bool {
   typed = given else return margin is none
-  margin is some(it) and typed.end.comes_to(it.share, it.length, print)
+  margin is some(it) and typed.end.comes_to(it.share, print)
 }
 
 spec fn is_range_of(range: Range?, given: Bounds?, print: Print?) -> Bool {

@@ -2,10 +2,8 @@
 part proofs/margins
 
 import ./fractions { Fraction, Range, have_common_denominator, is_at_most, over_one_denominator }
-import ./prints { Measure }
 
-// A margin that was given as a length on the print keeps that length too, just to be shown.
-pub data Margin { share: Fraction, length: Measure? = none }
+pub data Margin { share: Fraction }
 
 // Each message goes between --margin and the name of a range's option.
 pub table Misfit | message: LogLine {
@@ -15,7 +13,7 @@ pub table Misfit | message: LogLine {
 
 // Says that the margin is at most half of high - low.
 pub spec fn Margin.has_room_in(self, range: Range) -> Bool {
-  Range { low, high, .. } = range
+  Range { low, high } = range
   2 * @share.numerator * low.denominator * high.denominator
     <= (high.numerator * low.denominator - low.numerator * high.denominator) * @share.denominator
 }
@@ -59,8 +57,4 @@ pub fn Margin.suits(self, range: Range?) -> Bool {
 
   _ = @narrow(range else return true) catch _ { return false }
   true
-}
-
-pub Margin is Shown {
-  fn text(self) -> Text { @length?.text() else @share.text() }
 }

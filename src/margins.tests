@@ -8,7 +8,7 @@ import ./prints { Print }
 fn narrowed(range: Str, margin: Str) -> Text {
   share = read_fraction(margin) else panic("a bad margin")
   inner = Margin { share }.narrow(model.read_range(range)) catch e { return e.name }
-  "{inner}"
+  model.range_text(inner)
 }
 
 test narrowed {

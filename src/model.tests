@@ -1,7 +1,7 @@
 // A slow, plain model of SPEC.md that tries every rectangle, and small jobs to try it on.
 import random
 import ./bounds { Bounds }
-import ./fractions { Fraction, Range, Ratio, read_fraction }
+import ./fractions { Fraction, Range, Ratio, is_at_most, percent, read_fraction }
 import ./geometry { Dimensions, Point, Rect }
 import ./margins { Margin }
 import ./prints { Dpi, Print, Unit }
@@ -132,7 +132,7 @@ fn off_ideal(crop: Rect, job: Job) -> Int {
 // How much further a part is from one end of its range than from the other, in steps of a pixel
 // that are small enough to make both ends whole.
 fn off_middle(part: Int, whole: Int, range: Range) -> Int {
-  Range { low, high, .. } = range
+  Range { low, high } = range
   steps = low.denominator * high.denominator
   lowest = whole * steps * low.numerator / low.denominator
   highest = whole * steps * high.numerator / high.denominator
@@ -319,7 +319,7 @@ fn vary(edit job: Job, edit rng: random.Rng) {
 fn add_margin(plain: Job, share: Fraction) -> Job? {
   ranges: List<Range?> = [plain.head_height, plain.eye_line, plain.headroom]
   for range in ranges {
-    Range { low, high, .. } = range else continue
+    Range { low, high } = range else continue
     width = high.numerator * low.denominator - low.numerator * high.denominator
     if 2 * share.numerator * low.denominator * high.denominator > width * share.denominator {
       return none
@@ -349,4 +349,16 @@ pub fn with_margin(plain: Job, margin: Str) -> Job {
 
 pub fn read_range(text: Str) -> Range {
   (Bounds.read(text) else panic("a bad range")).on(none) catch e { panic("{e.message}") }
+}
+
+// These two write shares exactly, so that a test can compare them as text.
+pub fn range_text(range: Range) -> Text {
+  (low, high) = (share_text(range.low), share_text(range.high))
+  if is_at_most(range.high, range.low) { low } else { "{low}-{high}" }
+}
+
+pub fn share_text(share: Fraction) -> Text {
+  Fraction { numerator, denominator } = share
+  if i128(numerator) * 10_000 % denominator == 0 { return percent(numerator, denominator) }
+  "{numerator}/{denominator}"
 }

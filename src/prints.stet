@@ -72,10 +72,6 @@ fn decimal_text(millionths: Int) -> Text {
   "{millionths / million}.{(millionths % million).zero_pad(6)}".without_trailing_zeros()
 }
 
-pub Measure is Shown {
-  fn text(self) -> Text { "{decimal_text(@millionths)}{@unit.symbol}" }
-}
-
 pub Print is Shown {
   fn text(self) -> Text {
     "{decimal_text(@width)}x{decimal_text(@height)}{@unit.symbol}"

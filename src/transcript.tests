@@ -205,7 +205,7 @@ fn room(above: Int, below: Int) -> Text {
 }
 
 fn needed_heights(head: i128, range: Range) -> Text {
-  Range { low, high, .. } = range
+  Range { low, high } = range
   shortest =
     bisect(height => head * high.denominator <= height * high.numerator) else return "fits no crop"
   too_tall = bisect(height => head * low.denominator < height * low.numerator)

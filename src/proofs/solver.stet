@@ -37,13 +37,13 @@ spec fn is_tall_enough(job: Job, kept: RequirementSet, height: Int) -> Bool {
 }
 
 spec fn Level.has_room_in(self, image: Dimensions, height: Int) -> Bool {
-  Range { low, high, .. } = @range
+  Range { low, high } = @range
   low.numerator * height <= (image.height - @y) * low.denominator
     and (high.denominator - high.numerator) * height <= @y * high.denominator
 }
 
 spec fn Level.has_room_for(self, head: Rect, height: Int) -> Bool {
-  Range { low, high, .. } = @range
+  Range { low, high } = @range
   (head.top + head.height - @y) * high.denominator <= high.numerator * height
     and (@y - head.top) * low.denominator <= (low.denominator - low.numerator) * height
 }

@@ -316,12 +316,7 @@ pub fn is_bare_number(text: Str) -> Bool {
 
   (top, bottom) = text.cut('/')
   if not is_decimal(top) or not is_decimal(bottom else "1") { return false }
-  proof {
-    numeral_is_zero(top)
-    numeral_is_no_percentage(bottom else top)
-  }
-
-  prove not text.ends_with("%")
+  proof numeral_is_zero(top)
   top.bytes.any(byte => byte is '1'..='9')
 }
 

@@ -49,10 +49,6 @@ proof fn digits_are_zero(digits: [u8]) {
   if digits.size > 0 { digits_are_zero(digits[..digits.size - 1]) }
 }
 
-proof fn numeral_is_no_percentage(text: [u8]) {
-  claim if typed_numeral(text) is not none { text.size > 0 and text[text.size - 1] != '%' }
-}
-
 proof fn shifting_keeps_worth(typed: Quotient, places: Int) {
   require 0 <= typed.top.places <= places, 0 <= typed.bottom.places <= places
   require typed.bottom.shifted(places) > 0

@@ -1,10 +1,9 @@
 # Notes
 
 ## Open questions about the spec
-- **How should a conflict read when it's only there because of the margin?** The ticket has it read
-  as before, with each range as typed. But those ranges can be met together, so that would break
-  rules 4 and 5. Such a conflict gets one more line, which names the margin. A conflict that's there
-  with no margin too reads as before.
+- **Should a bare number be refused wherever a job's other numbers are lengths?** Only a range that
+  has a length at its other end is refused. So beside `--head-height 1in-1.375in`, both
+  `--headroom 0.1-0.4` and `--margin 0.02` are shares of the print, even if inches were meant.
 
 ## Rules that must always hold
 1. The crop that I'm given is inside my image, has the whole head in it, and has exactly the print's
@@ -37,9 +36,10 @@
 - A length is a decimal and then `mm` or `in`, in lower case. It can be 0, or the print's whole
   height. A print has one unit, after its height.
 - Every typed digit counts toward a length's six, so `0.123456in` is refused, and `.123456in` isn't.
-- In a conflict, the margin is one requirement, which applies to just the ranges that are named with
-  it. Giving up a range gives up its margin too. The head height's line gives the heights for the
-  range as typed, and the margin's line gives those that are left.
+- In a conflict, the margin is one requirement, on a line of its own, which applies to just the
+  ranges that are named with it. Giving up a range gives up its margin too. The head height's line
+  gives the heights for the range as typed, and the margin's line gives those that are left.
+- The head height is required, and a margin narrows even `0-1`, so it can't be fully given up.
 - A margin that's a fraction is a share of the crop's height, and not of the range's width. A range
   that's one exact value can only have a margin of 0.
 - Sizes in pixels and positions go up to 10^18, and a decimal can have 18 places, so that the

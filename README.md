@@ -1,22 +1,35 @@
 # portrait-crop
 
-Finds the largest whole-pixel crop of a portrait that meets a document's rules for its shape, head
-height, eye line, headroom and resolution, or says which of them make that impossible. It works on
-measurements, and opens no image.
+This command helps a photographer crop a portrait for a passport or another identity document. You
+give it a few measurements of the photo, and the document's rules. It finds the largest crop, in
+whole pixels, that meets every rule exactly. If there's none, it says which rules are in the way. It
+doesn't open the image, so you make the crop in your own editor.
 
-Build it with `stet release -o out/portrait-crop`, and run:
+## Cropping a photo
+
+First open the photo in an editor, and measure three things in whole pixels. Count each position
+from the image's top left corner.
+
+1. Note the image's width and height. An image that's 3000 wide and 4000 tall is
+   `--image 3000x4000`.
+2. Draw a box around the head, from the crown to the chin. A box that's 1000 wide and 1400 tall,
+   and starts 1000 from the left and 900 from the top, is `--head 1000x1400+1000+900`.
+3. Find the point midway between the eyes, which has to be in that box. A point that's 1500 from the
+   left and 1550 from the top is `--eyes 1500,1550`.
+
+Then look up the document's rules. They give the print's size, and a range for one or more of these
+three *measures*:
+
+- The **head height** is the distance from the crown to the chin. You always have to give its range.
+- The **eye line** is the distance from the bottom edge up to the eyes.
+- The **headroom** is the distance from the top edge down to the crown.
+
+Suppose that the print is 35 mm wide and 45 mm tall, the head has to be 32 to 36 mm tall, and the
+headroom has to be 3 to 5 mm. Build the program once with `stet release -o out/portrait-crop`, and
+then run it:
 
     $ out/portrait-crop --image 3000x4000 --head 1000x1400+1000+900 --eyes 1500,1550 \
-        --ratio 35:45 --head-height 70%-80% --eye-line 50%-70%
-    crop:        1554x1998+723+751
-    edges:       left 723, top 751, right 2277, bottom 2749
-    head height: 1400 of 1998 px (70.07%)
-    eye line:    1199 of 1998 px (60.01%)
-
-A passport office's rules can be given as they're written:
-
-    $ out/portrait-crop --image 3000x4000 --head 1000x1400+1000+900 --eyes 1500,1550 \
-        --print 35x45mm --head-height 32mm-36mm --headroom 3mm-5mm --min-dpi 600
+        --print 35x45mm --head-height 32mm-36mm --headroom 3mm-5mm
     crop:        1526x1962+737+726
     edges:       left 737, top 726, right 2263, bottom 2688
     head height: 1400 of 1962 px (71.36%, 32.11 mm)
@@ -24,11 +37,68 @@ A passport office's rules can be given as they're written:
     headroom:    174 of 1962 px (8.87%, 3.99 mm)
     resolution:  1107 dpi
 
-That puts the head almost on its low limit. A margin keeps each measure clear of both ends of its
-range, so here the head has to be from 32.5 to 35.5 mm, and the headroom from 3.5 to 4.5 mm:
+This crop is 1526 pixels wide and 1962 tall, and starts 737 from the left and 726 from the top. The
+first line gives it in the form that ImageMagick's `-crop` takes. The lines after its edges say how
+the print will turn out.
+
+## When there's no crop
+
+The program then lists each *conflict*, which is a smallest group of requirements that can't be met
+together. This photo has too little room above the head:
+
+    $ out/portrait-crop --image 3000x4000 --head 1000x1400+1000+110 --eyes 1500,760 \
+        --print 35x45mm --head-height 32mm-36mm --headroom 3mm-5mm
+    No crop is possible.
+
+    These requirements can't be met together:
+      inside the image: it is 3000x4000 px
+      head height: 32mm-36mm for a 1400 px head needs a crop 1750 to 1968 px tall
+      headroom: 3mm-5mm of the crop's height must be above the crown (y = 110), in whole pixels
+
+To get a crop, you have to change something in each conflict. Here you would retake the photo with
+more room above the head. A conflict repeats each range character for character as you typed it.
+
+Both kinds of answer go to standard output. The program exits with 0 for a crop, 1 if there's none,
+2 for a mistake in the options, and 3 if the answer can't be written.
+
+## The options
+
+| Option | What it gives |
+|-|-|
+| `--image WxH` | The image's size. |
+| `--head WxH+LEFT+TOP` | The box around the head, from crown to chin. |
+| `--eyes X,Y` | The point midway between the eyes. |
+| `--print SIZE` | The print's width and height, and then one unit for both, such as `35x45mm` or `2x2in`. |
+| `--ratio W:H` | Just its width to its height, such as `35:45` or `3.5:4.5`. Give either this or `--print`. |
+| `--head-height LOW-HIGH` | The range for the head height. |
+| `--eye-line LOW-HIGH` | Optional. The range for the eye line. |
+| `--headroom LOW-HIGH` | Optional. The range for the headroom. |
+| `--min-dpi N` | Optional, with `--print`. The fewest pixels to an inch of the print, from 1 to 999999. |
+| `--margin M` | Optional. How far each measure must be inside both ends of its range. |
+
+### Writing a range
+
+A range includes both of its ends, and can also be one exact value. You can write it in shares of
+the crop's height, as in `70%-80%`, `0.7-0.8` or `32/45-36/45`. With `--print`, either end can be a
+*length* on the print, which is a decimal and then `mm` or `in` in lower case, as in `32mm-36mm`,
+`1in-35mm` or `3mm-10%`. A length can be anything from 0 to the print's whole height.
+
+**`--headroom 0.1-0.4` isn't in inches.** In a range with no length, and in a margin, a bare number
+is a share of the crop's height, whatever units your other options use. On a `2x2in` print, that
+range allows 0.2 to 0.8 in. If you mean inches, write `0.1in-0.4in`.
+
+Each end has its own `%` or unit, so `70-80%` is refused, and `0.5-80%` starts at half of the crop's
+height. Beside a length, a bare number other than 0 is refused, since its unit may have been
+forgotten: `0-0.4in` is a range, but `0.1in-0.4` and `32-36mm` aren't.
+
+### Leaving a margin
+
+The first example puts the head almost on its low limit, where a slip in your measuring could get
+the photo rejected. A margin keeps each measure clear of both ends of its range. With this one, the
+head has to be from 32.5 to 35.5 mm, and the headroom from 3.5 to 4.5 mm:
 
     $ out/portrait-crop --image 3000x4000 --head 1000x1400+1000+900 --eyes 1500,1550 \
-        --print 35x45mm --head-height 32mm-36mm --headroom 3mm-5mm --min-dpi 600 --margin 0.5mm
+        --print 35x45mm --head-height 32mm-36mm --headroom 3mm-5mm --margin 0.5mm
     crop:        1505x1935+748+728
     edges:       left 748, top 728, right 2253, bottom 2663
     head height: 1400 of 1935 px (72.35%, 32.56 mm)
@@ -36,60 +106,14 @@ range, so here the head has to be from 32.5 to 35.5 mm, and the headroom from 3.
     headroom:    172 of 1935 px (8.89%, 4 mm)
     resolution:  1092 dpi
 
-| Option | What it gives |
-|-|-|
-| `--image WxH` | The image's size. |
-| `--head WxH+LEFT+TOP` | The box around the head, from crown to chin. The crop is printed in this form too, which is ImageMagick's. |
-| `--eyes X,Y` | The point midway between the eyes, which has to be in the head's box. |
-| `--print SIZE` | The print's width and height, such as `35x45mm` or `2x2in`. |
-| `--ratio W:H` | Just its width to its height, such as `35:45` or `3.5:4.5`. Give either this or `--print`. |
-| `--head-height LOW-HIGH` | Crown to chin, as a fraction of the crop's height. |
-| `--eye-line LOW-HIGH` | Optional. The crop's bottom edge up to the eyes, as a fraction of its height. |
-| `--headroom LOW-HIGH` | Optional. The crop's top edge down to the crown, as a fraction of its height. |
-| `--min-dpi N` | Optional, with `--print`. The fewest pixels to an inch of the print, from 1 to 999999. |
-| `--margin M` | Optional. How far the head height, eye line and headroom must be inside both ends of their ranges. |
-
-Positions are whole pixels from the image's top left corner. A range includes both ends, and can be
-written as `70%-80%`, `0.7-0.8` or `32/45-36/45`, or as one exact value. With `--print`, either end
-can be a length with its own unit, as in `32mm-36mm`, `1in-35mm` or `3mm-10%`, which means exactly
-that share of the print's height. Beside a length, a bare number other than 0 is refused, since its
-unit may have been forgotten: `0-0.4in` is a range, but `0.1in-0.4` and `32-36mm` aren't. A length
-or a print's side can have six digits, counting every zero. `--headroom` puts no further limit on a
-job's numbers.
-
 A margin is written like one end of a range, as in `1%`, `0.01`, `1/100` or, with `--print`,
 `0.5mm`. It can be from 0 to half the width of your narrowest range. It moves ends of 0 and 1 too,
-and doesn't apply to the resolution or to the image's edges.
+so even `--head-height 0-1` then limits the crop. It doesn't apply to the resolution or to the
+image's edges.
 
-To be combined exactly, the margin and each end of a range, as fractions of the crop's height, need
-a common denominator of at most 10^18. If they have none, the job is refused. On a print up to a
-meter tall, that never happens with any mix of lengths, decimals of up to 8 places, percentages of
-up to 6 places and quotients of whole numbers of up to 8 digits.
-
-Among the largest crops, it picks the one that's most nearly centered on the eyes, with the eye line
-nearest the middle of its range. With no `--eye-line`, it goes by the middle of the headroom's
-range. With neither, it puts a third of the spare height above the crown, as nearly as it can.
-
-With a margin and no `--headroom`, it chooses in that way among the places that have at least the
-margin above the crown, with no rounding. If there's no such place, it takes the one with the most
-room there, and prints the headroom line to warn you. This is only placing: it never costs you a
-crop, or makes or changes a conflict. To make the room a requirement, give `--headroom`, such as
-`--headroom 0-1`.
-
-When there's no crop, it lists each smallest group of requirements that can't be met together. Here
-the photo has too little room above the head:
-
-    $ out/portrait-crop --image 3000x4000 --head 1000x1400+1000+10 --eyes 1500,500 \
-        --ratio 35:45 --head-height 70%-80% --eye-line 50%-70%
-    No crop is possible.
-
-    These requirements can't be met together:
-      inside the image: it is 3000x4000 px, with 500 px above the eyes and 3500 below
-      head height: 70%-80% for a 1400 px head needs a crop 1750 to 2000 px tall
-      eye line: 50%-70% of the crop's height must be below the eyes, in whole pixels
-
-A conflict repeats each range and the margin character for character as you typed them. If its
-requirements could be met together but for the margin, it names that too:
+If a conflict's requirements could be met together but for the margin, the margin gets a line of its
+own, which repeats it as you typed it. The head height's line gives the heights for its whole range,
+and the margin's line gives those that are left:
 
     $ out/portrait-crop --image 1200x1600 --head 500x700+350+300 --eyes 600,630 \
         --print 35x45mm --head-height 32mm-36mm --min-dpi 550 --margin 0.5mm
@@ -100,8 +124,30 @@ requirements could be met together but for the margin, it names that too:
       resolution: 550 dpi needs a crop at least 975 px tall
       margin: each measure must be at least 0.5mm inside both ends of its range, so a 700 px head needs a crop 888 to 969 px tall
 
-It exits with 0 for a crop, 1 if there's none, 2 for a mistake in the options, and 3 if the answer
-can't be written.
+## Where the crop is placed
+
+Among the largest crops, the program picks the one that's most nearly centered on the eyes, with the
+eye line nearest the middle of its range. With no `--eye-line`, it goes by the middle of the
+headroom's range. With neither, it puts a third of the spare height above the crown, as nearly as it
+can. When two places are equally good, it takes the one to the right, or the lower one.
+
+With a margin and no `--headroom`, it chooses in that way among the places that have at least the
+margin above the crown, with no rounding. If there's no such place, it takes the one with the most
+room there, and prints the headroom line to warn you. To make that room a requirement, give
+`--headroom`, such as `--headroom 0-1`.
+
+## Very long numbers
+
+Your numbers are never rounded, so one that's too long is refused, and the message gives its limit.
+
+- A size or a position can be up to 10^18 pixels.
+- A length or a print's side can have six digits, counting every zero. So `0.123456in` is refused,
+  and `.123456in` isn't.
+- A decimal can have 18 places, and a percentage can have 16. Zeros at the end count as places.
+- In a ratio or a quotient, both numbers must be within 10^18 once they're scaled to be whole.
+- The margin and each end of a range, as shares of the crop's height, need a common denominator of
+  at most 10^18. On a print up to a meter tall, they always have one if they're lengths, decimals of
+  up to 8 places, percentages of up to 6 places or quotients of whole numbers of up to 8 digits.
 
 ## What's proved, and what's tested
 
@@ -113,9 +159,7 @@ These are proved for every input.
   exactly the value that you typed. A length becomes exactly its share of the print's height, at
   25.4 mm to the inch.
 - Its text is refused just when it's malformed, is out of range (a size or a side of 0, a fraction
-  above 1), or is too long. The limits are six digits in a length or a print's side, 18 places in a
-  decimal, 16 in a percentage, and 10^18 for pixels. In a ratio or a quotient, both numbers must be
-  within 10^18 once they're scaled to be whole.
+  above 1), or is too long by the first four limits above.
 - Beyond that, a range or a margin is refused just when:
   - the range has a length at one end, and a bare number other than 0 at the other
   - it has a length, and there's no print or the length is more than the print's height
@@ -130,7 +174,7 @@ These are proved for every input.
   Each measure that has a range is at least the margin inside both of its ends.
 - If any such crop exists, one is found, and none is wider or taller.
 - No such crop of the same size is more nearly centered on the eyes, or is better placed up or down
-  by the rules above. A tie goes right, or down.
+  by the rules above, including the one for ties.
 - If any such crop of that size has the margin above the crown, so does the one that's found.
   Otherwise none has more room there.
 - Each conflict that's found is real: no rectangle meets all of its requirements, and one does as

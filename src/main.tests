@@ -544,6 +544,122 @@ test "a margin that's too long to combine with a range is refused, and 0 never i
   })
 }
 
+test "a head near the image's side gets a crop that's off center" with scenarios {
+  arguments = "--image 3000x4000 --head 1000x1400+100+900 --eyes 600,1550 --print 35x45mm "
+    + "--head-height 32mm-36mm"
+  stdout = """
+    crop:        1526x1962+0+713
+    edges:       left 0, top 713, right 1526, bottom 2675
+    head height: 1400 of 1962 px (71.36%, 32.11 mm)
+    eye line:    1125 of 1962 px (57.34%, 25.8 mm)
+    resolution:  1107 dpi
+
+    """
+
+  with_tool(() => { expect run_command(arguments) == CommandResult { stdout } })
+}
+
+test "a bare range or margin is a share, whatever units the other options use" with scenarios {
+  arguments = "{square_passport} --headroom 0.1-0.4 --margin 0.02"
+  stdout = """
+    crop:        2692x2692+154+227
+    edges:       left 154, top 227, right 2846, bottom 2919
+    head height: 1400 of 2692 px (52.01%, 1.04 in)
+    eye line:    1369 of 2692 px (50.85%, 1.017 in)
+    headroom:    673 of 2692 px (25%, 0.5 in)
+    resolution:  1346 dpi
+
+    """
+
+  with_tool(() => { expect run_command(arguments) == CommandResult { stdout } })
+}
+
+test "a margin leaves a third of the spare height above the crown, if that's more" with scenarios {
+  arguments = "{photo} --print 50x70mm --head-height 31mm-36mm --margin 1mm"
+  stdout = """
+    crop:        2185x3059+408+347
+    edges:       left 408, top 347, right 2593, bottom 3406
+    head height: 1400 of 3059 px (45.77%, 32.04 mm)
+    eye line:    1856 of 3059 px (60.67%, 42.47 mm)
+    resolution:  1109 dpi
+
+    """
+
+  with_tool(() => { expect run_command(arguments) == CommandResult { stdout } })
+}
+
+test "one exact length can be impossible by itself" with scenarios {
+  arguments = "{photo} --print 35x45mm --head-height 34mm"
+  stdout = """
+    No crop is possible.
+
+    This requirement can't be met:
+      head height: 34mm for a 1400 px head needs a height between 1852 and 1853 px, which isn't whole
+
+    """
+
+  with_tool(() => {
+    expect run_command(arguments) == CommandResult { exit_code: 1, stdout }
+  })
+}
+
+test "a head that's cut off and too few pixels are separate conflicts" with scenarios {
+  arguments = "--image 1200x1600 --head 500x700+350-5 --eyes 600,325 --print 35x45mm "
+    + "--head-height 32mm-36mm --min-dpi 600"
+  stdout = """
+    No crop is possible.
+
+    These requirements can't be met together:
+      inside the image: it is 1200x1600 px
+      whole head: its box is 500x700+350-5
+
+    These requirements can't be met together:
+      head height: 32mm-36mm for a 700 px head needs a crop 875 to 984 px tall
+      resolution: 600 dpi needs a crop at least 1063 px tall
+
+    Each of these 2 conflicts has to be resolved.
+
+    """
+
+  with_tool(() => {
+    expect run_command(arguments) == CommandResult { exit_code: 1, stdout }
+  })
+}
+
+test "a headroom of 0-1 makes the margin above the crown a requirement" with scenarios {
+  arguments = "--image 3000x4000 --head 1000x1400+1000+10 --eyes 1500,660 --print 35x45mm "
+    + "--head-height 32mm-36mm --headroom 0-1 --margin 0.3mm"
+  stdout = """
+    No crop is possible.
+
+    These requirements can't be met together:
+      inside the image: it is 3000x4000 px
+      head height: 32mm-36mm for a 1400 px head needs a crop 1750 to 1968 px tall
+      headroom: 0-1 of the crop's height must be above the crown (y = 10), in whole pixels
+      margin: each measure must be at least 0.3mm inside both ends of its range, so a 1400 px head needs a crop 1765 to 1950 px tall
+
+    """
+
+  with_tool(() => {
+    expect run_command(arguments) == CommandResult { exit_code: 1, stdout }
+  })
+}
+
+test "a forgotten unit with no print asks for both" with scenarios {
+  with_tool(() => {
+    expect run_command("{photo} --ratio 35:45 --head-height 32-36mm")
+      == refusal("--head-height has a length, so it needs --print, and {own_unit}")
+  })
+}
+
+test "eyes outside the head are refused, even with no eye line" with scenarios {
+  with_tool(() => {
+    expect run_command(
+      "{photo.replace("1500,1550", "1500,899")} --ratio 35:45 --head-height 70%-80%"
+    ) == refusal("--eyes must be inside the --head box")
+  })
+}
+
 fn ends_with_unit(text: Str) -> Bool { text.ends_with("mm") or text.ends_with("in") }
 
 test "drawn jobs with a mix of rules include lengths, headroom and resolutions" {

@@ -2,9 +2,9 @@
 import ./fractions { Fraction, Range, is_at_most, is_bare_number, is_decimal, read_fraction }
 import ./margins { Margin }
 import ./notation { TypedEnd, is_typed_length, lacks_unit, typed_end, typed_range }
-import ./prints { Measure, Print, cut_unit, in_tenths_of_mm, read_millionths }
+import ./prints { Length, Print, cut_unit, in_tenths_of_mm, read_millionths }
 
-pub type End = share(Fraction) | length(Measure)
+pub type End = share(Fraction) | length(Length)
 
 // `ends` has the low one and then the high one. It's none if a unit was forgotten, since nobody can
 // tell what that number is worth.
@@ -155,7 +155,7 @@ pub fn End.read(text: Str) -> End? {
   claim (result is not none) == (typed_end(text) is some(typed) and typed.fits())
 
   if cut_unit(text) is some((decimal, unit)) {
-    return :length(Measure { millionths: try read_millionths(decimal), unit })
+    return :length(Length { millionths: try read_millionths(decimal), unit })
   }
 
   :share(try read_fraction(text))

@@ -1,22 +1,25 @@
 // Exact fractions. No float is used anywhere, since 0.7 as a float isn't seven tenths.
 part proofs/fractions
 
-import ./geometry { Extent, Length, Region, max_extent, max_number }
+import ./geometry { Extent, Pixels, Region, max_extent, max_number }
 import ./notation {
-  Quotient, are_digits, is_length, is_typed_bare, typed_fraction, typed_numeral, typed_quotient,
-  typed_ratio,
+  Quotient, are_digits, is_denominator, is_typed_bare, typed_fraction, typed_numeral,
+  typed_quotient, typed_ratio,
 }
 
 pub type Numerator = Int where 0 <= it <= max_number
 
+// A denominator, or a side of a ratio.
+pub type Positive = Int where 1 <= it <= max_number
+
 // A share of the crop's height, from 0 to 1.
-pub data Fraction { numerator: Numerator, denominator: Length } where numerator <= denominator
+pub data Fraction { numerator: Numerator, denominator: Positive } where numerator <= denominator
 
 // The fractions from `low` to `high`, including both.
 pub data Range { low: Fraction, high: Fraction } where is_at_most(low, high)
 
 // The print's shape. It doesn't have to be in lowest terms.
-pub data Ratio { width: Length, height: Length }
+pub data Ratio { width: Positive, height: Positive }
 
 pub fn is_at_most(a: Fraction, b: Fraction) -> Bool {
   i128(a.numerator) * b.denominator <= i128(b.numerator) * a.denominator
@@ -31,31 +34,31 @@ pub fn Range.complement(self) -> Range {
   Range { low: @high.complement(), high: @low.complement() }
 }
 
-// Returns this share of a length, rounded down.
-pub fn Fraction.floor_of(self, length: Length) -> Numerator {
-  claim result <= length
+// Returns this share of a height, rounded down.
+pub fn Fraction.floor_of(self, height: Pixels) -> Numerator {
+  claim result <= height
   claim every part: Int {
-    (part <= result) == (part * @denominator <= @numerator * length)
+    (part <= result) == (part * @denominator <= @numerator * height)
   }
 
-  Int(i128(length) * @numerator / @denominator)
+  Int(i128(height) * @numerator / @denominator)
 }
 
-// Returns this share of a length, rounded up.
-pub fn Fraction.ceil_of(self, length: Length) -> Numerator {
-  claim result <= length
+// Returns this share of a height, rounded up.
+pub fn Fraction.ceil_of(self, height: Pixels) -> Numerator {
+  claim result <= height
   claim every part: Int {
-    (result <= part) == (@numerator * length <= part * @denominator)
+    (result <= part) == (@numerator * height <= part * @denominator)
   }
 
-  Int((i128(length) * @numerator + @denominator - 1) / @denominator)
+  Int((i128(height) * @numerator + @denominator - 1) / @denominator)
 }
 
-// Returns the greatest length of which this share fits in `room`, or 0 if there's none.
-pub fn Fraction.longest_within(self, room: Int) -> Extent {
-  claim every length: Extent {
-    if length > 0 {
-      (length <= result) == (@numerator * length <= room * @denominator)
+// Returns the greatest height of which this share fits in `room`, or 0 if there's none.
+pub fn Fraction.tallest_within(self, room: Int) -> Extent {
+  claim every height: Extent {
+    if height > 0 {
+      (height <= result) == (@numerator * height <= room * @denominator)
     }
   }
 
@@ -64,10 +67,10 @@ pub fn Fraction.longest_within(self, room: Int) -> Extent {
   min(i128(room) * @denominator / @numerator, max_extent)
 }
 
-// Returns the least length of which this share holds `part`, if any does.
+// Returns the least height of which this share holds `part`, if any does.
 pub fn Fraction.shortest_holding(self, part: Numerator) -> Extent? {
-  claim every length: Extent {
-    (result is some(least) and least <= length) == (part * @denominator <= @numerator * length)
+  claim every height: Extent {
+    (result is some(least) and least <= height) == (part * @denominator <= @numerator * height)
   }
 
   if part == 0 { return 0 }
@@ -75,7 +78,7 @@ pub fn Fraction.shortest_holding(self, part: Numerator) -> Extent? {
   (i128(part) * @denominator + @numerator - 1) / @numerator
 }
 
-// How many steps a pixel has to be cut into to make both ends of any length's range whole.
+// How many steps a pixel has to be cut into to make both ends of any height's range whole.
 pub spec fn Range.steps(self) -> Int { @low.denominator * @high.denominator }
 
 // How many steps further `part` is from the low end of this range of `whole` than from the high
@@ -86,15 +89,15 @@ pub spec fn Range.past_middle(self, part: Int, whole: Int) -> Int {
   above_low - below_high
 }
 
-// Returns the share of a length that's midway between the range's ends, to the nearest whole
+// Returns the share of a height that's midway between the range's ends, to the nearest whole
 // number. A half is rounded up.
-pub fn Range.middle_of(self, length: Length) -> Numerator {
-  claim result <= length
-  claim -@steps() < @past_middle(result, length) <= @steps()
+pub fn Range.middle_of(self, height: Pixels) -> Numerator {
+  claim result <= height
+  claim -@steps() < @past_middle(result, height) <= @steps()
 
   // The shares are added exactly. Their whole parts are kept apart so that the rest fits an i128.
-  low = i128(length) * @low.numerator
-  high = i128(length) * @high.numerator
+  low = i128(height) * @low.numerator
+  high = i128(height) * @high.numerator
   steps = i128(@low.denominator) * @high.denominator
   rest = low % @low.denominator * @high.denominator + high % @high.denominator * @low.denominator
   wholes = low / @low.denominator + high / @high.denominator
@@ -152,19 +155,19 @@ pub spec fn Fraction.goes_over(self, denominator: Int) -> Bool {
 
 pub spec fn have_common_denominator(a: Fraction, b: Fraction) -> Bool {
   any common: Int {
-    is_length(common) and a.goes_over(common) and b.goes_over(common)
+    is_denominator(common) and a.goes_over(common) and b.goes_over(common)
   }
 }
 
 fn Fraction.in_lowest_terms(self) -> Fraction {
   claim result.equals(self)
-  claim every other: Length {
+  claim every other: Positive {
     if @goes_over(other) { other % result.denominator == 0 }
   }
 
   if @numerator == 0 { return Fraction { numerator: 0, denominator: 1 } }
   lowest = Ratio { width: @numerator, height: @denominator }.in_lowest_terms()
-  prove every other: Length {
+  prove every other: Positive {
     if @goes_over(other) { other % lowest.height == 0 }
   } by {
     is_whole_units(Ratio { width: @numerator, height: @denominator }, lowest, other)
@@ -182,13 +185,13 @@ pub fn over_one_denominator(a: Fraction, b: Fraction) -> (Fraction, Fraction)? {
 
   (first, second) = (a.in_lowest_terms(), b.in_lowest_terms())
   scale = Ratio { width: first.denominator, height: second.denominator }.in_lowest_terms()
-  prove every common: Length {
+  prove every common: Positive {
     if a.goes_over(common) and b.goes_over(common) { first.denominator * scale.height <= common }
   } by {
     is_least_multiple(first.denominator, second.denominator, scale, common)
   }
 
-  denominator = try Length.of(try first.denominator.checked_mul(scale.height))
+  denominator = try Positive.of(try first.denominator.checked_mul(scale.height))
 
   // Both go over it, so it's the common denominator that the claim asks for.
   proof {
@@ -238,7 +241,7 @@ proof fn is_multiple(
 }
 
 // Writes `part` as a percentage of `whole`, to the nearest hundredth.
-pub fn percent(part: Int, whole: Length) -> Text {
+pub fn percent(part: Int, whole: Pixels) -> Text {
   require 0 <= part <= whole
   claim every rounded: BasisPoints {
     if -whole < 2 * (rounded * whole - part * 10_000) <= whole { result == percent_text(rounded) }
@@ -273,7 +276,7 @@ pub Ratio is FromText {
 
     (first, some(second)) = text.cut(':') else return none
     (width, height) = try read_quotient(first, second)
-    Ratio { width: try Length.of(width), height }
+    Ratio { width: try Positive.of(width), height }
   }
 }
 
@@ -296,7 +299,7 @@ pub fn read_fraction(text: Str) -> Fraction? {
 }
 
 // Reads two decimals, and moves both points right until they're whole: 3.5 and 45 are 35 and 450.
-fn read_quotient(top: Str, bottom: Str) -> (Numerator, Length)? {
+fn read_quotient(top: Str, bottom: Str) -> (Numerator, Positive)? {
   claim if result is some((numerator, denominator)) {
     typed_quotient(top, bottom) is some(typed) and typed.is_worth(numerator, denominator)
   }
@@ -305,7 +308,7 @@ fn read_quotient(top: Str, bottom: Str) -> (Numerator, Length)? {
 
   places = max(decimal_places(top), decimal_places(bottom))
   numerator = try Numerator.of(try read_shifted(top, places))
-  denominator = try Length.of(try read_shifted(bottom, places))
+  denominator = try Positive.of(try read_shifted(bottom, places))
   proof if typed_quotient(top, bottom) is some(typed) { shifting_keeps_worth(typed, places) }
   (numerator, denominator)
 }

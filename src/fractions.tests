@@ -186,7 +186,7 @@ test "a range that falls or lacks an end is refused" {
   expect Range.read(each("0.8-0.7", "70-80%", "-0.7", "0.7-", "0.1-0.2-0.3")) is none
 }
 
-fn middle(range: Str, length: Length) -> Int? { Range.read(range)?.middle_of(length) }
+fn middle(range: Str, length: Pixels) -> Int? { Range.read(range)?.middle_of(length) }
 
 test middle {
   "50%-70%", 819                       => 491   // 491.4

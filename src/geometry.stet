@@ -1,11 +1,11 @@
 // Sizes and places in whole pixels. Coordinates name the lines between pixels, counted right and
 // down from the image's top left corner, so a rectangle's bottom is its top plus its height.
-import ./notation { is_length, is_position, typed_point, typed_rect, typed_size }
+import ./notation { is_pixel_count, is_position, typed_point, typed_rect, typed_size }
 
 // The spec gives no limit. This one lets a sum of a few numbers fit an Int, and a product an i128.
 pub const max_number = 1_000_000_000_000_000_000
 
-pub type Length = Int where 1 <= it <= max_number
+pub type Pixels = Int where 1 <= it <= max_number
 pub type Coordinate = Int where -max_number <= it <= max_number
 
 // A crop that can leave the image may have to be as tall as the product of two numbers that were
@@ -13,9 +13,9 @@ pub type Coordinate = Int where -max_number <= it <= max_number
 pub const max_extent: i128 = 2 * i128(max_number) * max_number
 pub type Extent = i128 where 0 <= it <= max_extent
 
-pub data Dimensions { width: Length, height: Length }
+pub data Dimensions { width: Pixels, height: Pixels }
 pub data Point { x: Coordinate, y: Coordinate }
-pub data Rect { left: Coordinate, top: Coordinate, width: Length, height: Length }
+pub data Rect { left: Coordinate, top: Coordinate, width: Pixels, height: Pixels }
 
 // A rectangle of any size, anywhere. A claim that no crop exists has to cover all of these, since
 // one that only covered Rects could blame a requirement for the program's own limit.
@@ -47,10 +47,12 @@ pub Dimensions is FromText {
   fn read(text: Str) -> Dimensions? {
     claim if result is some(size) { typed_size(text) == (size.width, size.height) }
     claim (result is not none)
-      == (typed_size(text) is some((width, height)) and is_length(width) and is_length(height))
+      == (typed_size(text) is some((width, height))
+        and is_pixel_count(width)
+        and is_pixel_count(height))
 
     (width, some(height)) = text.cut('x') else return none
-    Dimensions { width: try read_length(width), height: try read_length(height) }
+    Dimensions { width: try read_pixels(width), height: try read_pixels(height) }
   }
 }
 
@@ -91,8 +93,8 @@ pub Rect is FromText {
     claim if result is some(rect) { spells(text, rect) }
     claim (result is not none)
       == (typed_rect(text) is some(typed)
-        and is_length(typed.width)
-        and is_length(typed.height)
+        and is_pixel_count(typed.width)
+        and is_pixel_count(typed.height)
         and is_position(typed.left)
         and is_position(typed.top))
 
@@ -105,7 +107,7 @@ pub Rect is FromText {
   }
 }
 
-fn read_length(text: Str) -> Length? { Length.of(try text.parse_digits(10)) }
+fn read_pixels(text: Str) -> Pixels? { Pixels.of(try text.parse_digits(10)) }
 fn read_coordinate(text: Str) -> Coordinate? { Coordinate.of(try text.to_int()) }
 
 fn with_sign(edge: Coordinate) -> Text {

@@ -1,9 +1,9 @@
 // Works out which heights of crop put a head's height in its range, to explain a conflict.
 import ./fractions { Range }
-import ./geometry { Length }
+import ./geometry { Pixels }
 import ./requirements { is_in_range }
 
-// A tiny fraction can call for a crop that's far taller than any Length.
+// A tiny fraction can call for a crop that's far taller than any image.
 pub type Height = i128 where it >= 1
 
 pub type Heights =
@@ -13,7 +13,7 @@ pub type Heights =
   | from_to(Height, Height)
   | between(Height, Height)  // neighbors, of which one is too short and the other too tall
 
-pub spec fn is_true_of(heights: Heights, head: Length, range: Range) -> Bool {
+pub spec fn is_true_of(heights: Heights, head: Pixels, range: Range) -> Bool {
   match heights {
     :impossible => every height: Height { not is_in_range(head, height, range) }
     :at_least(shortest) => every height: Height {
@@ -29,7 +29,7 @@ pub spec fn is_true_of(heights: Heights, head: Length, range: Range) -> Bool {
   }
 }
 
-pub fn for_head(head: Length, range: Range) -> Heights {
+pub fn for_head(head: Pixels, range: Range) -> Heights {
   claim is_true_of(result, head, range)
 
   Range { low, high } = range

@@ -88,7 +88,7 @@ spec fn margin_makes_sense(options: Options) -> Bool {
 
 spec fn can_take(given: Bounds?, margin: Margin, print: Print?) -> Bool {
   bounds = given else return true
-  bounds.on(print) returns range and margin.has_room_in(range) and margin.combines_with(range)
+  bounds.on(print) returns range and margin.fits_twice_in(range) and margin.combines_with(range)
 }
 
 fn Options.job(self) -> Job {

@@ -12,7 +12,7 @@ pub table Misfit | message: LogLine {
 }
 
 // Says that the margin is at most half of high - low.
-pub spec fn Margin.has_room_in(self, range: Range) -> Bool {
+pub spec fn Margin.fits_twice_in(self, range: Range) -> Bool {
   Range { low, high } = range
   2 * @share.numerator * low.denominator * high.denominator
     <= (high.numerator * low.denominator - low.numerator * high.denominator) * @share.denominator
@@ -30,13 +30,13 @@ pub spec fn Margin.moves(self, end: Fraction, times: Int, part: Int, whole: Int)
 
 // Moves both ends of a range inward by the margin.
 pub fn Margin.narrow(self, range: Range) -> Range {
-  claim succeeds == (@has_room_in(range) and @combines_with(range))
+  claim succeeds == (@fits_twice_in(range) and @combines_with(range))
   claim if succeeds {
     @moves(range.low, 1, result.low.numerator, result.low.denominator)
       and @moves(range.high, -1, result.high.numerator, result.high.denominator)
   }
 
-  claim if fails Misfit.too_wide { not @has_room_in(range) }
+  claim if fails Misfit.too_wide { not @fits_twice_in(range) }
   claim if fails Misfit.too_fine { not @combines_with(range) }
 
   (low, rise) = over_one_denominator(range.low, @share) else fail Misfit.too_fine
@@ -53,7 +53,7 @@ pub fn Margin.narrow(self, range: Range) -> Range {
 }
 
 pub fn Margin.suits(self, range: Range?) -> Bool {
-  claim result == if range is some(it) { @has_room_in(it) and @combines_with(it) }
+  claim result == if range is some(it) { @fits_twice_in(it) and @combines_with(it) }
 
   _ = @narrow(range else return true) catch _ { return false }
   true

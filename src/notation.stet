@@ -4,7 +4,8 @@
 // The limit that the user is told of. It's stated again here, so that the code can't move it.
 const limit = 1_000_000_000_000_000_000
 
-pub spec fn is_length(number: Int) -> Bool { 1 <= number <= limit }
+pub spec fn is_pixel_count(number: Int) -> Bool { 1 <= number <= limit }
+pub spec fn is_denominator(number: Int) -> Bool { 1 <= number <= limit }
 pub spec fn is_position(number: Int) -> Bool { -limit <= number <= limit }
 
 // The number digits / 10^places.

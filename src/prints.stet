@@ -1,6 +1,6 @@
 // The print, and lengths on it. They're kept in whole millionths of their unit, which is exact.
 import ./fractions { Ratio, read_shifted }
-import ./geometry { Length }
+import ./geometry { Pixels }
 import ./notation { typed_print, typed_short_numeral }
 
 // `last_place` is the millionths that a length beside a crop is rounded to.
@@ -20,7 +20,7 @@ pub type Dpi = Int where 1 <= it <= 999_999
 pub data Print { width: Side, height: Side, unit: Unit }
 
 // A length on the print, in the unit that it was given in.
-pub data Measure { millionths: Millionths, unit: Unit }
+pub data Length { millionths: Millionths, unit: Unit }
 
 // An inch is 25.4 mm. This is stated apart from the table, so that a slip there can't move it.
 pub spec fn in_tenths_of_mm(amount: Int, unit: Unit) -> Int {
@@ -30,14 +30,14 @@ pub spec fn in_tenths_of_mm(amount: Int, unit: Unit) -> Int {
 pub fn Print.ratio(self) -> Ratio { Ratio { width: @width, height: @height } }
 
 // Returns the pixels to an inch of a crop that's this tall, rounded down.
-pub fn Print.dpi(self, crop_height: Length) -> i128 {
+pub fn Print.dpi(self, crop_height: Pixels) -> i128 {
   claim @has_dpi(crop_height, result) and not @has_dpi(crop_height, result + 1)
 
   i128(crop_height) * million * Unit.inch.tenths_of_mm / (@height * @unit.tenths_of_mm)
 }
 
 // Returns the least height of a crop that has this resolution.
-pub fn Print.shortest_with(self, dpi: Dpi) -> Length {
+pub fn Print.shortest_with(self, dpi: Dpi) -> Pixels {
   claim @has_dpi(result, dpi) and not @has_dpi(result - 1, dpi)
 
   inch = million * Unit.inch.tenths_of_mm
@@ -50,7 +50,7 @@ pub spec fn Print.has_dpi(self, crop_height: Int, dpi: Int) -> Bool {
 }
 
 // Writes how long some of a crop's height is on the print, such as "32.11 mm".
-pub fn Print.length_text(self, part: Int, crop_height: Length) -> Text {
+pub fn Print.length_text(self, part: Int, crop_height: Pixels) -> Text {
   require 0 <= part <= crop_height
 
   // It's rounded to the nearest hundredth of a millimeter or thousandth of an inch, a half up.

@@ -29,7 +29,7 @@ test "a resolution needs a height that's rounded up" {
   expect print("1x999999in").shortest_with(999_999) == 999_998_000_001
 }
 
-fn printed_length(size: Str, part: Int, whole: Length) -> Text {
+fn printed_length(size: Str, part: Int, whole: Pixels) -> Text {
   print(size).length_text(part, whole)
 }
 

@@ -1,6 +1,6 @@
 // Puts the answer into words.
 import ./fractions { percent }
-import ./geometry { Coordinate, Length, Rect }
+import ./geometry { Coordinate, Pixels, Rect }
 import ./heights { Heights, is_true_of }
 import ./requirements { Job, Requirement, RequirementSet, has_margin_above, meets }
 
@@ -38,7 +38,7 @@ pub fn crop_text(job: Job, crop: Rect) -> Text {
   text
 }
 
-fn share_text(job: Job, part: Int, whole: Length) -> Text {
+fn share_text(job: Job, part: Int, whole: Pixels) -> Text {
   require 0 <= part <= whole
   claim result
     == if job.print is some(print) {
@@ -109,7 +109,7 @@ fn explanation(job: Job, requirement: Requirement, conflict: RequirementSet) -> 
   }
 
   claim if requirement is :resolution and job.min_dpi is some(dpi) and job.print is some(print) {
-    any least: Length {
+    any least: Pixels {
       print.has_dpi(least, dpi)
         and not print.has_dpi(least - 1, dpi)
         and result == "resolution: {dpi} dpi needs a crop at least {least} px tall"
@@ -183,7 +183,7 @@ spec fn room_text(conflict: RequirementSet, above: Int, below: Int) -> [u8] {
 }
 
 // Says how the eyes divide the image or the head, if the eye line is in the conflict.
-fn around_eyes(job: Job, conflict: RequirementSet, top: Coordinate, height: Length) -> Text {
+fn around_eyes(job: Job, conflict: RequirementSet, top: Coordinate, height: Pixels) -> Text {
   bottom = top + height
   if not conflict.has(:eye_line) { return "" }
   if job.eyes.y < top or job.eyes.y > bottom { return ", and the eyes are outside it" }

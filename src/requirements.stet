@@ -1,6 +1,6 @@
 // What the photographer asks for. `meets` is the spec that the claims elsewhere are proved against.
 import ./fractions { Range, Ratio }
-import ./geometry { Coordinate, Dimensions, Length, Point, Rect, Region }
+import ./geometry { Coordinate, Dimensions, Pixels, Point, Rect, Region }
 import ./margins { Margin }
 import ./prints { Dpi, Print }
 
@@ -70,7 +70,7 @@ pub fn Job.allowed(self, range: Range, kept: RequirementSet) -> Range {
 }
 
 // Returns the lowest top edge that leaves the margin above the crown, in a crop of this height.
-pub fn Job.lowest_safe_top(self, height: Length) -> Int {
+pub fn Job.lowest_safe_top(self, height: Pixels) -> Int {
   claim every top: Coordinate {
     if top <= @head.top { (top <= result) == has_margin_above(self, top, height) }
   }

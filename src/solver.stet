@@ -7,7 +7,7 @@ part proofs/solver
 
 import big { Integer }
 import ./fractions { Fraction, Range, is_whole_units }
-import ./geometry { Coordinate, Dimensions, Extent, Length, Rect, Region, max_extent, max_number }
+import ./geometry { Coordinate, Dimensions, Extent, Pixels, Rect, Region, max_extent, max_number }
 import ./lattice { Band, Line, Spot, floor_div }
 import ./margins { Margin, same_sign }
 import ./requirements {
@@ -146,7 +146,7 @@ fn height_limit(job: Job, kept: RequirementSet) -> Integer {
 
   var limit: Extent = if kept.has(:inside_image) { job.image.height } else { max_extent }
   if kept.has(:head_height) {
-    limit = min(limit, head_height.low.longest_within(job.head.height))
+    limit = min(limit, head_height.low.tallest_within(job.head.height))
   }
 
   if kept.has(:inside_image) and kept.has(:ratio) {
@@ -226,7 +226,7 @@ fn Level.tallest_inside(self, image: Dimensions) -> Extent {
     if height > 0 { (height <= result) == @has_room_in(image, height) }
   }
 
-  min(@range.low.longest_within(image.height - @y), @range.high.complement().longest_within(@y))
+  min(@range.low.tallest_within(image.height - @y), @range.high.complement().tallest_within(@y))
 }
 
 // A shorter crop would cut off the head below the level, or above it. Returns none if all would.
@@ -242,7 +242,7 @@ fn Level.shortest_around(self, head: Rect) -> Extent? {
 }
 
 // Returns the top edges that put the level in its range.
-fn Level.tops(self, height: Length) -> Span {
+fn Level.tops(self, height: Pixels) -> Span {
   claim result.first == @first_bottom(height) - height
     and result.last == @last_bottom(height) - height
 
@@ -253,13 +253,13 @@ fn Level.tops(self, height: Length) -> Span {
 }
 
 // Returns the top edge that puts the level nearest the middle of its range.
-fn Level.middle_top(self, height: Length) -> Int { @y + @range.middle_of(height) - height }
+fn Level.middle_top(self, height: Pixels) -> Int { @y + @range.middle_of(height) - height }
 
 // Returns the most units, up to `limit`, at which some whole pixel suits both levels.
 fn last_with_pixel(
   job: Job,
   kept: RequirementSet,
-  unit_height: Length,
+  unit_height: Pixels,
   limit: Integer,
 ) -> Integer? {
   claim if result is some(units) {
@@ -302,13 +302,13 @@ fn last_with_pixel(
 }
 
 // Returns the bottom edges that put the level in its range, for each number of units in the height.
-fn Level.band(self, unit_height: Length) -> Band {
+fn Level.band(self, unit_height: Pixels) -> Band {
   claim @has_band(result, unit_height)
 
   Band { low: @bottom_line(@range.low, unit_height), high: @bottom_line(@range.high, unit_height) }
 }
 
-fn Level.bottom_line(self, share: Fraction, unit_height: Length) -> Line {
+fn Level.bottom_line(self, share: Fraction, unit_height: Pixels) -> Line {
   Line {
     rise: Integer.from_i128(i128(share.numerator) * unit_height),
     offset: Integer.from_i128(i128(@y) * share.denominator),
@@ -317,7 +317,7 @@ fn Level.bottom_line(self, share: Fraction, unit_height: Length) -> Line {
 }
 
 // Centers the crop on the eyes, as nearly as it can.
-fn left_edge(job: Job, width: Length) -> Coordinate {
+fn left_edge(job: Job, width: Pixels) -> Coordinate {
   proved require job.image.holds(job.head), job.head.width <= width <= job.image.width
   claim is_good_left(job, result, width)
   claim every other: Coordinate {
@@ -327,13 +327,13 @@ fn left_edge(job: Job, width: Length) -> Coordinate {
   }
 
   var lefts = Span { first: 0, last: job.image.width - width }
-  lefts.narrow(Span { first: job.head.right() - width, last: job.head.left })
+  lefts.intersect(Span { first: job.head.right() - width, last: job.head.left })
   lefts.nearest(job.eyes.x - width / 2)
 }
 
 // Puts the top edge as near the ideal one as it can with the margin above the crown. If no place
 // has that much room, it takes the highest.
-fn top_edge(job: Job, height: Length) -> Coordinate {
+fn top_edge(job: Job, height: Pixels) -> Coordinate {
   proved require is_good_height(job, all_requirements, height)
   claim is_good_top(job, result, height)
   claim every other: Coordinate {
@@ -341,10 +341,10 @@ fn top_edge(job: Job, height: Length) -> Coordinate {
   }
 
   var tops = Span { first: 0, last: job.image.height - height }
-  tops.narrow(Span { first: job.head.bottom() - height, last: job.head.top })
+  tops.intersect(Span { first: job.head.bottom() - height, last: job.head.top })
   if levels(job, all_requirements) is some((first, second)) {
-    tops.narrow(first.tops(height))
-    tops.narrow(second.tops(height))
+    tops.intersect(first.tops(height))
+    tops.intersect(second.tops(height))
   }
 
   proof levels_in_pixels(job, all_requirements, 0, height)
@@ -366,7 +366,7 @@ fn top_edge(job: Job, height: Length) -> Coordinate {
 
 // Puts the eye line in the middle of its range, or else the headroom in the middle of its own, or
 // else a third of the spare height above the crown.
-fn ideal_top(job: Job, height: Length) -> Int {
+fn ideal_top(job: Job, height: Pixels) -> Int {
   proved require job.head.height <= height
   claim is_ideal_top(job, result, height)
 
@@ -381,7 +381,7 @@ fn ideal_top(job: Job, height: Length) -> Int {
 // The places that are still open to one edge of the crop, including both ends.
 data Span { first: Int, last: Int }
 
-fn Span.narrow(edit self, other: Span) {
+fn Span.intersect(edit self, other: Span) {
   @first = max(@first, other.first)
   @last = min(@last, other.last)
 }

@@ -1,63 +1,62 @@
 import random
 import ./model
 
-fn crop_text(job: Job) -> Text { largest_crop(job)?.text() else "none" }
+fn crop_box(job: Job) -> Text { largest_crop(job)?.text() else "none" }
 
 test "a passport photo is as large as the head height allows" {
   job = model.job("3000x4000", "1000x1400+1000+900", "1500,1550", "35:45", "70%-80%", "50%-70%")
-  expect crop_text(job) == "1554x1998+723+751"
+  expect crop_box(job) == "1554x1998+723+751"
 }
 
 test "both ends of a range are allowed" {
   job = model.job("100x100", "10x70+45+10", "50,40", "1:1", "0.7", "0.6")
-  expect crop_text(job) == "100x100+0+0"
+  expect crop_box(job) == "100x100+0+0"
 }
 
 test "a size is passed over if its eye line falls between two pixels" {
   // The range has 48/95, and no whole pixel at any height from 96 to 100.
   job = model.job("100x100", "10x10+45+45", "50,50", "1:1", "0-1", "50.52%-50.53%")
-  expect crop_text(job) == "95x95+3+3"
+  expect crop_box(job) == "95x95+3+3"
 }
 
 test "the crop moves off center to stay in the image, or to keep the head" {
-  expect crop_text(model.job("99x40", "8x20+2+9", "6,20", "1:1", "0.5", "0.5")) == "40x40+0+0"
-  expect crop_text(model.job("99x40", "36x20+40+9", "42,20", "1:1", "0.5", "0.5")) == "40x40+36+0"
+  expect crop_box(model.job("99x40", "8x20+2+9", "6,20", "1:1", "0.5", "0.5")) == "40x40+0+0"
+  expect crop_box(model.job("99x40", "36x20+40+9", "42,20", "1:1", "0.5", "0.5")) == "40x40+36+0"
 }
 
 test "the eye line is measured from the middle of its range, not of the whole pixels in it" {
   // The range is 409.5 to 573.3 px, whose middle is 491.4. That of 410 to 573 would be 491.5.
   job = model.job("1200x1600", "396x584+368+402", "547,678", "35:45", "32/45-36/45", "50%-70%")
-  expect crop_text(job) == "637x819+229+350"
+  expect crop_box(job) == "637x819+229+350"
 }
 
 test "of two places that are equally good, the crop takes the one to the right, or down" {
   // The eyes are 20 px from the left and the top, and 21 from the right and the bottom.
   job = model.job("100x100", "10x10+45+45", "50,50", "1:1", "10/41", "0-1")
-  expect crop_text(job) == "41x41+30+30"
+  expect crop_box(job) == "41x41+30+30"
 }
 
 test "with no eye line, a tie in the headroom moves the crop down" {
   // The middle of the range is 20.5 px.
   job = model.job("100x100", "10x10+45+45", "50,50", "1:1", "10/41", "0-1")
-  expect crop_text(Job { ..job, eye_line: none, headroom: model.read_range("0-1") })
-    == "41x41+30+25"
+  expect crop_box(Job { ..job, eye_line: none, headroom: model.read_range("0-1") }) == "41x41+30+25"
 }
 
 test "a margin makes the crop smaller, and can be met exactly" {
   job = model.job("3000x4000", "1000x1400+1000+900", "1500,1550", "35:45", "70%-80%", "50%-70%")
-  expect crop_text(model.with_margin(job, "1%")) == "1533x1971+734+762"
-  expect crop_text(model.with_margin(job, "0")) == crop_text(job)
+  expect crop_box(model.with_margin(job, "1%")) == "1533x1971+734+762"
+  expect crop_box(model.with_margin(job, "0")) == crop_box(job)
 
   square = model.job("200x200", "10x70+95+60", "100,90", "1:1", "60%-80%", "50%-70%")
-  expect crop_text(model.with_margin(square, "10%")) == "100x100+50+50"
+  expect crop_box(model.with_margin(square, "10%")) == "100x100+50+50"
 }
 
 test "a margin moves ends of 0 and 1 too, but not the image's edges" {
   job = model.job("100x100", "10x10+45+0", "50,5", "1:1", "0-1", "0-1")
-  expect crop_text(model.with_margin(job, "5%")) == "100x100+0+0"
-  expect crop_text(model.with_margin(job, "10%")) == "50x50+25+0"
-  expect crop_text(model.with_margin(Job { ..job, eye_line: none }, "20%")) == "50x50+25+0"
-  expect crop_text(model.with_margin(Job { ..job, headroom: model.read_range("0-1") }, "1%"))
+  expect crop_box(model.with_margin(job, "5%")) == "100x100+0+0"
+  expect crop_box(model.with_margin(job, "10%")) == "50x50+25+0"
+  expect crop_box(model.with_margin(Job { ..job, eye_line: none }, "20%")) == "50x50+25+0"
+  expect crop_box(model.with_margin(Job { ..job, headroom: model.read_range("0-1") }, "1%"))
     == "none"
 }
 
@@ -66,9 +65,7 @@ test "the room above the crown is the margin rounded up, or else the most that's
   job = model.job("200x200", "10x70+95+60", "100,90", "1:1", "0-1", "60%-90%")
   texts = [("0", "70%"), ("4%", "66%-74%"), ("4.001%", "65.999%-75%"), ("7%", "63%-77%")].map(
     ((margin, head_height)) => {
-      crop_text(
-        model.with_margin(Job { ..job, head_height: model.read_range(head_height) }, margin)
-      )
+      crop_box(model.with_margin(Job { ..job, head_height: model.read_range(head_height) }, margin))
     }
   )
 

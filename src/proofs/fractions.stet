@@ -71,7 +71,7 @@ pub proof fn is_whole_units(ratio: Ratio, unit: Ratio, height: Int) {
   prove crop.width * ratio.height == crop.height * ratio.width
 }
 
-proof fn is_least_multiple(a: Length, b: Length, scale: Ratio, common: Length) {
+proof fn is_least_multiple(a: Positive, b: Positive, scale: Ratio, common: Positive) {
   require scale.is_unit_of(Ratio { width: a, height: b }), common % a == 0, common % b == 0
   claim a * scale.height <= common
 

@@ -11,7 +11,7 @@ proof fn ends_cross_without_room(
 ) {
   require low_whole > 0, margin.moves(range.low, 1, low, low_whole)
   require high_whole > 0, margin.moves(range.high, -1, high, high_whole)
-  claim margin.has_room_in(range) == (low * high_whole <= high * low_whole)
+  claim margin.fits_twice_in(range) == (low * high_whole <= high * low_whole)
 
   spec (a, b, m) = (range.low, range.high, margin.share)
   spec spare = (b.numerator * a.denominator - a.numerator * b.denominator) * m.denominator

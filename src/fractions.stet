@@ -121,27 +121,24 @@ pub spec fn Ratio.is_unit_of(self, ratio: Ratio) -> Bool {
 pub fn Ratio.in_lowest_terms(self) -> Ratio {
   claim result.is_unit_of(self)
 
-  divisor = @width.gcd(@height)
-  lowest = Ratio { width: @width / divisor, height: @height / divisor }
+  (width, height) = lowest_terms(@width, @height)
   prove every crop: Region {
     if crop.width * @height == crop.height * @width {
-      crop.height % lowest.height == 0 and crop.width == crop.height / lowest.height * lowest.width
+      crop.height % height == 0 and crop.width == crop.height / height * width
     }
   } by {
-    spec (a, b) = bezout(@width, @height)
-    spec common = a * @width + b * @height
-    proof is_multiple(
-      self,
-      lowest,
-      divisor,
-      a * (divisor / common),
-      b * (divisor / common),
-      crop.width,
-      crop.height,
-    )
+    is_multiple_of_lowest(@width, @height, crop.width, crop.height)
   }
 
-  lowest
+  Ratio { width, height }
+}
+
+// Returns the smallest two numbers that are in the same proportion as these.
+pub fn lowest_terms(a: Positive, b: Positive) -> (Positive, Positive) {
+  claim result.0 * b == result.1 * a
+
+  divisor = a.gcd(b)
+  (a / divisor, b / divisor)
 }
 
 pub spec fn Fraction.equals(self, other: Fraction) -> Bool {
@@ -166,14 +163,14 @@ fn Fraction.in_lowest_terms(self) -> Fraction {
   }
 
   if @numerator == 0 { return Fraction { numerator: 0, denominator: 1 } }
-  lowest = Ratio { width: @numerator, height: @denominator }.in_lowest_terms()
+  (numerator, denominator) = lowest_terms(@numerator, @denominator)
   prove every other: Positive {
-    if @goes_over(other) { other % lowest.height == 0 }
+    if @goes_over(other) { other % denominator == 0 }
   } by {
-    is_whole_units(Ratio { width: @numerator, height: @denominator }, lowest, other)
+    is_multiple_of_lowest(@numerator, @denominator, @numerator * other / @denominator, other)
   }
 
-  Fraction { numerator: lowest.width, denominator: lowest.height }
+  Fraction { numerator, denominator }
 }
 
 // Writes two fractions over their least common denominator, unless that's too large.
@@ -184,60 +181,27 @@ pub fn over_one_denominator(a: Fraction, b: Fraction) -> (Fraction, Fraction)? {
   }
 
   (first, second) = (a.in_lowest_terms(), b.in_lowest_terms())
-  scale = Ratio { width: first.denominator, height: second.denominator }.in_lowest_terms()
+
+  // Each is scaled by the part of the other's denominator that its own lacks.
+  (second_scale, first_scale) = lowest_terms(first.denominator, second.denominator)
   prove every common: Positive {
-    if a.goes_over(common) and b.goes_over(common) { first.denominator * scale.height <= common }
+    if a.goes_over(common) and b.goes_over(common) { first.denominator * first_scale <= common }
   } by {
-    is_least_multiple(first.denominator, second.denominator, scale, common)
+    is_least_multiple(first.denominator, second.denominator, common)
   }
 
-  denominator = try Positive.of(try first.denominator.checked_mul(scale.height))
+  denominator = try Positive.of(try first.denominator.checked_mul(first_scale))
 
   // Both go over it, so it's the common denominator that the claim asks for.
   proof {
-    goes_over_equal(a, first.numerator * scale.height, denominator)
-    goes_over_equal(b, second.numerator * scale.width, denominator)
+    goes_over_equal(a, first.numerator * first_scale, denominator)
+    goes_over_equal(b, second.numerator * second_scale, denominator)
   }
 
   (
-    Fraction { numerator: first.numerator * scale.height, denominator },
-    Fraction { numerator: second.numerator * scale.width, denominator },
+    Fraction { numerator: first.numerator * first_scale, denominator },
+    Fraction { numerator: second.numerator * second_scale, denominator },
   )
-}
-
-// Returns a and b such that a * m + b * n divides both m and n.
-spec fn bezout(m: Int, n: Int) -> (Int, Int) {
-  require m > 0, n >= 0
-  claim result.0 * m + result.1 * n > 0
-  claim m % (result.0 * m + result.1 * n) == 0 and n % (result.0 * m + result.1 * n) == 0
-  decreases n
-
-  if n == 0 { return (1, 0) }
-  (a, b) = bezout(n, m % n)
-  common = a * n + b * (m % n)
-  prove common == b * m + (a - m / n * b) * n
-  prove m == (m / n * (n / common) + m % n / common) * common
-  (b, a - m / n * b)
-}
-
-proof fn is_multiple(
-  ratio: Ratio,
-  lowest: Ratio,
-  divisor: Int,
-  a: Int,
-  b: Int,
-  width: Int,
-  height: Int,
-) {
-  require divisor > 0,
-    ratio.width == lowest.width * divisor,
-    ratio.height == lowest.height * divisor
-  require a * ratio.width + b * ratio.height == divisor
-  require width * ratio.height == height * ratio.width
-  claim height % lowest.height == 0 and width == height / lowest.height * lowest.width
-
-  prove a * lowest.width + b * lowest.height == 1
-  prove width * lowest.height == height * lowest.width
 }
 
 // Writes `part` as a percentage of `whole`, to the nearest hundredth.

@@ -1,5 +1,6 @@
 // A range as it's typed, whose ends may be lengths on the print, and the shares that it comes to.
-import ./fractions { Fraction, Range, is_at_most, is_bare_number, is_decimal, read_fraction }
+import ./decimals { is_bare_number, is_decimal, read_fraction }
+import ./fractions { Fraction, Range, is_at_most }
 import ./margins { Margin }
 import ./notation { TypedEnd, is_typed_length, lacks_unit, typed_end, typed_range }
 import ./prints { Length, Print, cut_unit, in_tenths_of_mm, read_millionths }

@@ -1,11 +1,8 @@
-// Exact fractions. No float is used anywhere, since 0.7 as a float isn't seven tenths.
+// Exact arithmetic on fractions. No float is used, since 0.7 as a float isn't seven tenths.
 part proofs/fractions
 
-import ./geometry { Extent, Pixels, Region, max_extent, max_number }
-import ./notation {
-  Quotient, are_digits, is_denominator, is_typed_bare, typed_fraction, typed_numeral,
-  typed_quotient, typed_ratio,
-}
+import ./geometry { Extent, Pixels, max_extent, max_number }
+import ./notation { is_denominator }
 
 pub type Numerator = Int where 0 <= it <= max_number
 
@@ -17,9 +14,6 @@ pub data Fraction { numerator: Numerator, denominator: Positive } where numerato
 
 // The fractions from `low` to `high`, including both.
 pub data Range { low: Fraction, high: Fraction } where is_at_most(low, high)
-
-// The print's shape. It doesn't have to be in lowest terms.
-pub data Ratio { width: Positive, height: Positive }
 
 pub fn is_at_most(a: Fraction, b: Fraction) -> Bool {
   i128(a.numerator) * b.denominator <= i128(b.numerator) * a.denominator
@@ -108,31 +102,6 @@ pub fn Range.middle_of(self, height: Pixels) -> Numerator {
   Int((sum + 1) / 2)
 }
 
-// Says that this has the same shape as `ratio`, and that every size of that shape is a whole
-// multiple of it.
-pub spec fn Ratio.is_unit_of(self, ratio: Ratio) -> Bool {
-  @width * ratio.height == @height * ratio.width and every crop: Region {
-    if crop.width * ratio.height == crop.height * ratio.width {
-      crop.height % @height == 0 and crop.width == crop.height / @height * @width
-    }
-  }
-}
-
-pub fn Ratio.in_lowest_terms(self) -> Ratio {
-  claim result.is_unit_of(self)
-
-  (width, height) = lowest_terms(@width, @height)
-  prove every crop: Region {
-    if crop.width * @height == crop.height * @width {
-      crop.height % height == 0 and crop.width == crop.height / height * width
-    }
-  } by {
-    is_multiple_of_lowest(@width, @height, crop.width, crop.height)
-  }
-
-  Ratio { width, height }
-}
-
 // Returns the smallest two numbers that are in the same proportion as these.
 pub fn lowest_terms(a: Positive, b: Positive) -> (Positive, Positive) {
   claim result.0 * b == result.1 * a
@@ -202,114 +171,4 @@ pub fn over_one_denominator(a: Fraction, b: Fraction) -> (Fraction, Fraction)? {
     Fraction { numerator: first.numerator * first_scale, denominator },
     Fraction { numerator: second.numerator * second_scale, denominator },
   )
-}
-
-// Writes `part` as a percentage of `whole`, to the nearest hundredth.
-pub fn percent(part: Int, whole: Pixels) -> Text {
-  require 0 <= part <= whole
-  claim every rounded: BasisPoints {
-    if -whole < 2 * (rounded * whole - part * 10_000) <= whole { result == percent_text(rounded) }
-  }
-
-  percent_text(part.mul_div(10_000, whole, :half_up) else panic("it's at most 10,000"))
-}
-
-// Hundredths of a percent.
-type BasisPoints = Int where 0 <= it <= 10_000
-
-fn percent_text(points: BasisPoints) -> Text {
-  digits = "{points / 100}.{(points % 100).zero_pad(2)}"
-  "{digits.without_trailing_zeros()}%"
-}
-
-pub Ratio is Shown {
-  fn text(self) -> Text { "{@width}:{@height}" }
-}
-
-pub Ratio is FromText {
-  misfit = "must be WIDTH:HEIGHT, both above 0, such as 35:45 or 3.5:4.5. "
-    + "There can be 18 digits a side once both sides have as many places"
-
-  fn read(text: Str) -> Ratio? {
-    claim if result is some(ratio) {
-      typed_ratio(text) is some(typed) and typed.is_worth(ratio.width, ratio.height)
-    }
-
-    claim (result is not none)
-      == (typed_ratio(text) is some(typed) and typed.fits() and typed.top.digits > 0)
-
-    (first, some(second)) = text.cut(':') else return none
-    (width, height) = try read_quotient(first, second)
-    Ratio { width: try Positive.of(width), height }
-  }
-}
-
-pub fn read_fraction(text: Str) -> Fraction? {
-  claim if result is some(fraction) {
-    typed_fraction(text) is some(typed) and typed.is_worth(fraction.numerator, fraction.denominator)
-  }
-
-  claim (result is not none) == (typed_fraction(text) is some(typed) and typed.is_share())
-
-  (numerator, denominator) = try if text.strip_suffix("%") is some(percentage) {
-    read_quotient(percentage, "100")
-  } else {
-    (top, bottom) = text.cut('/')
-    read_quotient(top, bottom else "1")
-  }
-
-  proof if typed_fraction(text) is some(typed) { share_is_kept(typed, numerator, denominator) }
-  if numerator <= denominator { Fraction { numerator, denominator } } else { none }
-}
-
-// Reads two decimals, and moves both points right until they're whole: 3.5 and 45 are 35 and 450.
-fn read_quotient(top: Str, bottom: Str) -> (Numerator, Positive)? {
-  claim if result is some((numerator, denominator)) {
-    typed_quotient(top, bottom) is some(typed) and typed.is_worth(numerator, denominator)
-  }
-
-  claim (result is not none) == (typed_quotient(top, bottom) is some(typed) and typed.fits())
-
-  places = max(decimal_places(top), decimal_places(bottom))
-  numerator = try Numerator.of(try read_shifted(top, places))
-  denominator = try Positive.of(try read_shifted(bottom, places))
-  proof if typed_quotient(top, bottom) is some(typed) { shifting_keeps_worth(typed, places) }
-  (numerator, denominator)
-}
-
-// Says that this is a decimal or a quotient other than 0, even if it's too large or long to read.
-pub fn is_bare_number(text: Str) -> Bool {
-  claim result == is_typed_bare(text)
-
-  (top, bottom) = text.cut('/')
-  if not is_decimal(top) or not is_decimal(bottom else "1") { return false }
-  proof numeral_is_zero(top)
-  top.bytes.any(byte => byte is '1'..='9')
-}
-
-pub fn is_decimal(text: Str) -> Bool {
-  claim result == (typed_numeral(text) is not none)
-
-  (whole, after_point) = text.cut('.')
-  digits = whole + (after_point else "")
-  not digits.is_empty() and digits.bytes.all(byte => byte.is_digit())
-}
-
-pub fn decimal_places(decimal: Str) -> Size { (decimal.cut('.').1 else "").size }
-
-// Reads a decimal, and moves its point right by this many places.
-pub fn read_shifted(decimal: Str, places: Size) -> Int? {
-  proved require places >= decimal_places(decimal)
-  claim if result is some(number) {
-    typed_numeral(decimal) is some(typed) and number == typed.shifted(places)
-  }
-
-  claim if typed_numeral(decimal) is some(typed) and typed.shifted(places) <= max_number {
-    result is not none
-  }
-
-  if decimal is "" | "." { return none }
-  (whole, after_point) = decimal.cut('.')
-  proof padding_shifts(whole, after_point else "", places)
-  "{whole}{(after_point else "").pad_end(places, '0')}".parse_digits(10)
 }

@@ -4,10 +4,11 @@ import cli
 import io
 import ./bounds { Bounds, GivenMargin }
 import ./conflicts
-import ./fractions { Range, Ratio }
+import ./fractions { Range }
 import ./geometry { Dimensions, Point, Rect }
 import ./margins { Margin }
 import ./prints { Dpi, Print }
+import ./ratios { Ratio }
 import ./report
 import ./requirements { Job, Quotes, all_requirements, can_be_met }
 import ./solver

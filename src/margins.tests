@@ -1,6 +1,6 @@
 import random
 import ./bounds { End }
-import ./fractions { read_fraction }
+import ./decimals { read_fraction }
 import ./model
 import ./prints { Print }
 

@@ -1,10 +1,13 @@
 // A slow, plain model of SPEC.md that tries every rectangle, and small jobs to try it on.
 import random
 import ./bounds { Bounds }
-import ./fractions { Fraction, Range, Ratio, is_at_most, percent, read_fraction }
+import ./decimals { read_fraction }
+import ./fractions { Fraction, Range, is_at_most }
 import ./geometry { Dimensions, Point, Rect }
 import ./margins { Margin }
+import ./percentages { percent }
 import ./prints { Dpi, Print, Unit }
+import ./ratios { Ratio }
 import ./requirements { Job, Quotes, Requirement }
 
 pub fn breaks(crop: Rect, job: Job, requirement: Requirement) -> Bool {

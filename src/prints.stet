@@ -1,7 +1,8 @@
 // The print, and lengths on it. They're kept in whole millionths of their unit, which is exact.
-import ./fractions { Ratio, read_shifted }
+import ./decimals { read_shifted }
 import ./geometry { Pixels }
 import ./notation { typed_print, typed_short_numeral }
+import ./ratios { Ratio }
 
 // `last_place` is the millionths that a length beside a crop is rounded to.
 pub table Unit | symbol: Str | tenths_of_mm: Int | last_place: Int {

@@ -1,7 +1,7 @@
 // Puts the answer into words.
-import ./fractions { percent }
 import ./geometry { Coordinate, Pixels, Rect }
 import ./heights { Heights, is_true_of }
+import ./percentages { percent }
 import ./requirements { Job, Requirement, RequirementSet, has_margin_above, meets }
 
 pub fn crop_text(job: Job, crop: Rect) -> Text {

@@ -1,8 +1,9 @@
 // What the photographer asks for. `meets` is the spec that the claims elsewhere are proved against.
-import ./fractions { Range, Ratio }
+import ./fractions { Range }
 import ./geometry { Coordinate, Dimensions, Pixels, Point, Rect, Region }
 import ./margins { Margin }
 import ./prints { Dpi, Print }
+import ./ratios { Ratio }
 
 // The head's box runs from crown to chin, and may stick out of the image. A requirement that's left
 // out restricts nothing.

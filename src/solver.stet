@@ -6,10 +6,11 @@
 part proofs/solver
 
 import big { Integer }
-import ./fractions { Fraction, Range, is_whole_units }
+import ./fractions { Fraction, Range }
 import ./geometry { Coordinate, Dimensions, Extent, Pixels, Rect, Region, max_extent, max_number }
 import ./lattice { Band, Line, Spot, floor_div }
 import ./margins { Margin, same_sign }
+import ./ratios { is_whole_units }
 import ./requirements {
   Job, Requirement, RequirementSet, all_requirements, can_be_met, has_margin_above, is_as_near,
   is_in_range, is_inside_by, is_placed_as_well, is_top_as_good, keeps_margin, meets, meets_each,

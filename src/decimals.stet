@@ -53,12 +53,18 @@ pub fn is_bare_number(text: Str) -> Bool {
 pub fn is_decimal(text: Str) -> Bool {
   claim result == (typed_numeral(text) is not none)
 
-  (whole, after_point) = text.cut('.')
-  digits = whole + (after_point else "")
+  (whole, decimals) = cut_at_point(text)
+  digits = whole + decimals
   not digits.is_empty() and digits.bytes.all(byte => byte.is_digit())
 }
 
-pub fn decimal_places(decimal: Str) -> Size { (decimal.cut('.').1 else "").size }
+pub fn decimal_places(decimal: Str) -> Size { cut_at_point(decimal).1.size }
+
+// Counts every digit, even a zero at either end.
+pub fn digit_count(decimal: Str) -> Int {
+  (whole, decimals) = cut_at_point(decimal)
+  whole.size + decimals.size
+}
 
 // Reads a decimal, and moves its point right by this many places.
 pub fn read_shifted(decimal: Str, places: Size) -> Int? {
@@ -72,7 +78,13 @@ pub fn read_shifted(decimal: Str, places: Size) -> Int? {
   }
 
   if decimal is "" | "." { return none }
+  (whole, decimals) = cut_at_point(decimal)
+  proof padding_shifts(whole, decimals, places)
+  "{whole}{decimals.pad_end(places, '0')}".parse_digits(10)
+}
+
+// Returns what's before the point and what's after it, which is empty if there's no point.
+fn cut_at_point(decimal: Str) -> (Str, Str) {
   (whole, after_point) = decimal.cut('.')
-  proof padding_shifts(whole, after_point else "", places)
-  "{whole}{(after_point else "").pad_end(places, '0')}".parse_digits(10)
+  (whole, after_point else "")
 }

@@ -1,5 +1,5 @@
 // The print, and lengths on it. They're kept in whole millionths of their unit, which is exact.
-import ./decimals { read_shifted }
+import ./decimals { digit_count, read_shifted }
 import ./geometry { Pixels }
 import ./notation { typed_print, typed_short_numeral }
 import ./ratios { Ratio }
@@ -116,7 +116,6 @@ pub fn read_millionths(decimal: Str) -> Millionths? {
 
   claim (result is not none) == (typed_short_numeral(decimal) is not none)
 
-  (whole, after_point) = decimal.cut('.')
-  if whole.size + (after_point else "").size > max_digits { return none }
+  if digit_count(decimal) > max_digits { return none }
   Millionths.of(try read_shifted(decimal, max_digits))
 }

@@ -7,8 +7,9 @@ part proofs/solver
 
 import big { Integer }
 import ./fractions { Fraction, Range }
-import ./geometry { Coordinate, Dimensions, Extent, Pixels, Rect, Region, max_extent, max_number }
+import ./geometry { Coordinate, Extent, Pixels, Rect, Region, max_extent, max_number }
 import ./lattice { Band, Line, Spot, floor_div }
+import ./levels { Level, any_pixel, has_pixel, levels, levels_allow, levels_in_pixels }
 import ./margins { Margin, same_sign }
 import ./ratios { is_whole_units }
 import ./requirements {
@@ -194,67 +195,21 @@ fn least_height(job: Job, kept: RequirementSet) -> Extent? {
   least
 }
 
-// A line across the photo, and the shares of the crop's height that may be below it.
-data Level { y: Coordinate, range: Range }
-
-fn eye_level(job: Job, kept: RequirementSet) -> Level? {
-  if kept.has(:eye_line) {
-    Level { y: job.eyes.y, range: job.allowed(try job.eye_line, kept) }
-  } else {
-    none
-  }
-}
-
-// What isn't headroom is below the crown.
-fn crown_level(job: Job, kept: RequirementSet) -> Level? {
-  if kept.has(:headroom) {
-    Level { y: job.head.top, range: job.allowed(try job.headroom, kept).complement() }
-  } else {
-    none
-  }
-}
-
-// Returns the eyes' level and then the crown's. If only one has a range, it stands in for both.
-fn levels(job: Job, kept: RequirementSet) -> (Level, Level)? {
-  eyes = eye_level(job, kept)
-  crown = crown_level(job, kept)
-  (try (eyes else crown), try (crown else eyes))
-}
-
-// A taller crop would need more room than the image has below the level, or above it.
-fn Level.tallest_inside(self, image: Dimensions) -> Extent {
-  claim every height: Extent {
-    if height > 0 { (height <= result) == @has_room_in(image, height) }
-  }
-
-  min(@range.low.tallest_within(image.height - @y), @range.high.complement().tallest_within(@y))
-}
-
-// A shorter crop would cut off the head below the level, or above it. Returns none if all would.
-fn Level.shortest_around(self, head: Rect) -> Extent? {
-  proved require head.top <= @y <= head.bottom()
-  claim every height: Extent {
-    (result is some(least) and least <= height) == @has_room_for(head, height)
-  }
-
-  for_chin = try @range.high.shortest_holding(head.bottom() - @y)
-  for_crown = try @range.low.complement().shortest_holding(@y - head.top)
-  max(for_chin, for_crown)
-}
-
 // Returns the top edges that put the level in its range.
-fn Level.tops(self, height: Pixels) -> Span {
-  claim result.first == @first_bottom(height) - height
-    and result.last == @last_bottom(height) - height
+fn tops_for(level: Level, height: Pixels) -> Span {
+  claim result.first == level.first_bottom(height) - height
+    and result.last == level.last_bottom(height) - height
 
   Span {
-    first: @y + @range.low.ceil_of(height) - height,
-    last: @y + @range.high.floor_of(height) - height,
+    first: level.y + level.range.low.ceil_of(height) - height,
+    last: level.y + level.range.high.floor_of(height) - height,
   }
 }
 
 // Returns the top edge that puts the level nearest the middle of its range.
-fn Level.middle_top(self, height: Pixels) -> Int { @y + @range.middle_of(height) - height }
+fn middle_top(level: Level, height: Pixels) -> Int {
+  level.y + level.range.middle_of(height) - height
+}
 
 // Returns the most units, up to `limit`, at which some whole pixel suits both levels.
 fn last_with_pixel(
@@ -276,7 +231,7 @@ fn last_with_pixel(
   }
 
   (first, second) = levels(job, kept) else return limit
-  (a, b) = (first.band(unit_height), second.band(unit_height))
+  (a, b) = (band_for(first, unit_height), band_for(second, unit_height))
   last = lattice.last_shared_column(a, b, limit)
   proof if last is some(units) {
     spec bottom = lattice.shared_row(a, b, units.value())
@@ -303,16 +258,19 @@ fn last_with_pixel(
 }
 
 // Returns the bottom edges that put the level in its range, for each number of units in the height.
-fn Level.band(self, unit_height: Pixels) -> Band {
-  claim @has_band(result, unit_height)
+fn band_for(level: Level, unit_height: Pixels) -> Band {
+  claim has_band(level, result, unit_height)
 
-  Band { low: @bottom_line(@range.low, unit_height), high: @bottom_line(@range.high, unit_height) }
+  Band {
+    low: bottom_line(level, level.range.low, unit_height),
+    high: bottom_line(level, level.range.high, unit_height),
+  }
 }
 
-fn Level.bottom_line(self, share: Fraction, unit_height: Pixels) -> Line {
+fn bottom_line(level: Level, share: Fraction, unit_height: Pixels) -> Line {
   Line {
     rise: Integer.from_i128(i128(share.numerator) * unit_height),
-    offset: Integer.from_i128(i128(@y) * share.denominator),
+    offset: Integer.from_i128(i128(level.y) * share.denominator),
     run: Integer.from_int(share.denominator),
   }
 }
@@ -344,8 +302,8 @@ fn top_edge(job: Job, height: Pixels) -> Coordinate {
   var tops = Span { first: 0, last: job.image.height - height }
   tops.intersect(Span { first: job.head.bottom() - height, last: job.head.top })
   if levels(job, all_requirements) is some((first, second)) {
-    tops.intersect(first.tops(height))
-    tops.intersect(second.tops(height))
+    tops.intersect(tops_for(first, height))
+    tops.intersect(tops_for(second, height))
   }
 
   proof levels_in_pixels(job, all_requirements, 0, height)
@@ -373,7 +331,7 @@ fn ideal_top(job: Job, height: Pixels) -> Int {
 
   // A margin doesn't move the middle of a range.
   if levels(job, all_requirements.without(:margin)) is some((first, _)) {
-    return first.middle_top(height)
+    return middle_top(first, height)
   }
 
   job.head.top - (height - job.head.height + 1) / 3

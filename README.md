@@ -167,7 +167,8 @@ These are proved for every input.
   - the margin is more than half as wide as one of your ranges
   - the margin and an end of a range have no common denominator within 10^18.
 
-**The answer,** against the requirements as src/requirements.stet states them:
+**The answer,** against the requirements as src/requirements.stet states them, and the order of
+places as src/preferences.stet states it:
 
 - The crop that's found is inside the image, holds the whole head, has exactly the ratio, and meets
   each rule that you gave for head height, eye line, headroom and resolution, with no rounding.

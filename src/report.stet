@@ -2,7 +2,9 @@
 import ./geometry { Coordinate, Pixels, Rect }
 import ./heights { Heights, is_true_of }
 import ./percentages { percent }
-import ./requirements { Job, Requirement, RequirementSet, has_margin_above, meets }
+import ./placing { lowest_safe_top }
+import ./preferences { has_margin_above }
+import ./requirements { Job, Requirement, RequirementSet, meets }
 
 pub fn crop_text(job: Job, crop: Rect) -> Text {
   proved require meets(crop.region(), job, :inside_image) and meets(crop.region(), job, :whole_head)
@@ -30,7 +32,7 @@ pub fn crop_text(job: Job, crop: Rect) -> Text {
     """
 
   // With no range, the headroom is only shown to warn that it's less than the margin.
-  if job.headroom is not none or crop.top > job.lowest_safe_top(crop.height) {
+  if job.headroom is not none or crop.top > lowest_safe_top(job, crop.height) {
     text.add("headroom:    {share_text(job, job.head.top - crop.top, crop.height)}\n")
   }
 

@@ -70,16 +70,6 @@ pub fn Job.allowed(self, range: Range, kept: RequirementSet) -> Range {
   margin.narrow(range) catch _ { panic("a job's margin suits its ranges") }
 }
 
-// Returns the lowest top edge that leaves the margin above the crown, in a crop of this height.
-pub fn Job.lowest_safe_top(self, height: Pixels) -> Int {
-  claim every top: Coordinate {
-    if top <= @head.top { (top <= result) == has_margin_above(self, top, height) }
-  }
-
-  margin = @margin else return @head.top
-  @head.top - margin.share.ceil_of(height)
-}
-
 pub spec fn meets(crop: Region, job: Job, requirement: Requirement) -> Bool {
   right = crop.left + crop.width
   bottom = crop.top + crop.height
@@ -148,54 +138,6 @@ pub spec fn meets_each(crop: Region, job: Job, set: RequirementSet) -> Bool {
 
 pub spec fn can_be_met(job: Job, set: RequirementSet) -> Bool {
   any crop: Region { meets_each(crop, job, set) }
-}
-
-// Says that a crop with this top edge has at least the margin above the crown, if there's a margin.
-pub spec fn has_margin_above(job: Job, top: Int, height: Int) -> Bool {
-  margin = job.margin else return true
-  (job.head.top - top) * margin.share.denominator >= margin.share.numerator * height
-}
-
-// Says that a crop is centered on the eyes at least as nearly as another of its size, and that its
-// top edge is at least as good. A tie goes to the right, or down.
-pub spec fn is_placed_as_well(crop: Region, other: Region, job: Job) -> Bool {
-  is_as_near(past_center(job, crop.left, crop.width), past_center(job, other.left, other.width))
-    and is_top_as_good(job, crop.top, other.top, crop.height)
-}
-
-// Of two top edges that have the margin above the crown, the one that's nearer the ideal is better.
-// Otherwise it's the one that leaves more room there.
-pub spec fn is_top_as_good(job: Job, top: Int, other: Int, height: Int) -> Bool {
-  if has_margin_above(job, top, height) and has_margin_above(job, other, height) {
-    is_as_near(past_ideal(job, top, height), past_ideal(job, other, height))
-  } else {
-    top <= other
-  }
-}
-
-// So the room above the crown only moves a crop that has no range for its headroom.
-pub proof fn headroom_has_margin_above(crop: Region, job: Job) {
-  require job.headroom is not none, meets(crop, job, :margin)
-  claim has_margin_above(job, crop.top, crop.height)
-}
-
-// How much more of a crop is to the right of the eyes than to their left.
-pub spec fn past_center(job: Job, left: Int, width: Int) -> Int {
-  (left + width - job.eyes.x) - (job.eyes.x - left)
-}
-
-// This grows as a crop moves down, and is 0 where the eye line is in the middle of its range.
-// Without one it goes by the headroom, and with neither it's 0 where a third of the spare height is
-// above the crown.
-pub spec fn past_ideal(job: Job, top: Int, height: Int) -> Int {
-  if job.eye_line is some(range) { return range.past_middle(top + height - job.eyes.y, height) }
-  if job.headroom is some(range) { return -range.past_middle(job.head.top - top, height) }
-  (height - job.head.height) - 3 * (job.head.top - top)
-}
-
-// Says that an offset is nearer to 0 than another, or is as near and not below it.
-pub spec fn is_as_near(offset: Int, other: Int) -> Bool {
-  offset.abs() < other.abs() or offset.abs() == other.abs() and offset >= other
 }
 
 // It has a bit for each requirement.

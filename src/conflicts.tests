@@ -1,4 +1,5 @@
 import random
+import ./draws
 import ./model
 
 fn names(job: Job) -> List<Text> {
@@ -58,10 +59,10 @@ test "a conflict that giving up the margin would leave is named too" {
 
 test "a crop that meets each set is found just when the set has no conflict in it" {
   set_time_limit(120s)
-  rules = each(model.Rules.all)
+  rules = each(draws.Rules.all)
   var rng = random.new(2)
   for _ in 0..300 {
-    job = model.small_job(rules, edit rng)
+    job = draws.small_job(rules, edit rng)
     conflicts = find(job)
     met = model.groups_met(job)
     for bits in 0..=all_bits {
@@ -79,10 +80,10 @@ test "a crop that meets each set is found just when the set has no conflict in i
 }
 
 test "agrees with trying rectangles in and out of the image" {
-  rules = each(model.Rules.all)
+  rules = each(draws.Rules.all)
   var rng = random.new(3)
   for _ in 0..200 {
-    job = model.small_job(rules, edit rng)
+    job = draws.small_job(rules, edit rng)
     expect find(job).map(set => set.list()) == model.conflicts(job)
   }
 }

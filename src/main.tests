@@ -1,6 +1,7 @@
 // These tests run the real main on a simulated machine.
 import random
 import server/scenarios { CommandResult, run_command }
+import ./draws
 import ./model
 import ./requirements { Requirement }
 import ./transcript
@@ -660,50 +661,12 @@ test "eyes outside the head are refused, even with no eye line" with scenarios {
   })
 }
 
-fn ends_with_unit(text: Str) -> Bool { text.ends_with("mm") or text.ends_with("in") }
-
-test "drawn jobs with a mix of rules include lengths, headroom and resolutions" {
-  var rng = random.new(4)
-  jobs =
-    List.filled_by(400, _ => transcript.with_quotes(model.small_job(:mixed, edit rng), edit rng))
-  expect jobs.count(job => job.eye_line is none and job.headroom is none) > 20
-  expect jobs.count(job => job.eye_line is not none and job.headroom is not none) > 20
-  expect jobs.count(job => ends_with_unit(job.quotes.headroom)) > 20
-  expect jobs.count(job => job.min_dpi is not none) > 20
-}
-
-test "drawn margins include lengths, and ones that move the crop or leave none" {
-  var rng = random.new(4)
-  jobs = List.filled_by(
-    1000,
-    _ => transcript.with_quotes(model.small_job(:with_margin, edit rng), edit rng),
-  )
-  expect jobs.count(job => ends_with_unit(job.quotes.margin)) > 20
-  expect jobs.count(job => conflicts.find(job).any(set => set.has(:margin))) > 20
-  expect jobs.count(job => {
-    model.best_crop(job) is some(crop) and crop != model.best_crop(Job { ..job, margin: none })
-  }) > 20
-}
-
-test "drawn margins include ones that fit above the crown in some places, or in none" {
-  var rng = random.new(4), in_some = 0, in_none = 0
-  for _ in 0..3000 {
-    job = model.small_job(:with_margin, edit rng)
-    best = model.best_crop(job) else continue
-    largest = model.crops_in_image(job, Requirement.all).filter(crop => crop.height == best.height)
-    tight = largest.count(crop => model.is_tight_at_crown(crop, job))
-    if tight == largest.size { in_none += 1 } else if tight > 0 { in_some += 1 }
-  }
-
-  expect in_some > 20 and in_none > 20
-}
-
 test "drawn small jobs get the answer that trying every rectangle gives" with scenarios {
-  rules = each(model.Rules.all)
+  rules = each(draws.Rules.all)
   with_tool(() => {
     var rng = random.new(4), solved = 0
     for _ in 0..400 {
-      job = transcript.with_quotes(model.small_job(rules, edit rng), edit rng)
+      job = transcript.with_quotes(draws.small_job(rules, edit rng), edit rng)
       run = run_command(transcript.command_line(job, edit rng))
       if model.best_crop(job) is some(crop) {
         solved += 1
@@ -720,11 +683,11 @@ test "drawn small jobs get the answer that trying every rectangle gives" with sc
 
 // These have too many rectangles to try, so the proved searches say what should be printed.
 test "drawn photos, up to the largest size, have their answers printed exactly" with scenarios {
-  rules = each(model.Rules.all)
+  rules = each(draws.Rules.all)
   with_tool(() => {
     var rng = random.new(5), solved = 0
     for _ in 0..400 {
-      job = transcript.with_quotes(model.photo_job(rules, edit rng), edit rng)
+      job = transcript.with_quotes(draws.photo_job(rules, edit rng), edit rng)
       run = run_command(transcript.command_line(job, edit rng))
       if solver.largest_crop(job) is some(crop) {
         solved += 1

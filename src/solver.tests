@@ -1,4 +1,5 @@
 import random
+import ./draws
 import ./model
 
 pub fn crop_box(job: Job) -> Text { largest_crop(job)?.text() else "none" }
@@ -41,7 +42,7 @@ test "a margin moves ends of 0 and 1 too, but not the image's edges" {
 fn narrow_range(part: Int, height: Int, edit rng: random.Rng) -> Range {
   denominator = 20 + rng.below(2000)
   numerator = part * denominator / height
-  model.range_of(
+  draws.range_of(
     Fraction { numerator, denominator },
     Fraction { numerator: numerator + rng.below(3), denominator },
   )
@@ -84,10 +85,10 @@ test "agrees with trying each height, when the eye line and the headroom seldom 
 }
 
 test "agrees with trying every rectangle" {
-  rules = each(model.Rules.all)
+  rules = each(draws.Rules.all)
   var rng = random.new(1), solved = 0
   for _ in 0..3000 {
-    job = model.small_job(rules, edit rng)
+    job = draws.small_job(rules, edit rng)
     crop = largest_crop(job)
     expect crop == model.best_crop(job)
     if crop is not none { solved += 1 }

@@ -2,6 +2,7 @@ import random
 import ./model
 import ./numbers { DrawnDecimal, draw_decimal, is_worth, scaled }
 import ./ratios { Ratio }
+import ./samples { read_range }
 
 // Reads a range as a job with no print does.
 fn Range.read(text: Str) -> Range? {
@@ -68,10 +69,10 @@ test "any range can be typed" (range: Range) {
 }
 
 test "a range has two ends, or one for an exact value" {
-  expect model.range_text(model.read_range("0.5-11/16")) == "50%-68.75%"
-  expect model.range_text(model.read_range("32/45-36/45")) == "32/45-80%"
-  expect model.range_text(model.read_range("0-1")) == "0%-100%"
-  expect model.range_text(model.read_range("2/3")) == "2/3"
+  expect model.range_text(read_range("0.5-11/16")) == "50%-68.75%"
+  expect model.range_text(read_range("32/45-36/45")) == "32/45-80%"
+  expect model.range_text(read_range("0-1")) == "0%-100%"
+  expect model.range_text(read_range("2/3")) == "2/3"
 }
 
 test "a range that falls or lacks an end is refused" {

@@ -1,51 +1,57 @@
 import random
 import ./draws
 import ./model
+import ./samples { Sample, passport }
 
-fn names(job: Job) -> List<Text> {
-  find(job).map(set => set.list().map(requirement => requirement.name).join(" "))
+fn names(sample: Sample) -> List<Text> {
+  find(sample.job()).map(set => set.list().map(requirement => requirement.name).join(" "))
 }
 
-test "a job that has a crop has no conflict" {
-  job = model.job("3000x4000", "1000x1400+1000+900", "1500,1550", "35:45", "70%-80%", "50%-70%")
-  expect names(job).is_empty()
-}
+test "a job that has a crop has no conflict" { expect names(passport).is_empty() }
 
 test "a head that's cut off" {
-  job = model.job("3000x4000", "1000x1400+1000-1", "1500,650", "35:45", "70%-80%", "50%-70%")
-  expect names(job) == ["inside_image whole_head"]
+  sample = Sample { ..passport, head: "1000x1400+1000-1", eyes: "1500,650" }
+  expect names(sample) == ["inside_image whole_head"]
 }
 
 test "too little room above the head" {
-  job = model.job("3000x4000", "1000x1400+1000+10", "1500,500", "35:45", "70%-80%", "50%-70%")
-  expect names(job) == ["inside_image head_height eye_line"]
+  sample = Sample { ..passport, head: "1000x1400+1000+10", eyes: "1500,500" }
+  expect names(sample) == ["inside_image head_height eye_line"]
 }
 
 test "a head that's too wide for the print, in any image" {
-  job = model.job("3000x4000", "1600x1400+700+900", "1500,1550", "35:45", "70%-80%", "50%-70%")
-  expect names(job) == ["whole_head ratio head_height"]
+  sample = Sample { ..passport, head: "1600x1400+700+900" }
+  expect names(sample) == ["whole_head ratio head_height"]
 }
 
 test "a ratio that no whole number of pixels in the image has" {
-  job = model.job("3000x4000", "1000x1400+1000+900", "1500,1550", "3001:4000", "0-1", "0-1")
-  expect names(job) == ["inside_image ratio"]
+  sample = Sample { ..passport, ratio: "3001:4000", head_height: "0-1", eye_line: "0-1" }
+  expect names(sample) == ["inside_image ratio"]
 }
 
 test "a head height that no whole number of pixels gives" {
-  job = model.job("3000x4000", "1000x1400+1000+900", "1500,1550", "35:45", "75%", "50%-70%")
-  expect names(job) == ["head_height"]
+  sample = Sample { ..passport, head_height: "75%" }
+  expect names(sample) == ["head_height"]
 }
 
 test "separate causes are all named" {
-  job = model.job("3000x4000", "1600x1400+700-1", "1500,650", "35:45", "70%-80%", "50%-70%")
-  expect names(job) == ["inside_image whole_head", "whole_head ratio head_height"]
+  sample = Sample { ..passport, head: "1600x1400+700-1", eyes: "1500,650" }
+  expect names(sample) == ["inside_image whole_head", "whole_head ratio head_height"]
 }
 
 test "a margin is named just in the conflicts that wouldn't be there without it" {
   // The head needs a crop of at least 1750 px, or 1773 with the margin.
   names_by_height = [1749, 1772, 1773].map(height => {
-    job = model.job("3000x{height}", "1000x1400+1000+100", "1500,750", "1:1", "70%-80%", "0-1")
-    names(model.with_margin(job, "1%"))
+    sample = Sample {
+      image: "3000x{height}",
+      head: "1000x1400+1000+100",
+      eyes: "1500,750",
+      head_height: "70%-80%",
+      eye_line: "0-1",
+      margin: "1%",
+    }
+
+    names(sample)
   })
 
   expect names_by_height == [["inside_image head_height"], ["inside_image head_height margin"], []]
@@ -53,8 +59,16 @@ test "a margin is named just in the conflicts that wouldn't be there without it"
 
 test "a conflict that giving up the margin would leave is named too" {
   // The margin leaves just 75%, and no whole number of pixels gives that.
-  job = model.job("3000x1749", "1000x1400+1000+100", "1500,750", "1:1", "70%-80%", "0-1")
-  expect names(model.with_margin(job, "5%")) == ["inside_image head_height", "head_height margin"]
+  sample = Sample {
+    image: "3000x1749",
+    head: "1000x1400+1000+100",
+    eyes: "1500,750",
+    head_height: "70%-80%",
+    eye_line: "0-1",
+    margin: "5%",
+  }
+
+  expect names(sample) == ["inside_image head_height", "head_height margin"]
 }
 
 test "a crop that meets each set is found just when the set has no conflict in it" {
@@ -91,26 +105,34 @@ test "agrees with trying rectangles in and out of the image" {
 test "requirements don't conflict just because the crop that meets them is enormous" {
   // A height of 9 * 10^18 px suits both this ratio and this eye line.
   two_thirds = "0.666666666666666667"
-  job = model.job("3000x4000", "1000x1400+1000+900", "1500,1550", "35:45", "0-1", two_thirds)
-  expect names(job) == ["inside_image eye_line"]
+  sample = Sample { ..passport, head_height: "0-1", eye_line: two_thirds }
+  expect names(sample) == ["inside_image eye_line"]
 }
 
 test "a head height that needs an enormous crop is stopped by the image" {
   tiny = "0.000000000000000001"
-  job = model.job("3000x4000", "1000x1400+1000+900", "1500,1550", "1:1", tiny, "0-1")
-  expect names(job) == ["inside_image head_height"]
+  sample = Sample { ..passport, ratio: "1:1", head_height: tiny, eye_line: "0-1" }
+  expect names(sample) == ["inside_image head_height"]
 }
 
 test "an eye line and a headroom that leave no room for the forehead conflict" {
-  job = model.job("3000x4000", "1000x1400+1000+900", "1500,1550", "35:45", "0-1", "60%-70%")
-  expect names(Job { ..job, headroom: model.read_range("40%-50%") }).has("eye_line headroom")
+  sample = Sample { ..passport, head_height: "0-1", eye_line: "60%-70%", headroom: "40%-50%" }
+  expect names(sample).has("eye_line headroom")
 }
 
 test "an eye line and a headroom don't conflict just because they need an enormous crop" {
   // They leave 1 / (10^18 * (10^18 - 1)) of the height for the forehead, which is 10^18 px tall.
   most = Int(10).pow(18)
-  job = model.job("1x{most}", "1x{most}+0+0", "0,{most}", "1:1", "0-1", "{most - 2}/{most - 1}-1")
-  expect names(Job { ..job, headroom: model.read_range("1/{most}-1") }) == [
+  sample = Sample {
+    image: "1x{most}",
+    head: "1x{most}+0+0",
+    eyes: "0,{most}",
+    head_height: "0-1",
+    eye_line: "{most - 2}/{most - 1}-1",
+    headroom: "1/{most}-1",
+  }
+
+  expect names(sample) == [
     "inside_image whole_head ratio",
     "inside_image ratio head_height",
     "inside_image eye_line",

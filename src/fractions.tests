@@ -1,6 +1,6 @@
-import ./model
+import ./samples { read_range }
 
-fn middle(range: Str, height: Pixels) -> Int { model.read_range(range).middle_of(height) }
+fn middle(range: Str, height: Pixels) -> Int { read_range(range).middle_of(height) }
 
 test middle {
   "50%-70%", 819                       => 491   // 491.4

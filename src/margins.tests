@@ -1,13 +1,12 @@
 import random
 import ./bounds { End }
-import ./decimals { read_fraction }
 import ./model
 import ./prints { Print }
+import ./samples { read_margin, read_range }
 
 // Returns what a margin leaves of a range, or else why it doesn't suit it.
 fn narrowed(range: Str, margin: Str) -> Text {
-  share = read_fraction(margin) else panic("a bad margin")
-  inner = Margin { share }.narrow(model.read_range(range)) catch e { return e.name }
+  inner = read_margin(margin).narrow(read_range(range)) catch e { return e.name }
   model.range_text(inner)
 }
 

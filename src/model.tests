@@ -1,13 +1,9 @@
 // A slow, plain model of SPEC.md that tries every rectangle.
-import ./bounds { Bounds }
-import ./decimals { read_fraction }
 import ./fractions { Fraction, Range, is_at_most }
-import ./geometry { Dimensions, Point, Rect }
-import ./margins { Margin }
+import ./geometry { Rect }
 import ./percentages { percent }
 import ./prints { Print }
-import ./ratios { Ratio }
-import ./requirements { Job, Quotes, Requirement }
+import ./requirements { Job, Requirement }
 
 pub fn breaks(crop: Rect, job: Job, requirement: Requirement) -> Bool {
   match requirement {
@@ -198,28 +194,6 @@ fn telling_rectangles(job: Job) -> List<Rect> {
   }
 
   rectangles
-}
-
-// Makes a job from its numbers as they're typed.
-pub fn job(image: Str, head: Str, eyes: Str, ratio: Str, head_height: Str, eye_line: Str) -> Job {
-  Job {
-    image: Dimensions.read(image) else panic("a bad image"),
-    head: Rect.read(head) else panic("a bad head"),
-    eyes: Point.read(eyes) else panic("bad eyes"),
-    ratio: Ratio.read(ratio) else panic("a bad ratio"),
-    head_height: read_range(head_height),
-    eye_line: read_range(eye_line),
-    quotes: Quotes { head_height, eye_line },
-  }
-}
-
-pub fn with_margin(plain: Job, margin: Str) -> Job {
-  share = read_fraction(margin) else panic("a bad margin")
-  Job { ..plain, margin: Margin { share }, quotes: Quotes { ..plain.quotes, margin } }
-}
-
-pub fn read_range(text: Str) -> Range {
-  (Bounds.read(text) else panic("a bad range")).on(none) catch e { panic("{e.message}") }
 }
 
 // These two write shares exactly, so that a test can compare them as text.

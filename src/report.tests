@@ -1,14 +1,13 @@
 import ./conflicts
-import ./model
+import ./samples { Sample, passport }
 
-fn passport(head: Str, eyes: Str, head_height: Str) -> Job {
-  model.job("3000x4000", head, eyes, "35:45", head_height, "50%-70%")
+fn why_not(sample: Sample) -> Text {
+  job = sample.job()
+  conflicts_text(job, conflicts.find(job))
 }
 
-fn why_not(job: Job) -> Text { conflicts_text(job, conflicts.find(job)) }
-
 test "a crop is shown with its measurements" {
-  job = passport("1000x1400+1000+900", "1500,1550", "70%-80%")
+  job = passport.job()
   expect crop_text(job, Rect { left: 723, top: 751, width: 1554, height: 1998 }) == """
     crop:        1554x1998+723+751
     edges:       left 723, top 751, right 2277, bottom 2749
@@ -19,7 +18,7 @@ test "a crop is shown with its measurements" {
 }
 
 test "a single requirement is named alone" {
-  expect why_not(passport("1000x1400+1000+900", "1500,1550", "75%")) == """
+  expect why_not(Sample { ..passport, head_height: "75%" }) == """
     No crop is possible.
 
     This requirement can't be met:
@@ -29,7 +28,7 @@ test "a single requirement is named alone" {
 }
 
 test "each conflict has its own paragraph" {
-  expect why_not(passport("1600x1400+700+10", "1500,500", "70%-80%")) == """
+  expect why_not(Sample { ..passport, head: "1600x1400+700+10", eyes: "1500,500" }) == """
     No crop is possible.
 
     These requirements can't be met together:
@@ -54,8 +53,16 @@ test "each conflict has its own paragraph" {
 }
 
 test "a conflict that the margin causes quotes the range as typed, and says what's left of it" {
-  job = model.job("3000x1760", "1000x1400+1000+100", "1500,750", "1:1", "70%-80%", "0-1")
-  expect why_not(model.with_margin(job, "1%")) == """
+  sample = Sample {
+    image: "3000x1760",
+    head: "1000x1400+1000+100",
+    eyes: "1500,750",
+    head_height: "70%-80%",
+    eye_line: "0-1",
+    margin: "1%",
+  }
+
+  expect why_not(sample) == """
     No crop is possible.
 
     These requirements can't be met together:
@@ -68,7 +75,7 @@ test "a conflict that the margin causes quotes the range as typed, and says what
 
 test "the head height is turned into heights of crop" {
   texts = ["0", "0-80%", "70%", "2/3-3/4"].map(range => {
-    job = passport("1000x1400+1000+900", "1500,1550", range)
+    job = Sample { ..passport, head_height: range }.job()
     heights_text(heights.for_head(job.head.height, job.head_height))
   })
 
@@ -81,11 +88,11 @@ test "the head height is turned into heights of crop" {
 }
 
 test "a height beyond the largest size is still given in full" {
-  expect why_not(passport("1000x1400+1000+900", "1500,1550", "0.000000000000000001"))
+  expect why_not(Sample { ..passport, head_height: "0.000000000000000001" })
     .contains("needs a crop exactly 1400000000000000000000 px tall\n")
 }
 
 test "eyes outside the image aren't given a negative distance" {
-  expect why_not(passport("1000x1400+1000-700", "1500,-50", "70%-80%"))
+  expect why_not(Sample { ..passport, head: "1000x1400+1000-700", eyes: "1500,-50" })
     .contains("inside the image: it is 3000x4000 px, and the eyes are outside it\n")
 }

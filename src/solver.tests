@@ -1,41 +1,67 @@
 import random
 import ./draws
 import ./model
+import ./samples { Sample, passport }
 
-pub fn crop_box(job: Job) -> Text { largest_crop(job)?.text() else "none" }
+pub fn crop_box(sample: Sample) -> Text { largest_crop(sample.job())?.text() else "none" }
 
 test "a passport photo is as large as the head height allows" {
-  job = model.job("3000x4000", "1000x1400+1000+900", "1500,1550", "35:45", "70%-80%", "50%-70%")
-  expect crop_box(job) == "1554x1998+723+751"
+  expect crop_box(passport) == "1554x1998+723+751"
 }
 
 test "both ends of a range are allowed" {
-  job = model.job("100x100", "10x70+45+10", "50,40", "1:1", "0.7", "0.6")
-  expect crop_box(job) == "100x100+0+0"
+  sample = Sample {
+    image: "100x100",
+    head: "10x70+45+10",
+    eyes: "50,40",
+    head_height: "0.7",
+    eye_line: "0.6",
+  }
+
+  expect crop_box(sample) == "100x100+0+0"
 }
 
 test "a size is passed over if its eye line falls between two pixels" {
   // The range has 48/95, and no whole pixel at any height from 96 to 100.
-  job = model.job("100x100", "10x10+45+45", "50,50", "1:1", "0-1", "50.52%-50.53%")
-  expect crop_box(job) == "95x95+3+3"
+  sample = Sample {
+    image: "100x100",
+    head: "10x10+45+45",
+    eyes: "50,50",
+    head_height: "0-1",
+    eye_line: "50.52%-50.53%",
+  }
+
+  expect crop_box(sample) == "95x95+3+3"
 }
 
 test "a margin makes the crop smaller, and can be met exactly" {
-  job = model.job("3000x4000", "1000x1400+1000+900", "1500,1550", "35:45", "70%-80%", "50%-70%")
-  expect crop_box(model.with_margin(job, "1%")) == "1533x1971+734+762"
-  expect crop_box(model.with_margin(job, "0")) == crop_box(job)
+  expect crop_box(Sample { ..passport, margin: "1%" }) == "1533x1971+734+762"
+  expect crop_box(Sample { ..passport, margin: "0" }) == crop_box(passport)
 
-  square = model.job("200x200", "10x70+95+60", "100,90", "1:1", "60%-80%", "50%-70%")
-  expect crop_box(model.with_margin(square, "10%")) == "100x100+50+50"
+  square = Sample {
+    image: "200x200",
+    head: "10x70+95+60",
+    eyes: "100,90",
+    head_height: "60%-80%",
+    eye_line: "50%-70%",
+  }
+
+  expect crop_box(Sample { ..square, margin: "10%" }) == "100x100+50+50"
 }
 
 test "a margin moves ends of 0 and 1 too, but not the image's edges" {
-  job = model.job("100x100", "10x10+45+0", "50,5", "1:1", "0-1", "0-1")
-  expect crop_box(model.with_margin(job, "5%")) == "100x100+0+0"
-  expect crop_box(model.with_margin(job, "10%")) == "50x50+25+0"
-  expect crop_box(model.with_margin(Job { ..job, eye_line: none }, "20%")) == "50x50+25+0"
-  expect crop_box(model.with_margin(Job { ..job, headroom: model.read_range("0-1") }, "1%"))
-    == "none"
+  sample = Sample {
+    image: "100x100",
+    head: "10x10+45+0",
+    eyes: "50,5",
+    head_height: "0-1",
+    eye_line: "0-1",
+  }
+
+  expect crop_box(Sample { ..sample, margin: "5%" }) == "100x100+0+0"
+  expect crop_box(Sample { ..sample, margin: "10%" }) == "50x50+25+0"
+  expect crop_box(Sample { ..sample, eye_line: none, margin: "20%" }) == "50x50+25+0"
+  expect crop_box(Sample { ..sample, headroom: "0-1", margin: "1%" }) == "none"
 }
 
 // Draws a range that's a few pixels wide at most, and is near this share of this height.
@@ -67,8 +93,16 @@ test "agrees with trying each height, when the eye line and the headroom seldom 
     drop = rng.below(11)
     height = 60 + rng.below(200)
     above = rng.below(height / 2)
+    photo = Sample {
+      image: "300x300",
+      head: "1x10+0+130",
+      eyes: "0,{130 + drop}",
+      ratio: "1:{1 + rng.below(3)}",
+      head_height: "0-1",
+    }
+
     job = Job {
-      ..model.job("300x300", "1x10+0+130", "0,{130 + drop}", "1:{1 + rng.below(3)}", "0-1", "0-1"),
+      ..photo.job(),
       eye_line: narrow_range(height - above - drop, height + 1, edit rng),
       headroom: narrow_range(above, height, edit rng),
     }

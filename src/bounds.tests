@@ -1,46 +1,48 @@
 import random
-import ./model
-import ./numbers { DrawnDecimal, draw_decimal, is_worth, scaled }
+import ./numbers { DrawnDecimal, Ends, draw_decimal, ends_of, is_worth, scaled, spellings }
 import ./ratios { Ratio }
-import ./samples { read_range }
+import ./samples { read_range, try_read_range }
 
-// Reads a range as a job with no print does.
-fn Range.read(text: Str) -> Range? {
-  (try Bounds.read(text)).on(none) catch _ { return none }
+fn range_on(text: Str, print: Str) -> Range {
+  bounds = Bounds.read(text) else panic("a malformed range")
+  bounds.on(Print.read(print))
 }
 
-// Returns the two shares that a range comes to on a print, or else what's wrong with it.
-fn converted(text: Str, print: Str) -> Text {
-  bounds = Bounds.read(text) else return "refused"
-  range = bounds.on(Print.read(print)) catch e { return e.name }
-  "{model.share_text(range.low)} to {model.share_text(range.high)}"
+fn shares_on(text: Str, print: Str) -> Ends { ends_of(range_on(text, print)) }
+
+test shares_on {
+  "9mm-36mm", "35x45mm"     => ((1, 5), (4, 5))
+  "36mm", "35x45mm"         => ((4, 5), (4, 5))
+  "0mm-45mm", "35x45mm"     => ((0, 1), (1, 1))
+  "1in-38.1mm", "2x2in"     => ((1, 2), (3, 4))
+  ".5in-2in", "50.8x50.8mm" => ((1, 4), (1, 1))
+  "4.5mm-10%", "35x45mm"    => ((1, 10), (1, 10))
+  "50%-36mm", "35x45mm"     => ((1, 2), (4, 5))
+  "0-36mm", "35x45mm"       => ((0, 1), (4, 5))
+  "0.0/3-36mm", "35x45mm"   => ((0, 1), (4, 5))
+  "9mm-100%", "35x45mm"     => ((1, 5), (1, 1))
+  "0.5-80%", "35x45mm"      => ((1, 2), (4, 5))
+  "70%-80%", ""             => ((7, 10), (4, 5))
 }
 
-test converted {
-  "9mm-36mm", "35x45mm"      => "20% to 80%"
-  "36mm", "35x45mm"          => "80% to 80%"
-  "0mm-45mm", "35x45mm"      => "0% to 100%"
-  "1in-38.1mm", "2x2in"      => "50% to 75%"
-  ".5in-2in", "50.8x50.8mm"  => "25% to 100%"
-  "4.5mm-10%", "35x45mm"     => "10% to 10%"
-  "50%-36mm", "35x45mm"      => "50% to 80%"
-  "0-36mm", "35x45mm"        => "0% to 80%"
-  "0.0/3-36mm", "35x45mm"    => "0% to 80%"
-  "9mm-100%", "35x45mm"      => "20% to 100%"
-  "0.5-80%", "35x45mm"       => "50% to 80%"
-  "0.5-36mm", "35x45mm"      => "no_unit"
-  "32-36mm", "35x45mm"       => "no_unit"
-  "50mm-0.4", "35x45mm"      => "no_unit"
-  "1mm-0", "35x45mm"         => "falls"
-  "70%-80%", ""              => "70% to 80%"
-  "70%-36mm", ""             => "no_print"
-  "0mm-100%", ""             => "no_print"
-  "0mm-1", ""                => "no_unit_or_print"
-  "1mm-45.0001mm", "35x45mm" => "too_long"
-  "1.772in", "35x45mm"       => "too_long"
-  "4.50001mm-10%", "35x45mm" => "falls"
-  "1in-25.3999mm", "2x2in"   => "falls"
-  "0.8-0.7", ""              => "falls"
+fn problem_on(text: Str, print: Str) -> Problem? {
+  _ = range_on(text, print) catch e { return e }
+  none
+}
+
+test problem_on {
+  "0.5-36mm", "35x45mm"      => :no_unit
+  "32-36mm", "35x45mm"       => :no_unit
+  "50mm-0.4", "35x45mm"      => :no_unit
+  "1mm-0", "35x45mm"         => :falls
+  "70%-36mm", ""             => :no_print
+  "0mm-100%", ""             => :no_print
+  "0mm-1", ""                => :no_unit_or_print
+  "1mm-45.0001mm", "35x45mm" => :too_long
+  "1.772in", "35x45mm"       => :too_long
+  "4.50001mm-10%", "35x45mm" => :falls
+  "1in-25.3999mm", "2x2in"   => :falls
+  "0.8-0.7", ""              => :falls
 }
 
 test "a length that's malformed, or has more than six digits, is refused" {
@@ -63,20 +65,24 @@ test "a range is shown as it was typed" {
 }
 
 test "any range can be typed" (range: Range) {
-  again = Range.read(model.range_text(range))
-  expect is_worth(again?.low, range.low.numerator, range.low.denominator)
-  expect is_worth(again?.high, range.high.numerator, range.high.denominator)
+  for low in spellings(range.low) {
+    for high in spellings(range.high) {
+      expect ends_of(read_range("{low}-{high}")) == ends_of(range)
+    }
+
+    expect ends_of(read_range(low)) == ends_of(Range { low: range.low, high: range.low })
+  }
 }
 
 test "a range has two ends, or one for an exact value" {
-  expect model.range_text(read_range("0.5-11/16")) == "50%-68.75%"
-  expect model.range_text(read_range("32/45-36/45")) == "32/45-80%"
-  expect model.range_text(read_range("0-1")) == "0%-100%"
-  expect model.range_text(read_range("2/3")) == "2/3"
+  expect ends_of(read_range("0.5-11/16")) == ((1, 2), (11, 16))
+  expect ends_of(read_range("32/45-36/45")) == ((32, 45), (4, 5))
+  expect ends_of(read_range("0-1")) == ((0, 1), (1, 1))
+  expect ends_of(read_range("2/3")) == ((2, 3), (2, 3))
 }
 
 test "a range that falls or lacks an end is refused" {
-  expect Range.read(each("0.8-0.7", "70-80%", "-0.7", "0.7-", "0.1-0.2-0.3")) is none
+  expect try_read_range(each("0.8-0.7", "70-80%", "-0.7", "0.7-", "0.1-0.2-0.3")) is none
 }
 
 type Notation = decimal | percentage | quotient
@@ -98,12 +104,12 @@ test "a drawn fraction is read exactly, or else is above 1 or too long" (seed: u
       if scaled(top, bottom) is some((numerator, denominator))
           and denominator > 0
           and numerator <= denominator {
-        expect is_worth(Range.read(text)?.low, numerator, denominator)
-        expect is_worth(Range.read(text)?.high, numerator, denominator)
-        expect is_worth(Range.read("{text}-1")?.low, numerator, denominator)
-        expect is_worth(Range.read("0-{text}")?.high, numerator, denominator)
+        expect is_worth(try_read_range(text)?.low, numerator, denominator)
+        expect is_worth(try_read_range(text)?.high, numerator, denominator)
+        expect is_worth(try_read_range("{text}-1")?.low, numerator, denominator)
+        expect is_worth(try_read_range("0-{text}")?.high, numerator, denominator)
       } else {
-        expect Range.read(text) is none
+        expect try_read_range(text) is none
       }
     }
   }
@@ -127,18 +133,19 @@ test "a drawn number that keeps to what a refusal asks for isn't refused" (seed:
     a = draw_decimal(edit rng)
     b = draw_decimal(edit rng)
     if a.places <= stated(Bounds.misfit, "places in a decimal") and a.digits <= ten_to(a.places) {
-      expect Range.read(a.text) is not none
+      expect try_read_range(a.text) is not none
     }
 
     if a.places <= stated(Bounds.misfit, "places in a percentage")
         and a.digits <= ten_to(a.places + 2) {
-      expect Range.read("{a.text}%") is not none
+      expect try_read_range("{a.text}%") is not none
     }
 
     if a.digits == 0 or b.digits == 0 { continue }
     if digits_a_side(a, b) <= stated(Bounds.misfit, side_limit) {
       // One of these is at most 1.
-      expect (Range.read("{a.text}/{b.text}") else Range.read("{b.text}/{a.text}")) is not none
+      expect (try_read_range("{a.text}/{b.text}") else try_read_range("{b.text}/{a.text}"))
+        is not none
     }
 
     if digits_a_side(a, b) <= stated(Ratio.misfit, side_limit) {

@@ -1,5 +1,4 @@
-import ./model
-import ./numbers { is_worth }
+import ./numbers { is_worth, spellings }
 
 test "a fraction can be a decimal, a percentage or a quotient" {
   text = each("0.7", ".70", "70%", "70.0%", "7/10", "31.5/45", "1.75/2.5", "7./10")
@@ -28,9 +27,7 @@ test "a percentage can have 16 places, since it's a quotient of 100" {
 }
 
 test "any fraction can be typed" (fraction: Fraction) {
-  expect is_worth(
-    read_fraction(model.share_text(fraction)),
-    fraction.numerator,
-    fraction.denominator,
-  )
+  for text in spellings(fraction) {
+    expect is_worth(read_fraction(text), fraction.numerator, fraction.denominator)
+  }
 }

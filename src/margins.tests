@@ -1,36 +1,47 @@
 import random
 import ./bounds { End }
-import ./model
+import ./numbers { Ends, ends_of }
 import ./prints { Print }
 import ./samples { read_margin, read_range }
 
-// Returns what a margin leaves of a range, or else why it doesn't suit it.
-fn narrowed(range: Str, margin: Str) -> Text {
-  inner = read_margin(margin).narrow(read_range(range)) catch e { return e.name }
-  model.range_text(inner)
+fn narrowed(range: Str, margin: Str) -> Range { read_margin(margin).narrow(read_range(range)) }
+
+fn inner_ends(range: Str, margin: Str) -> Ends { ends_of(narrowed(range, margin)) }
+
+test inner_ends {
+  "70%-80%", "1%"       => ((71, 100), (79, 100))
+  "32/45-36/45", "1/90" => ((13, 18), (71, 90))
+  "0-1", "0.1"          => ((1, 10), (9, 10))
+  "70%-80%", "0"        => ((7, 10), (4, 5))
+  "75%", "0"            => ((3, 4), (3, 4))
+  "70%-80%", "5%"       => ((3, 4), (3, 4))
+  "0-1", "1/2"          => ((1, 2), (1, 2))
 }
 
-test narrowed {
-  "70%-80%", "1%"       => "71%-79%"
-  "32/45-36/45", "1/90" => "65/90-71/90"
-  "0-1", "0.1"          => "10%-90%"
-  "70%-80%", "0"        => "70%-80%"
-  "75%", "0"            => "75%"
-  "70%-80%", "5%"       => "75%"
-  "0-1", "1/2"          => "50%"
-  "70%-80%", "5.0001%"  => "too_wide"
-  "75%", "0.000001"     => "too_wide"
-  "0-1%", "2%"          => "too_wide"
-  "99%-1", "2%"         => "too_wide"
-  "0-1", "1"            => "too_wide"
+fn misfit(range: Str, margin: Str) -> Misfit? {
+  _ = narrowed(range, margin) catch e { return e }
+  none
+}
+
+test misfit {
+  "70%-80%", "5.0001%" => :too_wide
+  "75%", "0.000001"    => :too_wide
+  "0-1%", "2%"         => :too_wide
+  "99%-1", "2%"        => :too_wide
+  "0-1", "1"           => :too_wide
+}
+
+test "an end and the margin are combined over their least common denominator" {
+  expect narrowed("32/45-36/45", "1/90") == read_range("65/90-71/90")
+  expect narrowed("0.500000000000000000-1", "1/7") == read_range("9/14-6/7")
 }
 
 test "the longest numbers are combined exactly, if they have a denominator in common" {
   expect narrowed("0.111111111111111111-0.999999999999999999", "0.000000000000000001")
-    == "111111111111111112/1000000000000000000-999999999999999998/1000000000000000000"
-  expect narrowed("1/999999999999999999-1", "0.000000000000000000") == "1/999999999999999999-100%"
-  expect narrowed("0.500000000000000000-1", "1/7") == "9/14-6/7"
-  expect narrowed(each("0.111111111111111111-1", "0-0.999999999999999999"), "1/7") == "too_fine"
+    == read_range("0.111111111111111112-0.999999999999999998")
+  expect narrowed("1/999999999999999999-1", "0.000000000000000000")
+    == read_range("1/999999999999999999-1")
+  expect misfit(each("0.111111111111111111-1", "0-0.999999999999999999"), "1/7") == :too_fine
 }
 
 // Draws a length, a decimal, a percentage or a quotient that's as long as README.md calls safe.

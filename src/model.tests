@@ -1,7 +1,6 @@
 // A slow, plain model of SPEC.md that tries every rectangle.
-import ./fractions { Fraction, Range, is_at_most }
+import ./fractions { Fraction, Range }
 import ./geometry { Rect }
-import ./percentages { percent }
 import ./prints { Print }
 import ./requirements { Job, Requirement }
 
@@ -194,16 +193,4 @@ fn telling_rectangles(job: Job) -> List<Rect> {
   }
 
   rectangles
-}
-
-// These two write shares exactly, so that a test can compare them as text.
-pub fn range_text(range: Range) -> Text {
-  (low, high) = (share_text(range.low), share_text(range.high))
-  if is_at_most(range.high, range.low) { low } else { "{low}-{high}" }
-}
-
-pub fn share_text(share: Fraction) -> Text {
-  Fraction { numerator, denominator } = share
-  if i128(numerator) * 10_000 % denominator == 0 { return percent(numerator, denominator) }
-  "{numerator}/{denominator}"
 }

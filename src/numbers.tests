@@ -1,9 +1,30 @@
 // Helpers for the tests of numbers. None of them calls the code that they check.
 import random
-import ./fractions { Fraction }
+import ./fractions { Fraction, Range }
 
 pub fn is_worth(fraction: Fraction?, numerator: Int, denominator: Int) -> Bool {
   fraction is some(it) and i128(it.numerator) * denominator == i128(numerator) * it.denominator
+}
+
+// A range's low end and then its high one, each as a numerator and a denominator.
+pub type Ends = ((Int, Int), (Int, Int))
+
+// These are in lowest terms, so that ranges of the same value give the same numbers.
+pub fn ends_of(range: Range) -> Ends { (reduced(range.low), reduced(range.high)) }
+
+fn reduced(fraction: Fraction) -> (Int, Int) {
+  divisor = fraction.numerator.gcd(fraction.denominator)
+  (fraction.numerator / divisor, fraction.denominator / divisor)
+}
+
+// Lists ways to type a fraction: as a quotient, and as a percentage if two places give it exactly.
+pub fn spellings(fraction: Fraction) -> List<Text> {
+  Fraction { numerator, denominator } = fraction
+  quotient = "{numerator}/{denominator}"
+  if i128(numerator) * 10_000 % denominator != 0 { return [quotient] }
+  points = Int(i128(numerator) * 10_000 / denominator)
+  percentage = "{points / 100}.{(points % 100).zero_pad(2)}"
+  [quotient, "{percentage.without_trailing_zeros()}%"]
 }
 
 // A decimal as it's typed, which is worth digits / 10^places.

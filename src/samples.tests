@@ -47,8 +47,11 @@ pub fn Sample.job(self) -> Job {
   }
 }
 
-pub fn read_range(text: Str) -> Range {
-  (Bounds.read(text) else panic("a bad range")).on(none) catch e { panic("{e.message}") }
+pub fn read_range(text: Str) -> Range { try_read_range(text) else panic("a bad range") }
+
+// Returns none if a job with no print would refuse the range.
+pub fn try_read_range(text: Str) -> Range? {
+  (try Bounds.read(text)).on(none) catch _ { return none }
 }
 
 pub fn read_margin(text: Str) -> Margin {

@@ -4,6 +4,7 @@ import ./fractions { Fraction, Range, is_at_most }
 import ./margins { Margin }
 import ./notation { TypedEnd, is_typed_length, lacks_unit, typed_end, typed_range }
 import ./prints { Length, Print, cut_unit, in_tenths_of_mm, read_millionths }
+import ./requirements { QuotedRange }
 
 pub type End = share(Fraction) | length(Length)
 
@@ -26,23 +27,23 @@ pub table Problem  | message: LogLine {
 }
 
 // Turns each length into its share of the print's height.
-pub fn Bounds.on(self, print: Print?) -> Range {
+pub fn Bounds.on(self, print: Print?) -> QuotedRange {
   claim succeeds == @makes_sense_on(print)
-  claim if succeeds { @comes_to(result, print) }
+  claim if succeeds { result.text == @text and @comes_to(result.shares, print) }
 
   (first, second) = @ends
     else fail if print is none { Problem.no_unit_or_print } else { Problem.no_unit }
   low = first.share_of(print)
   high = second.share_of(print)
   if not is_at_most(low, high) { fail Problem.falls }
-  Range { low, high }
+  QuotedRange { text: @text, shares: Range { low, high } }
 }
 
-pub fn End.margin_on(self, print: Print?) -> Margin {
-  claim succeeds == (@worth_on(print) is some(worth) and worth.part <= worth.whole)
-  claim if succeeds { @comes_to(result.share, print) }
+pub fn GivenMargin.on(self, print: Print?) -> Margin {
+  claim succeeds == (@end.worth_on(print) is some(worth) and worth.part <= worth.whole)
+  claim if succeeds { result.text == @text and @end.comes_to(result.share, print) }
 
-  Margin { share: @share_of(print) }
+  Margin { text: @text, share: @end.share_of(print) }
 }
 
 fn End.share_of(self, print: Print?) -> Fraction {

@@ -5,7 +5,7 @@ import ./samples { read_range, try_read_range }
 
 fn range_on(text: Str, print: Str) -> Range {
   bounds = Bounds.read(text) else panic("a malformed range")
-  bounds.on(Print.read(print))
+  bounds.on(Print.read(print)).shares
 }
 
 fn shares_on(text: Str, print: Str) -> Ends { ends_of(range_on(text, print)) }

@@ -7,7 +7,7 @@ import ./margins { Margin }
 import ./model
 import ./prints { Dpi, Print, Unit }
 import ./ratios { Ratio }
-import ./requirements { Job, Requirement }
+import ./requirements { Job, QuotedRange, Requirement }
 import ./transcript
 
 // A drawn job has just a ratio, a head height and an eye line, or else any mix of rules, or
@@ -50,16 +50,19 @@ pub fn small_job(rules: Rules, edit rng: random.Rng) -> Job {
   add_margin(drawn, twelfths(rng.below(3) + rng.below(2))) else small_job(rules, edit rng)
 }
 
-fn small_range(edit rng: random.Rng) -> Range {
+fn small_range(edit rng: random.Rng) -> QuotedRange {
   range_of(small_fraction(edit rng), small_fraction(edit rng))
 }
 
 fn twelfths(count: Int) -> Fraction { Fraction { numerator: count, denominator: 12 } }
 
-pub fn range_of(a: Fraction, b: Fraction) -> Range {
+pub fn range_of(a: Fraction, b: Fraction) -> QuotedRange {
   is_rising = a.numerator * b.denominator <= b.numerator * a.denominator
-  if is_rising { Range { low: a, high: b } } else { Range { low: b, high: a } }
+  (low, high) = if is_rising { (a, b) } else { (b, a) }
+  QuotedRange { text: "{quotient(low)}-{quotient(high)}", shares: Range { low, high } }
 }
+
+fn quotient(share: Fraction) -> Text { "{share.numerator}/{share.denominator}" }
 
 fn small_fraction(edit rng: random.Rng) -> Fraction {
   denominator = 1 + rng.below(9)
@@ -105,7 +108,7 @@ pub fn photo_job(rules: Rules, edit rng: random.Rng) -> Job {
 }
 
 // Its ends are from 40% to 80%, in millimeters of a print or in percent. Some are one exact value.
-fn photo_range(edit rng: random.Rng) -> Range {
+fn photo_range(edit rng: random.Rng) -> QuotedRange {
   denominator = rng.choice([45, 70, 100, 10_000]) else panic("there are choices")
   a = Fraction { numerator: denominator * 2 / 5 + rng.below(denominator * 2 / 5), denominator }
   b = Fraction { numerator: denominator * 2 / 5 + rng.below(denominator * 2 / 5), denominator }
@@ -129,34 +132,34 @@ fn vary(edit job: Job, edit rng: random.Rng) {
 
 // Returns none if the margin is more than half as wide as a range, which the program refuses.
 fn add_margin(plain: Job, share: Fraction) -> Job? {
-  ranges: List<Range?> = [plain.head_height, plain.eye_line, plain.headroom]
+  ranges: List<QuotedRange?> = [plain.head_height, plain.eye_line, plain.headroom]
   for range in ranges {
-    Range { low, high } = range else continue
+    Range { low, high } = range?.shares else continue
     width = high.numerator * low.denominator - low.numerator * high.denominator
     if 2 * share.numerator * low.denominator * high.denominator > width * share.denominator {
       return none
     }
   }
 
-  Job { ..plain, margin: Margin { share } }
+  Job { ..plain, margin: Margin { text: quotient(share), share } }
 }
 
 fn ends_with_unit(text: Str) -> Bool { text.ends_with("mm") or text.ends_with("in") }
 
 test "drawn jobs with a mix of rules include lengths, headroom and resolutions" {
   var rng = random.new(4)
-  jobs = List.filled_by(400, _ => transcript.with_quotes(small_job(:mixed, edit rng), edit rng))
+  jobs = List.filled_by(400, _ => transcript.respelled(small_job(:mixed, edit rng), edit rng))
   expect jobs.count(job => job.eye_line is none and job.headroom is none) > 20
   expect jobs.count(job => job.eye_line is not none and job.headroom is not none) > 20
-  expect jobs.count(job => ends_with_unit(job.quotes.headroom)) > 20
+  expect jobs.count(job => job.headroom is some(range) and ends_with_unit(range.text)) > 20
   expect jobs.count(job => job.min_dpi is not none) > 20
 }
 
 test "drawn margins include lengths, and ones that move the crop or leave none" {
   var rng = random.new(4)
   jobs =
-    List.filled_by(1000, _ => transcript.with_quotes(small_job(:with_margin, edit rng), edit rng))
-  expect jobs.count(job => ends_with_unit(job.quotes.margin)) > 20
+    List.filled_by(1000, _ => transcript.respelled(small_job(:with_margin, edit rng), edit rng))
+  expect jobs.count(job => job.margin is some(margin) and ends_with_unit(margin.text)) > 20
   expect jobs.count(job => conflicts.find(job).any(set => set.has(:margin))) > 20
   expect jobs.count(job => {
     model.best_crop(job) is some(crop) and crop != model.best_crop(Job { ..job, margin: none })

@@ -4,13 +4,12 @@ import cli
 import io
 import ./bounds { Bounds, GivenMargin }
 import ./conflicts
-import ./fractions { Range }
 import ./geometry { Dimensions, Point, Rect }
 import ./margins { Margin }
 import ./prints { Dpi, Print }
 import ./ratios { Ratio }
 import ./report
-import ./requirements { Job, Quotes, all_requirements, can_be_met }
+import ./requirements { Job, QuotedRange, all_requirements, can_be_met }
 import ./solver
 
 // Finds the largest whole-pixel crop of a portrait that meets a print's requirements, or says which
@@ -57,20 +56,16 @@ spec fn is_job_of(job: Job, options: Options) -> Bool {
     and is_range_of(job.eye_line, options.eye_line, options.print)
     and is_range_of(job.headroom, options.headroom, options.print)
     and is_margin_of(job.margin, options.margin, options.print)
-    and job.quotes.head_height == options.head_height.text
-    and (if options.eye_line is some(typed) { job.quotes.eye_line == typed.text })
-    and (if options.headroom is some(typed) { job.quotes.headroom == typed.text })
-    and (if options.margin is some(typed) { job.quotes.margin == typed.text })
 }
 
 spec fn is_margin_of(margin: Margin?, given: GivenMargin?, print: Print?) -> Bool {
   typed = given else return margin is none
-  margin is some(it) and typed.end.comes_to(it.share, print)
+  margin is some(it) and it.text == typed.text and typed.end.comes_to(it.share, print)
 }
 
-spec fn is_range_of(range: Range?, given: Bounds?, print: Print?) -> Bool {
+spec fn is_range_of(range: QuotedRange?, given: Bounds?, print: Print?) -> Bool {
   bounds = given else return range is none
-  range is some(shares) and bounds.comes_to(shares, print)
+  range is some(it) and it.text == bounds.text and bounds.comes_to(it.shares, print)
 }
 
 spec fn ranges_make_sense(options: Options) -> Bool {
@@ -81,7 +76,7 @@ spec fn ranges_make_sense(options: Options) -> Bool {
 
 spec fn margin_makes_sense(options: Options) -> Bool {
   typed = options.margin else return true
-  typed.end.margin_on(options.print) returns margin
+  typed.on(options.print) returns margin
     and can_take(options.head_height, margin, options.print)
     and can_take(options.eye_line, margin, options.print)
     and can_take(options.headroom, margin, options.print)
@@ -89,7 +84,9 @@ spec fn margin_makes_sense(options: Options) -> Bool {
 
 spec fn can_take(given: Bounds?, margin: Margin, print: Print?) -> Bool {
   bounds = given else return true
-  bounds.on(print) returns range and margin.fits_twice_in(range) and margin.combines_with(range)
+  bounds.on(print) returns range
+    and margin.fits_twice_in(range.shares)
+    and margin.combines_with(range.shares)
 }
 
 fn Options.job(self) -> Job {
@@ -106,16 +103,10 @@ fn Options.job(self) -> Job {
     headroom: if @headroom is some(bounds) { @range("--headroom", bounds) } else { none },
     print: @print,
     min_dpi: @min_dpi,
-    quotes: Quotes {
-      head_height: @head_height.text,
-      eye_line: @eye_line?.text else "",
-      headroom: @headroom?.text else "",
-      margin: @margin?.text else "",
-    },
   }
 
   typed = @margin else return job
-  margin = typed.end.margin_on(@print) catch e { fail mistake("--margin {e.message}") }
+  margin = typed.on(@print) catch e { fail mistake("--margin {e.message}") }
   check_margin(margin, "--head-height", job.head_height)
   check_margin(margin, "--eye-line", job.eye_line)
   check_margin(margin, "--headroom", job.headroom)
@@ -124,12 +115,14 @@ fn Options.job(self) -> Job {
   Job { ..job, margin }
 }
 
-fn Options.range(self, name: LogLine, bounds: Bounds) -> Range {
+fn Options.range(self, name: LogLine, bounds: Bounds) -> QuotedRange {
   bounds.on(@print) catch e { fail mistake("{name} {e.message}") }
 }
 
-fn check_margin(margin: Margin, name: LogLine, range: Range?) {
-  _ = margin.narrow(range else return) catch e { fail mistake("--margin {e.message} {name}") }
+fn check_margin(margin: Margin, name: LogLine, range: QuotedRange?) {
+  _ = margin.narrow(range?.shares else return) catch e {
+    fail mistake("--margin {e.message} {name}")
+  }
 }
 
 fn mistake(message: LogLine) -> cli.Error { cli.invalid("portrait-crop", message) }

@@ -666,7 +666,7 @@ test "drawn small jobs get the answer that trying every rectangle gives" with sc
   with_tool(() => {
     var rng = random.new(4), solved = 0
     for _ in 0..400 {
-      job = transcript.with_quotes(draws.small_job(rules, edit rng), edit rng)
+      job = transcript.respelled(draws.small_job(rules, edit rng), edit rng)
       run = run_command(transcript.command_line(job, edit rng))
       if model.best_crop(job) is some(crop) {
         solved += 1
@@ -687,7 +687,7 @@ test "drawn photos, up to the largest size, have their answers printed exactly" 
   with_tool(() => {
     var rng = random.new(5), solved = 0
     for _ in 0..400 {
-      job = transcript.with_quotes(draws.photo_job(rules, edit rng), edit rng)
+      job = transcript.respelled(draws.photo_job(rules, edit rng), edit rng)
       run = run_command(transcript.command_line(job, edit rng))
       if solver.largest_crop(job) is some(crop) {
         solved += 1

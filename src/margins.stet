@@ -3,7 +3,8 @@ part proofs/margins
 
 import ./fractions { Fraction, Range, have_common_denominator, is_at_most, over_one_denominator }
 
-pub data Margin { share: Fraction }
+// A share of the crop's height, and what was typed for it, which a conflict repeats.
+pub data Margin { text: Text, share: Fraction }
 
 // Each message goes between --margin and the name of a range's option.
 pub table Misfit | message: LogLine {

@@ -1,5 +1,5 @@
 import random
-import ./bounds { End }
+import ./bounds { GivenMargin }
 import ./numbers { Ends, ends_of }
 import ./prints { Print }
 import ./samples { read_margin, read_range }
@@ -44,8 +44,9 @@ test "the longest numbers are combined exactly, if they have a denominator in co
   expect misfit(each("0.111111111111111111-1", "0-0.999999999999999999"), "1/7") == :too_fine
 }
 
-// Draws a length, a decimal, a percentage or a quotient that's as long as README.md calls safe.
-fn long_end(edit rng: random.Rng) -> End {
+// Draws a length, a decimal, a percentage or a quotient that's as long as README.md calls safe. An
+// end of a range is typed like a margin, so this stands for either.
+fn long_end(edit rng: random.Rng) -> GivenMargin {
   digits = rng.below(90_000_000).zero_pad(8)
   text = match rng.below(5) {
     0 => ".{digits[..6]}mm"
@@ -55,14 +56,14 @@ fn long_end(edit rng: random.Rng) -> End {
     else => "{digits}/{99_999_999 - rng.below(1000)}"
   }
 
-  End.read(text) else panic("a bad end")
+  GivenMargin.read(text) else panic("a bad end")
 }
 
 test "numbers of up to 8 digits always combine, on a print of up to a meter" (seed: u64) {
   var rng = random.new(seed)
   for print in ["1x999.997mm", "1x39.3699in", "35x45mm", "2x2in"] {
-    end = long_end(edit rng).margin_on(Print.read(print))
-    margin = long_end(edit rng).margin_on(Print.read(print))
+    end = long_end(edit rng).on(Print.read(print))
+    margin = long_end(edit rng).on(Print.read(print))
     expect over_one_denominator(end.share, margin.share) is not none
   }
 }

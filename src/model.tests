@@ -11,11 +11,11 @@ pub fn breaks(crop: Rect, job: Job, requirement: Requirement) -> Bool {
     }
     :whole_head => not encloses(crop, job.head)
     :ratio => i128(crop.width) * job.ratio.height != i128(crop.height) * job.ratio.width
-    :head_height => is_outside(job.head.height, crop.height, job.head_height)
+    :head_height => is_outside(job.head.height, crop.height, job.head_height.shares)
     :eye_line => job.eye_line is some(range)
-      and is_outside(crop.top + crop.height - job.eyes.y, crop.height, range)
+      and is_outside(crop.top + crop.height - job.eyes.y, crop.height, range.shares)
     :headroom =>
-      job.headroom is some(range) and is_outside(job.head.top - crop.top, crop.height, range)
+      job.headroom is some(range) and is_outside(job.head.top - crop.top, crop.height, range.shares)
     :resolution =>
       job.min_dpi is some(dpi) and job.print is some(print) and dpi_of(crop.height, print) < dpi
     :margin => Requirement.all.any(measure => breaks_margin(crop, job, measure))
@@ -35,9 +35,9 @@ fn breaks_among(crop: Rect, job: Job, requirement: Requirement, kept: [Requireme
 fn breaks_margin(crop: Rect, job: Job, measure: Requirement) -> Bool {
   margin = job.margin else return false
   (part, range) = match measure {
-    :head_height => (job.head.height, job.head_height)
-    :eye_line => (crop.top + crop.height - job.eyes.y, job.eye_line else return false)
-    :headroom => (job.head.top - crop.top, job.headroom else return false)
+    :head_height => (job.head.height, job.head_height.shares)
+    :eye_line => (crop.top + crop.height - job.eyes.y, job.eye_line?.shares else return false)
+    :headroom => (job.head.top - crop.top, job.headroom?.shares else return false)
     else => return false
   }
 
@@ -115,11 +115,11 @@ fn off_center(crop: Rect, job: Job) -> Int {
 
 fn off_ideal(crop: Rect, job: Job) -> Int {
   if job.eye_line is some(range) {
-    return off_middle(crop.top + crop.height - job.eyes.y, crop.height, range)
+    return off_middle(crop.top + crop.height - job.eyes.y, crop.height, range.shares)
   }
 
   above = job.head.top - crop.top
-  if job.headroom is some(range) { return off_middle(above, crop.height, range) }
+  if job.headroom is some(range) { return off_middle(above, crop.height, range.shares) }
 
   // A third of the spare height is above the head when twice as much is below it.
   below = crop.top + crop.height - (job.head.top + job.head.height)

@@ -35,8 +35,11 @@ pub spec fn past_center(job: Job, left: Int, width: Int) -> Int {
 // Without one it goes by the headroom, and with neither it's 0 where a third of the spare height is
 // above the crown.
 pub spec fn past_ideal(job: Job, top: Int, height: Int) -> Int {
-  if job.eye_line is some(range) { return range.past_middle(top + height - job.eyes.y, height) }
-  if job.headroom is some(range) { return -range.past_middle(job.head.top - top, height) }
+  if job.eye_line is some(range) {
+    return range.shares.past_middle(top + height - job.eyes.y, height)
+  }
+
+  if job.headroom is some(range) { return -range.shares.past_middle(job.head.top - top, height) }
   (height - job.head.height) - 3 * (job.head.top - top)
 }
 

@@ -105,7 +105,7 @@ fn explanation(job: Job, requirement: Requirement, conflict: RequirementSet) -> 
 
   claim if requirement is :head_height {
     any needed: Heights {
-      is_true_of(needed, job.head.height, job.head_height)
+      is_true_of(needed, job.head.height, job.head_height.shares)
         and result.ends_with(" for a {job.head.height} px head {heights_text(needed)}")
     }
   }
@@ -127,11 +127,13 @@ fn explanation(job: Job, requirement: Requirement, conflict: RequirementSet) -> 
 
   // Each range, and the margin, is repeated as it was typed.
   claim match requirement {
-    :head_height => result.starts_with("head height: {job.quotes.head_height} for a ")
-    :eye_line => result.starts_with("eye line: {job.quotes.eye_line} of the ")
-    :headroom => result.starts_with("headroom: {job.quotes.headroom} of the ")
-    :margin =>
-      result.starts_with("margin: each measure must be at least {job.quotes.margin} inside ")
+    :head_height => result.starts_with("head height: {job.head_height.text} for a ")
+    :eye_line =>
+      job.eye_line is some(range) and result.starts_with("eye line: {range.text} of the ")
+    :headroom =>
+      job.headroom is some(range) and result.starts_with("headroom: {range.text} of the ")
+    :margin => job.margin is some(margin)
+      and result.starts_with("margin: each measure must be at least {margin.text} inside ")
     :inside_image | :whole_head | :ratio | :resolution => true
   }
 
@@ -147,14 +149,16 @@ fn explanation(job: Job, requirement: Requirement, conflict: RequirementSet) -> 
       "ratio: the crop must be a whole multiple of {unit.width}x{unit.height} px"
     }
     :head_height => {
-      needed = heights.for_head(job.head.height, job.head_height)
-      "head height: {job.quotes.head_height} for a {job.head.height} px head {heights_text(needed)}"
+      needed = heights.for_head(job.head.height, job.head_height.shares)
+      "head height: {job.head_height.text} for a {job.head.height} px head {heights_text(needed)}"
     }
     :eye_line => {
-      "eye line: {job.quotes.eye_line} of the crop's height must be below the eyes, in whole pixels"
+      range = given(job.eye_line)
+      "eye line: {range.text} of the crop's height must be below the eyes, in whole pixels"
     }
     :headroom => {
-      "headroom: {job.quotes.headroom} of the crop's height must be above the crown "
+      range = given(job.headroom)
+      "headroom: {range.text} of the crop's height must be above the crown "
         + "(y = {job.head.top}), in whole pixels"
     }
     :resolution => {
@@ -162,8 +166,8 @@ fn explanation(job: Job, requirement: Requirement, conflict: RequirementSet) -> 
       "resolution: {dpi} dpi needs a crop at least {given(job.print).shortest_with(dpi)} px tall"
     }
     :margin => {
-      rule =
-        "margin: each measure must be at least {job.quotes.margin} inside both ends of its range"
+      margin = given(job.margin)
+      rule = "margin: each measure must be at least {margin.text} inside both ends of its range"
       if not conflict.has(:head_height) { return rule }
       needed = heights.for_head(job.head.height, job.allowed(job.head_height, conflict))
       "{rule}, so a {job.head.height} px head {heights_text(needed)}"

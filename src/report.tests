@@ -76,7 +76,7 @@ test "a conflict that the margin causes quotes the range as typed, and says what
 test "the head height is turned into heights of crop" {
   texts = ["0", "0-80%", "70%", "2/3-3/4"].map(range => {
     job = Sample { ..passport, head_height: range }.job()
-    heights_text(heights.for_head(job.head.height, job.head_height))
+    heights_text(heights.for_head(job.head.height, job.head_height.shares))
   })
 
   expect texts == [

@@ -12,27 +12,23 @@ pub data Job {
   head: Rect,
   eyes: Point,
   ratio: Ratio,
-  head_height: Range,
-  eye_line: Range?,
-  headroom: Range? = none,
+  head_height: QuotedRange,
+  eye_line: QuotedRange?,
+  headroom: QuotedRange? = none,
   print: Print? = none,
   min_dpi: Dpi? = none,
   margin: Margin? = none,
-  quotes: Quotes = Quotes {},
 }
   where head.has(eyes),
     min_dpi is none or print is not none,
     margin is not some(given)
-      or given.suits(head_height) and given.suits(eye_line) and given.suits(headroom)
+      or given.suits(head_height.shares)
+        and given.suits(eye_line?.shares)
+        and given.suits(headroom?.shares)
 
-// The ranges and the margin as they were typed, for a conflict to repeat. One that was left out is
-// empty.
-pub data Quotes {
-  head_height: Text = "",
-  eye_line: Text = "",
-  headroom: Text = "",
-  margin: Text = "",
-}
+// The shares of the crop's height that a measure may have, and what was typed for them, which a
+// conflict repeats.
+pub data QuotedRange { text: Text, shares: Range }
 
 pub type Requirement =
   | inside_image
@@ -62,12 +58,12 @@ pub spec fn Job.gives_each(self, set: RequirementSet) -> Bool {
 }
 
 // Returns what's left of one of the job's ranges, which is all of it unless the margin is kept.
-pub fn Job.allowed(self, range: Range, kept: RequirementSet) -> Range {
-  proved require if @margin is some(margin) { margin.suits(range) }
+pub fn Job.allowed(self, range: QuotedRange, kept: RequirementSet) -> Range {
+  proved require if @margin is some(margin) { margin.suits(range.shares) }
 
-  if not kept.has(:margin) { return range }
-  margin = @margin else return range
-  margin.narrow(range) catch _ { panic("a job's margin suits its ranges") }
+  if not kept.has(:margin) { return range.shares }
+  margin = @margin else return range.shares
+  margin.narrow(range.shares) catch _ { panic("a job's margin suits its ranges") }
 }
 
 pub spec fn meets(crop: Region, job: Job, requirement: Requirement) -> Bool {
@@ -81,12 +77,12 @@ pub spec fn meets(crop: Region, job: Job, requirement: Requirement) -> Bool {
       and crop.top <= job.head.top
       and job.head.top + job.head.height <= bottom
     :ratio => crop.width * job.ratio.height == crop.height * job.ratio.width
-    :head_height => is_in_range(job.head.height, crop.height, job.head_height)
+    :head_height => is_in_range(job.head.height, crop.height, job.head_height.shares)
     :eye_line => if job.eye_line is some(range) {
-      is_in_range(bottom - job.eyes.y, crop.height, range)
+      is_in_range(bottom - job.eyes.y, crop.height, range.shares)
     }
     :headroom => if job.headroom is some(range) {
-      is_in_range(job.head.top - crop.top, crop.height, range)
+      is_in_range(job.head.top - crop.top, crop.height, range.shares)
     }
     :resolution => if job.min_dpi is some(dpi) and job.print is some(print) {
       print.has_dpi(crop.height, dpi)
@@ -99,13 +95,13 @@ pub spec fn meets(crop: Region, job: Job, requirement: Requirement) -> Bool {
 pub spec fn keeps_margin(crop: Region, job: Job, set: RequirementSet) -> Bool {
   margin = job.margin else return true
   (if set.has(:head_height) {
-    is_inside_by(margin, job.head.height, crop.height, job.head_height)
+    is_inside_by(margin, job.head.height, crop.height, job.head_height.shares)
   })
     and (if set.has(:eye_line) and job.eye_line is some(range) {
-      is_inside_by(margin, crop.top + crop.height - job.eyes.y, crop.height, range)
+      is_inside_by(margin, crop.top + crop.height - job.eyes.y, crop.height, range.shares)
     })
     and (if set.has(:headroom) and job.headroom is some(range) {
-      is_inside_by(margin, job.head.top - crop.top, crop.height, range)
+      is_inside_by(margin, job.head.top - crop.top, crop.height, range.shares)
     })
 }
 

@@ -5,7 +5,7 @@ import ./fractions { Range }
 import ./geometry { Dimensions, Point, Rect }
 import ./margins { Margin }
 import ./ratios { Ratio }
-import ./requirements { Job, Quotes }
+import ./requirements { Job, QuotedRange }
 
 // A job with no print, as its options would be typed.
 pub data Sample {
@@ -34,26 +34,23 @@ pub fn Sample.job(self) -> Job {
     head: Rect.read(@head) else panic("a bad head"),
     eyes: Point.read(@eyes) else panic("bad eyes"),
     ratio: Ratio.read(@ratio) else panic("a bad ratio"),
-    head_height: read_range(@head_height),
-    eye_line: @eye_line.map(text => read_range(text)),
-    headroom: @headroom.map(text => read_range(text)),
+    head_height: read_quoted(@head_height),
+    eye_line: @eye_line.map(text => read_quoted(text)),
+    headroom: @headroom.map(text => read_quoted(text)),
     margin: @margin.map(text => read_margin(text)),
-    quotes: Quotes {
-      head_height: @head_height,
-      eye_line: @eye_line else "",
-      headroom: @headroom else "",
-      margin: @margin else "",
-    },
   }
 }
+
+fn read_quoted(text: Str) -> QuotedRange { QuotedRange { text, shares: read_range(text) } }
 
 pub fn read_range(text: Str) -> Range { try_read_range(text) else panic("a bad range") }
 
 // Returns none if a job with no print would refuse the range.
 pub fn try_read_range(text: Str) -> Range? {
-  (try Bounds.read(text)).on(none) catch _ { return none }
+  range = (try Bounds.read(text)).on(none) catch _ { return none }
+  range.shares
 }
 
 pub fn read_margin(text: Str) -> Margin {
-  Margin { share: read_fraction(text) else panic("a bad margin") }
+  Margin { text, share: read_fraction(text) else panic("a bad margin") }
 }

@@ -15,8 +15,8 @@ import ./placing { is_good_top, left_edge, top_edge }
 import ./preferences { has_margin_above, is_placed_as_well }
 import ./ratios { is_whole_units }
 import ./requirements {
-  Job, Requirement, RequirementSet, all_requirements, can_be_met, is_in_range, is_inside_by,
-  keeps_margin, meets, meets_each,
+  Job, QuotedRange, Requirement, RequirementSet, all_requirements, can_be_met, is_in_range,
+  is_inside_by, keeps_margin, meets, meets_each,
 }
 
 // If any crop meets a set of requirements, one that's no taller than this does. The eye line and

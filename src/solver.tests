@@ -65,7 +65,7 @@ test "a margin moves ends of 0 and 1 too, but not the image's edges" {
 }
 
 // Draws a range that's a few pixels wide at most, and is near this share of this height.
-fn narrow_range(part: Int, height: Int, edit rng: random.Rng) -> Range {
+fn narrow_range(part: Int, height: Int, edit rng: random.Rng) -> QuotedRange {
   denominator = 20 + rng.below(2000)
   numerator = part * denominator / height
   draws.range_of(

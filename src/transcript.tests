@@ -3,24 +3,23 @@
 import random
 import ./fractions { Fraction, Range }
 import ./geometry { Rect }
+import ./margins { Margin }
 import ./model
 import ./prints { Print, Unit }
-import ./requirements { Job, Quotes, Requirement }
+import ./requirements { Job, QuotedRange, Requirement }
 
-// Draws how a job's ranges and margin are typed.
-pub fn with_quotes(job: Job, edit rng: random.Rng) -> Job {
-  var quotes = Quotes { head_height: typed_range(job.head_height, job.print, edit rng) }
-  if job.eye_line is some(range) { quotes.eye_line = typed_range(range, job.print, edit rng) }
-  if job.headroom is some(range) { quotes.headroom = typed_range(range, job.print, edit rng) }
-  if job.margin is some(margin) {
-    quotes.margin =
-      typed_length(margin.share, job.print, edit rng) else typed_fraction(margin.share, edit rng)
+// Draws other ways to type a job's ranges and margin, which have the same values.
+pub fn respelled(job: Job, edit rng: random.Rng) -> Job {
+  Job {
+    ..job,
+    head_height: respelled_range(job.head_height, job.print, edit rng),
+    eye_line: job.eye_line.map(range => respelled_range(range, job.print, edit rng)),
+    headroom: job.headroom.map(range => respelled_range(range, job.print, edit rng)),
+    margin: job.margin.map(margin => respelled_margin(margin, job.print, edit rng)),
   }
-
-  Job { ..job, quotes }
 }
 
-// Writes the options of a job that has its quotes, in a drawn order.
+// Writes a job's options, in a drawn order.
 pub fn command_line(job: Job, edit rng: random.Rng) -> Text {
   places = rng.below(3)
   var options: List<Text> = [
@@ -32,20 +31,27 @@ pub fn command_line(job: Job, edit rng: random.Rng) -> Text {
     } else {
       "--ratio {with_point(job.ratio.width, places)}:{with_point(job.ratio.height, places)}"
     },
-    "--head-height {job.quotes.head_height}",
+    "--head-height {job.head_height.text}",
   ]
 
-  if job.eye_line is not none { options.push("--eye-line {job.quotes.eye_line}") }
-  if job.headroom is not none { options.push("--headroom {job.quotes.headroom}") }
+  if job.eye_line is some(range) { options.push("--eye-line {range.text}") }
+  if job.headroom is some(range) { options.push("--headroom {range.text}") }
   if job.min_dpi is some(dpi) { options.push("--min-dpi {dpi}") }
-  if job.margin is not none { options.push("--margin {job.quotes.margin}") }
+  if job.margin is some(margin) { options.push("--margin {margin.text}") }
   rng.shuffle(edit options)
   options.join(" ")
 }
 
-fn typed_range(range: Range, print: Print?, edit rng: random.Rng) -> Text {
-  (low, high) = typed_ends(range, print, edit rng)
-  if range.low == range.high and rng.below(2) == 0 { low } else { "{low}-{high}" }
+fn respelled_range(range: QuotedRange, print: Print?, edit rng: random.Rng) -> QuotedRange {
+  shares = range.shares
+  (low, high) = typed_ends(shares, print, edit rng)
+  text = if shares.low == shares.high and rng.below(2) == 0 { low } else { "{low}-{high}" }
+  QuotedRange { text, shares }
+}
+
+fn respelled_margin(margin: Margin, print: Print?, edit rng: random.Rng) -> Margin {
+  share = margin.share
+  Margin { text: typed_length(share, print, edit rng) else typed_fraction(share, edit rng), share }
 }
 
 fn typed_ends(range: Range, print: Print?, edit rng: random.Rng) -> (Text, Text) {
@@ -150,7 +156,7 @@ pub fn conflicts_answer(job: Job, conflicts: [List<Requirement>]) -> Text {
 
 fn reason(job: Job, requirement: Requirement, members: [Requirement]) -> Text {
   has_eye_line = members.has(:eye_line)
-  Job { image, head, eyes, ratio, head_height, quotes, .. } = job
+  Job { image, head, eyes, ratio, head_height, .. } = job
   match requirement {
     :inside_image => "inside the image: it is {image.width}x{image.height} px"
       + if has_eye_line { room(eyes.y, image.height - eyes.y) } else { "" }
@@ -161,11 +167,11 @@ fn reason(job: Job, requirement: Requirement, members: [Requirement]) -> Text {
       height = width * ratio.height / ratio.width
       "ratio: the crop must be a whole multiple of {width}x{height} px"
     }
-    :head_height => "head height: {quotes.head_height} for a {head.height} px head "
-      + needed_heights(head.height, head_height)
-    :eye_line => "eye line: {quotes.eye_line} of the crop's height must be below the eyes, "
-      + "in whole pixels"
-    :headroom => "headroom: {quotes.headroom} of the crop's height must be above "
+    :head_height => "head height: {head_height.text} for a {head.height} px head "
+      + needed_heights(head.height, head_height.shares)
+    :eye_line => "eye line: {given(job.eye_line).text} of the crop's height must be below "
+      + "the eyes, in whole pixels"
+    :headroom => "headroom: {given(job.headroom).text} of the crop's height must be above "
       + "the crown (y = {head.top}), in whole pixels"
     :resolution => {
       (dpi, print) = (given(job.min_dpi), given(job.print))
@@ -174,12 +180,12 @@ fn reason(job: Job, requirement: Requirement, members: [Requirement]) -> Text {
       "resolution: {dpi} dpi needs a crop at least {least} px tall"
     }
     :margin => {
-      share = given(job.margin).share
-      "margin: each measure must be at least {quotes.margin} inside both ends of its range"
+      Margin { text, share } = given(job.margin)
+      "margin: each measure must be at least {text} inside both ends of its range"
         + if members.has(:head_height) {
           inner = Range {
-            low: moved(head_height.low, 1, share),
-            high: moved(head_height.high, -1, share),
+            low: moved(head_height.shares.low, 1, share),
+            high: moved(head_height.shares.high, -1, share),
           }
 
           ", so a {head.height} px head {needed_heights(head.height, inner)}"

@@ -31,7 +31,7 @@ spec fn is_ideal_top(job: Job, top: Int, height: Int) -> Bool {
 
 // How much past_ideal grows as the crop moves down by a pixel.
 spec fn pixel_worth(job: Job) -> Int {
-  if (job.eye_line else job.headroom) is some(range) { 2 * range.steps() } else { 3 }
+  if (job.eye_line else job.headroom) is some(range) { 2 * range.shares.steps() } else { 3 }
 }
 
 // A top edge that's on the way from the ideal one to another is placed at least as well.

@@ -73,16 +73,22 @@ proof fn ranges_are_requirements(crop: Region, job: Job, kept: RequirementSet) {
   }
 }
 
-proof fn allowed_is_exact(job: Job, kept: RequirementSet, range: Range, part: Int, whole: Int) {
-  require whole > 0, if job.margin is some(margin) { margin.suits(range) }
+proof fn allowed_is_exact(
+  job: Job,
+  kept: RequirementSet,
+  range: QuotedRange,
+  part: Int,
+  whole: Int,
+) {
+  require whole > 0, if job.margin is some(margin) { margin.suits(range.shares) }
   claim is_in_range(part, whole, job.allowed(range, kept))
-    == (is_in_range(part, whole, range)
+    == (is_in_range(part, whole, range.shares)
       and (if kept.has(:margin) and job.margin is some(margin) {
-        is_inside_by(margin, part, whole, range)
+        is_inside_by(margin, part, whole, range.shares)
       }))
 
   if kept.has(:margin) and job.margin is some(margin) {
-    narrowing_is_exact(margin, range, job.allowed(range, kept), part, whole)
+    narrowing_is_exact(margin, range.shares, job.allowed(range, kept), part, whole)
   }
 }
 

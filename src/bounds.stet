@@ -8,9 +8,11 @@ import ./requirements { QuotedRange }
 
 pub type End = share(Fraction) | length(Length)
 
-// `ends` has the low one and then the high one. It's none if a unit was forgotten, since nobody can
-// tell what that number is worth.
-pub data Bounds { text: Text, ends: (End, End)? }
+pub data Bounds { text: Text, low: End, high: End }
+
+// What a range's option was given. A forgotten unit is kept to be refused later, since its message
+// depends on whether there's a print.
+pub type GivenRange = bounds(Bounds) | forgotten_unit(Text)
 
 // A margin is typed like one end of a range.
 pub data GivenMargin { text: Text, end: End }
@@ -27,16 +29,16 @@ pub table Problem  | message: LogLine {
 }
 
 // Turns each length into its share of the print's height.
-pub fn Bounds.on(self, print: Print?) -> QuotedRange {
-  claim succeeds == @makes_sense_on(print)
-  claim if succeeds { result.text == @text and @comes_to(result.shares, print) }
+pub fn GivenRange.on(self, print: Print?) -> QuotedRange {
+  claim succeeds == (self is :bounds(typed) and typed.makes_sense_on(print))
+  claim if succeeds { self is :bounds(typed) and typed.comes_to(result, print) }
 
-  (first, second) = @ends
+  :bounds(bounds) = self
     else fail if print is none { Problem.no_unit_or_print } else { Problem.no_unit }
-  low = first.share_of(print)
-  high = second.share_of(print)
+  low = bounds.low.share_of(print)
+  high = bounds.high.share_of(print)
   if not is_at_most(low, high) { fail Problem.falls }
-  QuotedRange { text: @text, shares: Range { low, high } }
+  QuotedRange { text: bounds.text, shares: Range { low, high } }
 }
 
 pub fn GivenMargin.on(self, print: Print?) -> Margin {
@@ -75,20 +77,19 @@ pub spec fn End.worth_on(self, print: Print?) -> Worth? {
   }
 }
 
-// Says that no unit was forgotten, that each length has a print and is within its height, and that
-// the range doesn't fall.
+// Says that each length has a print and is within its height, and that the range doesn't fall.
 pub spec fn Bounds.makes_sense_on(self, print: Print?) -> Bool {
-  (first, second) = @ends else return false
-  first.worth_on(print) is some(low)
-    and second.worth_on(print) is some(high)
+  @low.worth_on(print) is some(low)
+    and @high.worth_on(print) is some(high)
     and low.part <= low.whole
     and high.part <= high.whole
     and low.part * high.whole <= high.part * low.whole
 }
 
-pub spec fn Bounds.comes_to(self, range: Range, print: Print?) -> Bool {
-  (first, second) = @ends else return false
-  first.comes_to(range.low, print) and second.comes_to(range.high, print)
+pub spec fn Bounds.comes_to(self, range: QuotedRange, print: Print?) -> Bool {
+  range.text == @text
+    and @low.comes_to(range.shares.low, print)
+    and @high.comes_to(range.shares.high, print)
 }
 
 pub spec fn End.comes_to(self, share: Fraction, print: Print?) -> Bool {
@@ -96,25 +97,30 @@ pub spec fn End.comes_to(self, share: Fraction, print: Print?) -> Bool {
     and share.numerator * worth.whole == worth.part * share.denominator
 }
 
-pub Bounds is Shown {
-  fn text(self) -> Text { @text }
+pub GivenRange is Shown {
+  fn text(self) -> Text {
+    match self {
+      :bounds(bounds) => bounds.text
+      :forgotten_unit(text) => text
+    }
+  }
 }
 
 const digit_limits = "There can be 6 digits in a length, 18 places in a decimal, "
   + "16 places in a percentage, "
   + "and in a quotient 18 digits a side once both sides have as many places"
 
-pub Bounds is FromText {
+pub GivenRange is FromText {
   misfit = "must be LOW-HIGH, with 0 <= LOW <= HIGH <= 1, such as 70%-80%, 0.7-0.8 or 32/45-36/45. "
     + "With --print, each end can be a length, as in 32mm-36mm or 1in-80%. "
     + digit_limits
 
   // A single end is a range that has only that value.
-  fn read(text: Str) -> Bounds? {
-    claim if result is some(bounds) { bounds.text == text }
-    claim if result is some(bounds) { (bounds.ends is none) == lacks_unit(text) }
-    claim if result is some(bounds) and bounds.ends is some((first, second)) {
-      typed_range(text) is some((low, high)) and first.is_as(low) and second.is_as(high)
+  fn read(text: Str) -> GivenRange? {
+    claim if result is some(given) { (given is :forgotten_unit(_)) == lacks_unit(text) }
+    claim if result is some(:bounds(bounds)) { bounds.text == text }
+    claim if result is some(:bounds(bounds)) {
+      typed_range(text) is some((low, high)) and bounds.low.is_as(low) and bounds.high.is_as(high)
     }
 
     claim (result is not none)
@@ -123,10 +129,10 @@ pub Bounds is FromText {
     (first, rest) = text.cut('-')
     second = rest else first
     if is_length(first) and is_bare_number(second) or is_bare_number(first) and is_length(second) {
-      return Bounds { text, ends: none }
+      return :forgotten_unit(text)
     }
 
-    Bounds { text, ends: (try End.read(first), try End.read(second)) }
+    :bounds(Bounds { text, low: try End.read(first), high: try End.read(second) })
   }
 }
 
@@ -139,7 +145,7 @@ fn is_length(end: Str) -> Bool {
 // A number whose unit was forgotten is never taken for a share of the print.
 pub proof fn forgotten_unit_is_refused(text: Str, print: Print?) {
   require lacks_unit(text)
-  claim if Bounds.read(text) is some(bounds) { not bounds.makes_sense_on(print) }
+  claim if GivenRange.read(text) is some(given) { not (given.on(print) returns _) }
 }
 
 pub spec fn End.is_as(self, typed: TypedEnd) -> Bool {

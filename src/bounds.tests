@@ -4,8 +4,8 @@ import ./ratios { Ratio }
 import ./samples { read_range, try_read_range }
 
 fn range_on(text: Str, print: Str) -> Range {
-  bounds = Bounds.read(text) else panic("a malformed range")
-  bounds.on(Print.read(print)).shares
+  given = GivenRange.read(text) else panic("a malformed range")
+  given.on(Print.read(print)).shares
 }
 
 fn shares_on(text: Str, print: Str) -> Ends { ends_of(range_on(text, print)) }
@@ -46,9 +46,10 @@ test problem_on {
 }
 
 test "a length that's malformed, or has more than six digits, is refused" {
-  expect Bounds.read(each("mm", ".mm", "1-1/8in", "32mm-", "1/2in", "3cm", "3MM", "3 mm", "3%mm"))
-    is none
-  expect Bounds.read(each("1234567mm", "32.00000mm", "0.123456in", "1mm-1.234567in")) is none
+  expect GivenRange.read(
+    each("mm", ".mm", "1-1/8in", "32mm-", "1/2in", "3cm", "3MM", "3 mm", "3%mm")
+  ) is none
+  expect GivenRange.read(each("1234567mm", "32.00000mm", "0.123456in", "1mm-1.234567in")) is none
 }
 
 test "a range is shown as it was typed" {
@@ -61,7 +62,7 @@ test "a range is shown as it was typed" {
     "50%-1in",
     "1/3-2/6",
   )
-  expect Bounds.read(text)?.text == text
+  expect GivenRange.read(text)?.text() == text
 }
 
 test "any range can be typed" (range: Range) {
@@ -132,17 +133,18 @@ test "a drawn number that keeps to what a refusal asks for isn't refused" (seed:
   for _ in 0..100 {
     a = draw_decimal(edit rng)
     b = draw_decimal(edit rng)
-    if a.places <= stated(Bounds.misfit, "places in a decimal") and a.digits <= ten_to(a.places) {
+    if a.places <= stated(GivenRange.misfit, "places in a decimal")
+        and a.digits <= ten_to(a.places) {
       expect try_read_range(a.text) is not none
     }
 
-    if a.places <= stated(Bounds.misfit, "places in a percentage")
+    if a.places <= stated(GivenRange.misfit, "places in a percentage")
         and a.digits <= ten_to(a.places + 2) {
       expect try_read_range("{a.text}%") is not none
     }
 
     if a.digits == 0 or b.digits == 0 { continue }
-    if digits_a_side(a, b) <= stated(Bounds.misfit, side_limit) {
+    if digits_a_side(a, b) <= stated(GivenRange.misfit, side_limit) {
       // One of these is at most 1.
       expect (try_read_range("{a.text}/{b.text}") else try_read_range("{b.text}/{a.text}"))
         is not none

@@ -2,7 +2,7 @@ must only panic explicitly
 
 import cli
 import io
-import ./bounds { Bounds, GivenMargin }
+import ./bounds { GivenRange, GivenMargin }
 import ./conflicts
 import ./geometry { Dimensions, Point, Rect }
 import ./margins { Margin }
@@ -17,16 +17,16 @@ import ./solver
 // are never rounded, so a very long one is refused. Exits with 0 for a crop, 1 if there's none, 2
 // for a mistake in the options, and 3 if the answer can't be written.
 data Options {
-  image: Dimensions,     // the image's size, such as 3000x4000
-  head: Rect,            // the box around the head, crown to chin, such as 1000x1400+1000+900
-  eyes: Point,           // the point midway between the eyes, such as 1500,1550
-  print: Print?,         // the print's size, such as 35x45mm or 2x2in
-  ratio: Ratio?,         // or else just its width to its height, such as 35:45
-  head_height: Bounds,   // crown to chin, over the crop's height, such as 70%-80% or 32mm-36mm
-  eye_line: Bounds?,     // bottom edge to eyes, over the crop's height, such as 0.5-0.7
-  headroom: Bounds?,     // top edge to crown, over the crop's height, such as 5%-12% or 3mm-5mm
-  min_dpi: Dpi?,         // the fewest pixels to an inch of the print, such as 600
-  margin: GivenMargin?,  // how far to stay inside both ends of each range, such as 1% or 0.5mm
+  image: Dimensions,        // the image's size, such as 3000x4000
+  head: Rect,               // the box around the head, crown to chin, such as 1000x1400+1000+900
+  eyes: Point,              // the point midway between the eyes, such as 1500,1550
+  print: Print?,            // the print's size, such as 35x45mm or 2x2in
+  ratio: Ratio?,            // or else just its width to its height, such as 35:45
+  head_height: GivenRange,  // crown to chin, over the crop's height, such as 70%-80% or 32mm-36mm
+  eye_line: GivenRange?,    // bottom edge to eyes, over the crop's height, such as 0.5-0.7
+  headroom: GivenRange?,    // top edge to crown, over the crop's height, such as 5%-12% or 3mm-5mm
+  min_dpi: Dpi?,            // the fewest pixels to an inch of the print, such as 600
+  margin: GivenMargin?,     // how far to stay inside both ends of each range, such as 1% or 0.5mm
 }
   where head.has(eyes), "--eyes must be inside the --head box",
     (print is none) != (ratio is none), "exactly one of --print and --ratio is needed",
@@ -63,15 +63,20 @@ spec fn is_margin_of(margin: Margin?, given: GivenMargin?, print: Print?) -> Boo
   margin is some(it) and it.text == typed.text and typed.end.comes_to(it.share, print)
 }
 
-spec fn is_range_of(range: QuotedRange?, given: Bounds?, print: Print?) -> Bool {
-  bounds = given else return range is none
-  range is some(it) and it.text == bounds.text and bounds.comes_to(it.shares, print)
+spec fn is_range_of(range: QuotedRange?, given: GivenRange?, print: Print?) -> Bool {
+  typed = given else return range is none
+  range is some(it) and typed is :bounds(bounds) and bounds.comes_to(it, print)
 }
 
 spec fn ranges_make_sense(options: Options) -> Bool {
-  options.head_height.makes_sense_on(options.print)
-    and (if options.eye_line is some(bounds) { bounds.makes_sense_on(options.print) })
-    and (if options.headroom is some(bounds) { bounds.makes_sense_on(options.print) })
+  makes_sense(options.head_height, options.print)
+    and makes_sense(options.eye_line, options.print)
+    and makes_sense(options.headroom, options.print)
+}
+
+spec fn makes_sense(given: GivenRange?, print: Print?) -> Bool {
+  typed = given else return true
+  typed is :bounds(bounds) and bounds.makes_sense_on(print)
 }
 
 spec fn margin_makes_sense(options: Options) -> Bool {
@@ -82,9 +87,9 @@ spec fn margin_makes_sense(options: Options) -> Bool {
     and can_take(options.headroom, margin, options.print)
 }
 
-spec fn can_take(given: Bounds?, margin: Margin, print: Print?) -> Bool {
-  bounds = given else return true
-  bounds.on(print) returns range
+spec fn can_take(given: GivenRange?, margin: Margin, print: Print?) -> Bool {
+  typed = given else return true
+  typed.on(print) returns range
     and margin.fits_twice_in(range.shares)
     and margin.combines_with(range.shares)
 }
@@ -115,8 +120,8 @@ fn Options.job(self) -> Job {
   Job { ..job, margin }
 }
 
-fn Options.range(self, name: LogLine, bounds: Bounds) -> QuotedRange {
-  bounds.on(@print) catch e { fail mistake("{name} {e.message}") }
+fn Options.range(self, name: LogLine, given: GivenRange) -> QuotedRange {
+  given.on(@print) catch e { fail mistake("{name} {e.message}") }
 }
 
 fn check_margin(margin: Margin, name: LogLine, range: QuotedRange?) {

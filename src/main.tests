@@ -72,7 +72,7 @@ test "a mistake in the options is named, and exits with 2" with scenarios {
     expect run_command(passport.replace("3000x4000", "3000x0"))
       == refusal("--image {Dimensions.misfit}")
     expect run_command(passport.replace("70%-80%", "70-80"))
-      == refusal("--head-height {Bounds.misfit}")
+      == refusal("--head-height {GivenRange.misfit}")
   })
 }
 
@@ -131,7 +131,8 @@ test "a range that makes no sense on the print is refused by name" with scenario
       == refusal("{name} has a length that's more than the print's height")
     expect run_command("{start} 32mm-70% --print 35x45mm")
       == refusal("{name} falls: its LOW is above its HIGH")
-    expect run_command("{start} 32.00000mm --print 35x45mm") == refusal("{name} {Bounds.misfit}")
+    expect run_command("{start} 32.00000mm --print 35x45mm")
+      == refusal("{name} {GivenRange.misfit}")
   })
 }
 

@@ -1,5 +1,5 @@
 // Makes the jobs of worked examples from text.
-import ./bounds { Bounds }
+import ./bounds { GivenRange }
 import ./decimals { read_fraction }
 import ./fractions { Range }
 import ./geometry { Dimensions, Point, Rect }
@@ -47,7 +47,7 @@ pub fn read_range(text: Str) -> Range { try_read_range(text) else panic("a bad r
 
 // Returns none if a job with no print would refuse the range.
 pub fn try_read_range(text: Str) -> Range? {
-  range = (try Bounds.read(text)).on(none) catch _ { return none }
+  range = (try GivenRange.read(text)).on(none) catch _ { return none }
   range.shares
 }
 

@@ -9,7 +9,7 @@ import ./margins { Margin }
 import ./prints { Dpi, Print }
 import ./ratios { Ratio }
 import ./report
-import ./requirements { Job, QuotedRange, all_requirements, can_be_met }
+import ./requirements { Job, Measure, QuotedRange, all_requirements, can_be_met }
 import ./solver
 
 // Finds the largest whole-pixel crop of a portrait that meets a print's requirements, or says which
@@ -103,31 +103,32 @@ fn Options.job(self) -> Job {
     head: @head,
     eyes: @eyes,
     ratio: @ratio else @print?.ratio() else panic("one of the two is given"),
-    head_height: @range("--head-height", @head_height),
-    eye_line: if @eye_line is some(bounds) { @range("--eye-line", bounds) } else { none },
-    headroom: if @headroom is some(bounds) { @range("--headroom", bounds) } else { none },
+    head_height: @range(:head_height, @head_height),
+    eye_line: @eye_line.map(given => @range(:eye_line, given)),
+    headroom: @headroom.map(given => @range(:headroom, given)),
     print: @print,
     min_dpi: @min_dpi,
   }
 
   typed = @margin else return job
   margin = typed.on(@print) catch e { fail mistake("--margin {e.message}") }
-  check_margin(margin, "--head-height", job.head_height)
-  check_margin(margin, "--eye-line", job.eye_line)
-  check_margin(margin, "--headroom", job.headroom)
+  for measure in Measure.all {
+    range = job.range_of(measure) else continue
+    _ = margin.narrow(range) catch e { fail mistake("--margin {e.message} {option_name(measure)}") }
+  }
 
   // allow(slow-guard): it runs once, and its only loop finds a greatest common divisor.
   Job { ..job, margin }
 }
 
-fn Options.range(self, name: LogLine, given: GivenRange) -> QuotedRange {
-  given.on(@print) catch e { fail mistake("{name} {e.message}") }
+fn Options.range(self, measure: Measure, given: GivenRange) -> QuotedRange {
+  given.on(@print) catch e { fail mistake("{option_name(measure)} {e.message}") }
 }
 
-fn check_margin(margin: Margin, name: LogLine, range: QuotedRange?) {
-  _ = margin.narrow(range?.shares else return) catch e {
-    fail mistake("--margin {e.message} {name}")
-  }
+table option_name(measure: Measure) -> LogLine {
+  :head_height => "--head-height"
+  :eye_line    => "--eye-line"
+  :headroom    => "--headroom"
 }
 
 fn mistake(message: LogLine) -> cli.Error { cli.invalid("portrait-crop", message) }

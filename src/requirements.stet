@@ -30,6 +30,16 @@ pub data Job {
 // conflict repeats.
 pub data QuotedRange { text: Text, shares: Range }
 
+pub type Measure = head_height | eye_line | headroom
+
+pub fn Job.range_of(self, measure: Measure) -> Range? {
+  match measure {
+    :head_height => @head_height.shares
+    :eye_line => @eye_line?.shares
+    :headroom => @headroom?.shares
+  }
+}
+
 pub type Requirement =
   | inside_image
   | whole_head

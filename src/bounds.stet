@@ -118,6 +118,7 @@ pub GivenRange is FromText {
   // A single end is a range that has only that value.
   fn read(text: Str) -> GivenRange? {
     claim if result is some(given) { (given is :forgotten_unit(_)) == lacks_unit(text) }
+    claim if result is some(given) { given.text() == text }
     claim if result is some(:bounds(bounds)) { bounds.text == text }
     claim if result is some(:bounds(bounds)) {
       typed_range(text) is some((low, high)) and bounds.low.is_as(low) and bounds.high.is_as(high)

@@ -151,9 +151,9 @@ Your numbers are never rounded, so one that's too long is refused, and the messa
 
 ## What's proved, and what's tested
 
-These are proved for every input.
+The compiler proves the next three lists for every input. What's only tested comes after them.
 
-**Your numbers,** against the notation as src/notation.stet states it:
+**Your numbers are read exactly,** by the notation that src/notation.stet states.
 
 - A size, a box, a point, a print, a ratio, a margin or an end of a range that's accepted has
   exactly the value that you typed. A length becomes exactly its share of the print's height, at
@@ -167,8 +167,8 @@ These are proved for every input.
   - the margin is more than half as wide as one of your ranges
   - the margin and an end of a range have no common denominator within 10^18.
 
-**The answer,** against the requirements as src/requirements.stet states them, and the order of
-places as src/preferences.stet states it:
+**The answer is right,** by the requirements that src/requirements.stet states, and the order of
+places that src/preferences.stet states.
 
 - The crop that's found is inside the image, holds the whole head, has exactly the ratio, and meets
   each rule that you gave for head height, eye line, headroom and resolution, with no rounding.
@@ -177,7 +177,7 @@ places as src/preferences.stet states it:
 - No such crop of the same size is more nearly centered on the eyes, or is better placed up or down
   by the rules above, including the one for ties.
 - If any such crop of that size has the margin above the crown, so does the one that's found.
-  Otherwise none has more room there.
+  Otherwise none has more room there. With `--headroom`, every such crop has that room.
 - Each conflict that's found is real: no rectangle meets all of its requirements, and one does as
   soon as any of them is given up. That covers rectangles of any size. None names a requirement that
   you left out. The margin counts as a requirement, on the ranges that are named with it.
@@ -185,7 +185,7 @@ places as src/preferences.stet states it:
   Giving up a range gives up its margin too, so widening it to `0-1` may not be enough.
 - The searches for the crop and for the conflicts finish, and their arithmetic never overflows.
 
-**What's printed:**
+**The printed numbers match that answer.**
 
 - Once the options are read, and their ranges and margin accepted, the command writes their job's
   answer to standard output, and nothing else. It exits with 0 if a crop exists, with 1 if none

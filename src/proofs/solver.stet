@@ -63,6 +63,7 @@ proof fn ranges_are_requirements(crop: Region, job: Job, kept: RequirementSet) {
       and (if kept.has(:headroom) { meets(crop, job, :headroom) })
       and (if kept.has(:margin) { keeps_margin(crop, job, kept) }))
 
+  // It's shown for each of the three ranges in turn.
   allowed_is_exact(job, kept, job.head_height, job.head.height, crop.height)
   if job.eye_line is some(range) {
     allowed_is_exact(job, kept, range, crop.top + crop.height - job.eyes.y, crop.height)
